@@ -1,0 +1,43 @@
+// The shelter's cross-section. The roof deck is at y = 0, and y points up.
+
+pub data Point { x: F64 = 0.0, y: F64 = 0.0 }
+pub Point is vector
+
+pub fn Point.length(self) -> F64 { (@x * @x + @y * @y).sqrt() }
+pub fn Point.dot(self, other: Point) -> F64 { @x * other.x + @y * other.y }
+
+// This is positive if `other` points to the left of self.
+pub fn Point.cross(self, other: Point) -> F64 { @x * other.y - @y * other.x }
+
+// The angle from the x axis, counterclockwise and in radians.
+pub fn Point.heading(self) -> F64 { @y.atan2(@x) }
+
+pub fn direction(heading: F64) -> Point { Point { x: heading.cos(), y: heading.sin() } }
+
+// A place on a curve, and which way the curve is going there. A hoop runs from its left foot to its
+// right one, so its heading only ever falls, and is zero at the top.
+pub data Pose { at: Point, heading: F64 }
+
+// The point that's this far toward the inside of the hoop.
+pub fn Pose.inward(self, distance: F64) -> Point {
+  @at + Point { x: @heading.sin(), y: -@heading.cos() } * distance
+}
+
+// Goes on for `distance`, turning right on a circle of this radius, or straight if there's none.
+pub fn Pose.advance(self, distance: F64, radius: F64?) -> Pose {
+  circle = radius else return Pose { ..self, at: @at + direction(@heading) * distance }
+  turn = distance / circle
+  chord = 2.0 * circle * (turn / 2.0).sin()
+  Pose { at: @at + direction(@heading - turn / 2.0) * chord, heading: @heading - turn }
+}
+
+// Finds where `is_past` turns true. The answer is `low` if it always is, and `high` if it never is.
+pub fn bisect(low: F64, high: F64, is_past: fn(F64) -> Bool) -> F64 {
+  var before = low, after = high
+  for _ in 0..30 {
+    middle = (before + after) / 2.0
+    if is_past(middle) { after = middle } else { before = middle }
+  }
+
+  after
+}

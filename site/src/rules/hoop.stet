@@ -1,0 +1,66 @@
+// The hoop that comes off the forms. It's traced from a plan's marks alone, so the racks and the
+// cover are worked out for the pipe that the grower will really bend, and not for their sketch.
+import ./geometry { Point, Pose, bisect }
+import ./plan { Piece, Plan }
+
+// A piece of the pipe, and where it starts once the hoop is standing.
+pub data Stretch { piece: Piece, start: Pose }
+
+pub fn Stretch.pose_after(self, distance: F64) -> Pose {
+  @start.advance(distance, @piece.form.map(radius => F64(radius)))
+}
+
+pub fn Stretch.end(self) -> Pose { @pose_after(F64(@piece.length())) }
+
+// How far the pipe turns, in radians.
+pub fn Stretch.turn(self) -> F64 { @start.heading - @end().heading }
+
+// What a tape reads when it's held straight from one of the piece's marks to the other.
+pub fn Stretch.chord(self) -> F64 { (@end().at - @start.at).length() }
+
+// A hoop stands with both feet on the deck, equally far from x = 0. `span` is between those feet.
+pub type Hoop { pub readonly stretches: List<Stretch>, pub readonly span: F64, length: F64 }
+
+pub fn Hoop.new(plan: Plan) -> Hoop { stand_up(plan.pieces) }
+
+fn stand_up(pieces: [Piece]) -> Hoop {
+  // The pipe is traced once to see where its far end lands, and again turned so that that is level.
+  lying = trace(pieces, Pose { at: Point {}, heading: 0.0 })
+  last = lying.last() else panic("a plan always has a piece")
+  reach = last.end().at
+  left_foot = Pose { at: Point { x: -reach.length() / 2.0 }, heading: -reach.heading() }
+  Hoop { stretches: trace(pieces, left_foot), span: reach.length(), length: F64(last.piece.to) }
+}
+
+fn trace(pieces: [Piece], start: Pose) -> List<Stretch> {
+  var stretches = List<Stretch>(), pose = start
+  for piece in pieces {
+    stretch = Stretch { piece, start: pose }
+    pose = stretch.end()
+    stretches.push(stretch)
+  }
+
+  stretches
+}
+
+// Where the pipe is at this distance from its left end.
+pub fn Hoop.pose_at(self, distance: F64) -> Pose {
+  stretch = @stretches.last_where(it => F64(it.piece.from) <= distance) else @stretches[0]
+  stretch.pose_after(distance - F64(stretch.piece.from))
+}
+
+// How far along the pipe its highest point is.
+fn Hoop.crest(self) -> F64 {
+  bisect(0.0, @length, along => @pose_at(along).heading <= 0.0)
+}
+
+pub fn Hoop.peak(self) -> Point { @pose_at(@crest()).at }
+
+// How far along the pipe it rises past `height`, and how far along it comes down past it again.
+pub fn Hoop.part_above(self, height: F64) -> (F64, F64)? {
+  if height >= @peak().y { return none }
+  crest = @crest()
+  rises = bisect(0.0, crest, along => @pose_at(along).at.y >= height)
+  falls = bisect(crest, @length, along => @pose_at(along).at.y <= height)
+  (rises, falls)
+}
