@@ -1,6 +1,7 @@
 // The hoop that comes off the forms. It's traced from a plan's marks alone, so the racks and the
 // cover are worked out for the pipe that the grower will really bend, and not for their sketch.
 import ./geometry { Point, Pose, bisect }
+import ./outline { Edge, Outline, Spot, per_mm }
 import ./plan { Piece, Plan }
 
 // A piece of the pipe, and where it starts once the hoop is standing.
@@ -63,4 +64,32 @@ pub fn Hoop.part_above(self, height: F64) -> (F64, F64)? {
   rises = bisect(0.0, crest, along => @pose_at(along).at.y >= height)
   falls = bisect(crest, @length, along => @pose_at(along).at.y <= height)
   (rises, falls)
+}
+
+// How far inside an arc, in millimeters, a chord may stray. Rounding an edge adds a little to this.
+const chord_sag = 0.2
+
+// Points along the pipe, from foot to foot, that are close enough together to stand for it.
+pub fn Hoop.points(self) -> List<Point> {
+  var points: List<Point> = [@stretches[0].start.at]
+  for stretch in @stretches {
+    length = F64(stretch.piece.length())
+    longest = stretch.piece.form.map(radius => (8.0 * F64(radius) * chord_sag).sqrt()) else length
+    count = (length / longest).ceil().to_int_clamped(1, 1000)
+    for step in 1..=count {
+      points.push(stretch.pose_after(length * F64(step) / F64(count)).at)
+    }
+  }
+
+  points
+}
+
+// A chord lies inside its arc, so whatever clears the outline clears the pipe's middle too.
+pub fn Hoop.outline(self) -> Outline {
+  spots = @points().map(point => Spot { x: in_micrometers(point.x), y: in_micrometers(point.y) })
+  Outline { edges: List.filled_by(spots.size - 1, i => Edge(spots[i], spots[i + 1])) }
+}
+
+fn in_micrometers(mm: F64) -> Int {
+  (mm * F64(per_mm)).round().to_int() else panic("a point of the hoop isn't a number")
 }

@@ -26,3 +26,8 @@ test "the part above a height is measured along the pipe" {
   expect rises.is_near(1500.0, 0.01) and falls.is_near(4903.0, 0.01)
   expect hoop.part_above(2310.0) is none
 }
+
+test "the outline is never outside the pipe, and at most a quarter of a millimeter inside it" {
+  gap = Hoop(tunnel()).outline().gap_at(Spot { x: 0, y: 1_000_000 }) else panic("it has no edges")
+  expect 1_694_750 <= gap <= 1_695_000
+}

@@ -1,0 +1,134 @@
+// The racks and aisles under a hoop. Places are in whole millimeters from midway between its feet.
+import json { Json }
+import ./outline { Outline, Spot, are_apart, keeps_its_distance, per_mm, spot_at_mm }
+
+pub type Width = Int where 300 <= it <= 2000, "A width is from 300 to 2,000 mm."
+pub type TierHeight = Int where 150 <= it <= 1000, "A tier is from 150 to 1,000 mm high."
+pub type LegHeight = Int where 0 <= it <= 1200, "A rack's legs are from 0 to 1,200 mm high."
+pub type Headroom = Int where 500 <= it <= 2500, "Headroom is from 500 to 2,500 mm."
+pub type Margin = Int where 0 <= it <= 1000, "The margin is from 0 to 1,000 mm."
+pub type Diameter = Int where 10 <= it <= 80, "A pipe is from 10 to 80 mm thick."
+pub type Tiers = Int where 1 <= it <= 8
+
+// What the grower asks of racks and aisles. Headroom is measured over the middle of an aisle.
+pub data Racking is Json {
+  rack_width: Width = 600,
+  leg_height: LegHeight = 250,
+  tier_height: TierHeight = 400,
+  fewest_tiers: Tiers = 2,
+  most_tiers: Tiers = 5,
+  aisle_width: Width = 600,
+  headroom: Headroom = 1800,
+  margin: Margin = 100,
+} where fewest_tiers <= most_tiers
+
+pub fn Racking.height_of(self, tiers: Int) -> Int { @leg_height + tiers * @tier_height }
+
+pub data Rack { left: Int, right: Int, top: Int, tiers: Int }
+pub data Aisle { left: Int, right: Int }
+
+// The outline follows the middle of the pipe, and `diameter` says how far its wall is from that.
+pub data Space { outline: Outline, diameter: Diameter }
+
+// How far from the outline, in micrometers, a spot has to be to have this margin from the wall.
+pub fn Space.gap_for(self, margin: Margin) -> Int { margin * per_mm + @diameter * per_mm / 2 }
+
+// The bottom corners count as well as the top ones, in case a leg of the hoop leans outward.
+fn Space.has_room_for(self, rack: Rack, margin: Margin) -> Bool {
+  gap = @gap_for(margin)
+  @outline.clears(spot_at_mm(rack.left, rack.top), gap)
+    and @outline.clears(spot_at_mm(rack.right, rack.top), gap)
+    and @outline.clears(spot_at_mm(rack.left, 0), gap)
+    and @outline.clears(spot_at_mm(rack.right, 0), gap)
+}
+
+fn Space.has_headroom(self, aisle: Aisle, headroom: Headroom) -> Bool {
+  middle = (aisle.left + aisle.right).floor_div(2)
+  @outline.clears(spot_at_mm(middle, headroom), @gap_for(0))
+}
+
+// How far the nearer of a rack's top corners is from the pipe's wall, in whole millimeters.
+pub fn Space.clearance_of(self, rack: Rack) -> Int {
+  gaps = [rack.left, rack.right].filter_map(x => @outline.gap_at(spot_at_mm(x, rack.top)))
+  nearest = gaps.min() else panic("an outline always has an edge")
+  (nearest - @gap_for(0)).floor_div(per_mm)
+}
+
+pub type Layout {
+  pub readonly space: Space,
+  pub readonly racking: Racking,
+  pub readonly racks: List<Rack> = [],
+  pub readonly aisles: List<Aisle> = [],
+}
+  // Every rack clears the hoop by the margin, and is of a size that the grower asked for.
+  claim every rack in @racks { @space.has_room_for(rack, @racking.margin) }
+  claim every rack in @racks { is_to_size(rack, @racking) }
+  // Every aisle is as wide and as high as they asked, and every rack can be reached from one.
+  claim every aisle in @aisles { aisle.right - aisle.left == @racking.aisle_width }
+  claim every aisle in @aisles { @space.has_headroom(aisle, @racking.headroom) }
+  claim every rack in @racks {
+    any aisle in @aisles { are_side_by_side(rack, aisle) }
+  }
+  // No rack stands in another's place, or in an aisle.
+  claim every j in 0..@racks.size {
+    every i in 0..j { @racks[i].right <= @racks[j].left }
+  }
+  claim every rack in @racks {
+    every aisle in @aisles { not blocks(rack, aisle) }
+  }
+
+fn is_to_size(rack: Rack, racking: Racking) -> Bool {
+  racking.fewest_tiers <= rack.tiers <= racking.most_tiers
+    and rack.right - rack.left == racking.rack_width
+    and rack.top == racking.leg_height + rack.tiers * racking.tier_height
+}
+
+fn are_side_by_side(rack: Rack, aisle: Aisle) -> Bool {
+  rack.right == aisle.left or rack.left == aisle.right
+}
+
+fn blocks(rack: Rack, aisle: Aisle) -> Bool { rack.left < aisle.right and aisle.left < rack.right }
+
+pub fn Layout.new(take space: Space, racking: Racking) -> Layout { Layout { space, racking } }
+
+// Adds an aisle, unless it lacks headroom or a rack is in its way.
+pub fn Layout.add_aisle(edit self, left: Int) -> Bool {
+  claim identical(self, Layout { ..old self, aisles: @aisles })
+
+  aisle = Aisle { left, right: left + @racking.aisle_width }
+  if not @space.has_headroom(aisle, @racking.headroom) { return false }
+  if @racks.any(rack => blocks(rack, aisle)) { return false }
+  @aisles.push(aisle)
+  true
+}
+
+// Adds a rack to the right of the others, unless that would break one of the layout's rules.
+pub fn Layout.add_rack(edit self, left: Int, tiers: Int) -> Bool {
+  claim identical(self, Layout { ..old self, racks: @racks })
+  claim @racks.size == old @racks.size + (if result { 1 } else { 0 })
+
+  rack = Rack { left, right: left + @racking.rack_width, top: @racking.height_of(tiers), tiers }
+  is_allowed = @racking.fewest_tiers <= tiers <= @racking.most_tiers
+    and @space.has_room_for(rack, @racking.margin)
+    and @racks.all(other => other.right <= left)
+    and @aisles.any(aisle => are_side_by_side(rack, aisle))
+    and not @aisles.any(aisle => blocks(rack, aisle))
+  if is_allowed { @racks.push(rack) }
+  is_allowed
+}
+
+pub fn Layout.tier_count(self) -> Int { @racks.sum(rack => rack.tiers) }
+
+// The harm that the margin is there to prevent: nothing on or beyond the hoop's outline comes
+// nearer to a top corner of a counted rack than the margin and half the pipe's thickness.
+pub proof fn no_corner_is_near_the_pipe(layout: Layout, rack: Rack, corner: Spot, other: Spot) {
+  require layout.racks.has(rack) and layout.space.outline.leaves_out(other)
+  require corner.x == rack.left * 1000 or corner.x == rack.right * 1000
+  require corner.y == rack.top * 1000
+
+  spec gap = layout.racking.margin * 1000 + layout.space.diameter * 500
+  claim not layout.space.outline.leaves_out(corner)
+  claim are_apart(corner, other, gap)
+
+  keeps_its_distance(layout.space.outline, corner, gap, other)
+}
