@@ -1,0 +1,61 @@
+import ./samples { Dials }
+import ./shape { Preset }
+import ./sketch { length_of }
+
+// The half circle that this starts from is 4,000 mm wide and 2,000 mm high.
+fn after_pulling(handle: Handle, x: F64, y: F64, is_mirrored: Bool = true) -> Sketch {
+  Sketch(pulled(Preset.round.shape(), 6283, Pull { handle, to: Point { x, y }, is_mirrored }), 6283)
+}
+
+fn is_at(sketch: Sketch, handle: Handle, x: F64, y: F64) -> Bool {
+  (sketch.place_of(handle) - Point { x, y }).length() < 1.0
+}
+
+test "spreading a foot lowers the peak" {
+  sketch = after_pulling(:left_foot, -2400.0, 300.0)
+  expect is_at(sketch, :left_foot, -2400.0, 0.0) and is_at(sketch, :right_foot, 2400.0, 0.0)
+
+  // Half an ellipse of that span and length is 1,555 high. The sketch has the same shoulders, but
+  // its legs slope a little, which leaves it some pipe to go higher.
+  expect 1555.0 < sketch.height < 1600.0
+}
+
+test "raising the peak draws the feet in" {
+  sketch = after_pulling(:peak, 500.0, 2400.0)
+  expect is_at(sketch, :peak, 0.0, 2400.0) and sketch.span.is_near(3110.0, 20.0)
+}
+
+test "a fuller shoulder is paid for by the peak, and the feet stay put" {
+  sketch = after_pulling(:right_shoulder, 1700.0, 1300.0)
+  expect is_at(sketch, :right_shoulder, 1700.0, 1300.0)
+  expect is_at(sketch, :left_shoulder, -1700.0, 1300.0)
+  expect is_at(sketch, :right_foot, 2000.0, 0.0) and sketch.height < 1900.0
+}
+
+test "with the mirror off, the peak can lean and one shoulder can move alone" {
+  expect is_at(after_pulling(:peak, 500.0, 2100.0, is_mirrored: false), :peak, 500.0, 2100.0)
+
+  sketch = after_pulling(:left_shoulder, -1700.0, 1300.0, is_mirrored: false)
+  expect is_at(sketch, :left_shoulder, -1700.0, 1300.0)
+  expect sketch.place_of(:right_shoulder).x.is_near(1414.0, 1.0)
+}
+
+test "a handle that's pulled to where it is changes nothing" (preset: Preset, handle: Handle) {
+  before = Sketch(preset.shape(), 7500)
+  pull = Pull { handle, to: before.place_of(handle), is_mirrored: false }
+  after = Sketch(pulled(preset.shape(), 7500, pull), 7500)
+  expect Handle.all.all(it => (after.place_of(it) - before.place_of(it)).length() < 0.01)
+}
+
+test "no pull, however wild, changes the length or breaks the mirror" (
+  dials: Dials,
+  handle: Handle,
+  x: i16,
+  y: i16,
+  is_mirrored: Bool,
+) {
+  shape = if is_mirrored { dials.shape().mirrored() } else { dials.shape() }
+  after = pulled(shape, 6000, Pull { handle, to: Point { x: F64(x), y: F64(y) }, is_mirrored })
+  expect length_of(Sketch(after, 6000).poses).is_near(6000.0, 1e-6)
+  expect after.is_symmetric() or not is_mirrored
+}
