@@ -6,6 +6,8 @@ pub Point is vector
 pub fn Point.length(self) -> F64 { (@x * @x + @y * @y).sqrt() }
 pub fn Point.dot(self, other: Point) -> F64 { @x * other.x + @y * other.y }
 
+pub fn Point.mirrored(self) -> Point { Point { ..self, x: -@x } }
+
 // This is positive if `other` points to the left of self.
 pub fn Point.cross(self, other: Point) -> F64 { @x * other.y - @y * other.x }
 
@@ -29,6 +31,16 @@ pub fn Pose.advance(self, distance: F64, radius: F64?) -> Pose {
   turn = distance / circle
   chord = 2.0 * circle * (turn / 2.0).sin()
   Pose { at: @at + direction(@heading - turn / 2.0) * chord, heading: @heading - turn }
+}
+
+// How far this pose and a later one are from where their lines meet. If they're in line, that's
+// halfway.
+pub fn Pose.distances_to_corner(self, later: Pose) -> (F64, F64) {
+  chord = later.at - @at
+  (leaving, arriving) = (direction(@heading), direction(later.heading))
+  spread = arriving.cross(leaving)
+  if spread < 1e-6 { return (chord.length() / 2.0, chord.length() / 2.0) }
+  (arriving.cross(chord) / spread, chord.cross(leaving) / spread)
 }
 
 // Finds where `is_past` turns true. The answer is `low` if it always is, and `high` if it never is.

@@ -17,13 +17,18 @@ pub table Handle | label: Str {
 }
 
 // The feet are equally far from x = 0.
-pub type Sketch { pub readonly poses: List<Pose>, pub readonly span: F64, pub readonly height: F64 }
+pub type Sketch {
+  pub readonly poses: List<Pose>,
+  pub readonly span: F64,
+  pub readonly height: F64,
+  pub readonly is_symmetric: Bool,
+}
 
 pub fn Sketch.new(shape: Shape, pipe_length: PipeLength) -> Sketch {
   unit = unit_curve(shape)
   span = F64(pipe_length) / length_of(unit)
   poses = unit.map(pose => Pose { ..pose, at: pose.at * span })
-  Sketch { poses, span, height: span * shape.rise }
+  Sketch { poses, span, height: span * shape.rise, is_symmetric: shape.is_symmetric() }
 }
 
 pub fn Sketch.place_of(self, handle: Handle) -> Point { @poses[Int(handle) * steps].at }
@@ -39,7 +44,7 @@ fn unit_curve(shape: Shape) -> List<Pose> {
   var poses = left_half(shape, shape.left, shape.peak_place)
   poses.push(Pose { at: Point { x: shape.peak_place - 0.5, y: shape.rise }, heading: 0.0 })
   for pose in reverse left_half(shape, shape.right, 1.0 - shape.peak_place) {
-    poses.push(Pose { at: Point { x: -pose.at.x, y: pose.at.y }, heading: -pose.heading })
+    poses.push(Pose { at: pose.at.mirrored(), heading: -pose.heading })
   }
 
   poses
@@ -69,22 +74,12 @@ fn reach(roundness: Roundness) -> F64 { 0.15 + 0.85 * F64(roundness) / 100.0 }
 // A curve from one pose up to another, which is left out. Its control points are within the
 // triangle that the two headings make, so it only ever turns to the right.
 fn curve(from: Pose, from_reach: F64, to: Pose, to_reach: F64) -> List<Pose> {
-  (from_side, to_side) = sides_to_corner(from, to)
+  (from_side, to_side) = from.distances_to_corner(to)
   turn = max(from.heading - to.heading, 0.001)
   circular = 4.0 / 3.0 * (turn / 4.0).tan() / (turn / 2.0).tan()
   first = from.at + direction(from.heading) * (from_side * circular * from_reach)
   second = to.at - direction(to.heading) * (to_side * circular * to_reach)
   List.filled_by(steps, step => bezier(from.at, first, second, to.at, F64(step) / F64(steps)))
-}
-
-// How far each pose is from the corner where their two lines meet. If they're in line, it's
-// halfway.
-fn sides_to_corner(from: Pose, to: Pose) -> (F64, F64) {
-  chord = to.at - from.at
-  (leaving, arriving) = (direction(from.heading), direction(to.heading))
-  spread = arriving.cross(leaving)
-  if spread < 1e-6 { return (chord.length() / 2.0, chord.length() / 2.0) }
-  (arriving.cross(chord) / spread, chord.cross(leaving) / spread)
 }
 
 fn bezier(a: Point, b: Point, c: Point, d: Point, t: F64) -> Pose {

@@ -1,0 +1,53 @@
+// One bend of a fitted hoop: an arc of a form that rounds off the corner between two straight
+// lines.
+import ./geometry { Point, Pose, direction }
+import ./plan { Radius }
+
+// A slighter bend than this isn't worth setting up, and a greater one has its corner too far away.
+const least_turn = 0.05
+const most_turn = 2.9
+
+// `error` is the sketch's squared distance from the pipe, summed along the part that this stands
+// for.
+pub data Bend { corner: Point, form: Radius, error: F64 }
+
+// How much of each line an arc takes up, from where it leaves the line to the corner.
+pub fn setback(form: Radius, turn: F64) -> F64 { F64(form) * (turn / 2.0).tan() }
+
+// The bend that best follows a part of the sketch, and that joins it smoothly at both ends.
+pub fn best_bend(part: [Pose], forms: [Radius]) -> Bend? {
+  (from, to) = (try part.first(), try part.last())
+  turn = from.heading - to.heading
+  if not (least_turn <= turn <= most_turn) { return none }
+
+  (lead_in, lead_out) = from.distances_to_corner(to)
+  corner = from.at + direction(from.heading) * lead_in
+  forms
+    .filter(form => setback(form, turn) <= min(lead_in, lead_out))
+    .map(form => Bend { corner, form, error: error_along(part, corner, form) })
+    .min_by(bend => bend.error)
+}
+
+fn error_along(part: [Pose], corner: Point, form: Radius) -> F64 {
+  (from, to) = (part[0], part[part.size - 1])
+  (leaving, arriving) = (direction(from.heading), direction(to.heading))
+  arc_start = Pose { ..from, at: corner - leaving * setback(form, from.heading - to.heading) }
+  center = arc_start.inward(F64(form))
+
+  var error = 0.0
+  for i in 1..part.size - 1 {
+    point = part[i].at
+    spoke = point - center
+    distance = if spoke.dot(leaving) < 0.0 {
+      leaving.cross(point - corner)
+    } else if spoke.dot(arriving) > 0.0 {
+      arriving.cross(point - corner)
+    } else {
+      spoke.length() - F64(form)
+    }
+
+    error += distance * distance * (part[i + 1].at - part[i - 1].at).length() / 2.0
+  }
+
+  error
+}
