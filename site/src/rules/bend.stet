@@ -7,6 +7,9 @@ import ./plan { Radius }
 const least_turn = 0.05
 const most_turn = 2.9
 
+// A form can't grip less pipe than this.
+const shortest_arc = 80.0
+
 // `error` is the sketch's squared distance from the pipe, summed along the part that this stands
 // for.
 pub data Bend { corner: Point, form: Radius, error: F64 }
@@ -23,7 +26,9 @@ pub fn best_bend(part: [Pose], forms: [Radius]) -> Bend? {
   (lead_in, lead_out) = from.distances_to_corner(to)
   corner = from.at + direction(from.heading) * lead_in
   forms
-    .filter(form => setback(form, turn) <= min(lead_in, lead_out))
+    .filter(
+      form => F64(form) * turn >= shortest_arc and setback(form, turn) <= min(lead_in, lead_out)
+    )
     .map(form => Bend { corner, form, error: error_along(part, corner, form) })
     .min_by(bend => bend.error)
 }

@@ -57,9 +57,10 @@ fn mirrored_routes(stations: [Pose], forms: [Radius], most_bends: Size) -> List<
   peak = stations.size / 2
   var routes = List<Route>()
   for end, sides in routes_to_each(stations[..peak + 1], forms, most_bends / 2) {
-    var middle = Route {}
-    if end < peak {
-      middle = middle.then(best_bend(stations[end..stations.size - end], forms) else continue)
+    middle = if end == peak {
+      Route {}
+    } else {
+      Route {}.then(best_bend(stations[end..stations.size - end], forms) else continue)
     }
 
     for side in sides.filter_map(route => route) {

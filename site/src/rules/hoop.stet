@@ -1,6 +1,6 @@
 // The hoop that comes off the forms. It's traced from a plan's marks alone, so the racks and the
 // cover are worked out for the pipe that the grower will really bend, and not for their sketch.
-import ./geometry { Point, Pose, bisect }
+import ./geometry { Point, Pose, bisect, direction }
 import ./outline { Edge, Outline, Spot, per_mm }
 import ./plan { Piece, Plan }
 
@@ -92,4 +92,25 @@ pub fn Hoop.outline(self) -> Outline {
 
 fn in_micrometers(mm: F64) -> Int {
   (mm * F64(per_mm)).round().to_int() else panic("a point of the hoop isn't a number")
+}
+
+// How far a point is from the nearest part of the pipe's middle.
+pub fn Hoop.distance_to(self, point: Point) -> F64 {
+  @stretches.map(stretch => stretch.distance_to(point)).min()
+    else panic("a hoop always has a piece")
+}
+
+fn Stretch.distance_to(self, point: Point) -> F64 {
+  along = if @piece.form is some(radius) {
+    // This goes by the angle from the arc's middle, since the arc may be more than half a circle.
+    middle = F64(@piece.length()) / 2.0
+    pose = @pose_after(middle)
+    center = pose.inward(F64(radius))
+    (spoke, ray) = (pose.at - center, point - center)
+    middle + ray.cross(spoke).atan2(ray.dot(spoke)) * F64(radius)
+  } else {
+    (point - @start.at).dot(direction(@start.heading))
+  }
+
+  (point - @pose_after(along.clamp(0.0, F64(@piece.length()))).at).length()
 }

@@ -31,3 +31,10 @@ test "the outline is never outside the pipe, and at most a quarter of a millimet
   gap = Hoop(tunnel()).outline().gap_at(Spot { x: 0, y: 1_000_000 }) else panic("it has no edges")
   expect 1_694_750 <= gap <= 1_695_000
 }
+
+test "a distance is to the nearest part of the pipe, whether it's an arc, a straight or an end" {
+  hoop = Hoop(tunnel())
+  expect hoop.distance_to(Point { x: 600.0, y: 1800.0 }).is_near(695.0, 0.01)
+  expect hoop.distance_to(Point { x: -1800.0, y: 500.0 }).is_near(105.0, 0.01)
+  expect hoop.distance_to(Point { x: 1665.0, y: -40.0 }).is_near(50.0, 0.01)
+}

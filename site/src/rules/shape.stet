@@ -44,6 +44,34 @@ pub fn Shape.mirrored(self) -> Shape {
   Shape { ..self, peak_place: 0.5, left: shoulder, right: shoulder }
 }
 
+// The shoulder of an arc of a circle that has the lowest rise.
+const gentlest_shoulder = Shoulder { out: 0.546, up: 0.733 }
+
+// The shape when it has gone this share of the way to that arc, which is the easiest hoop to bend.
+pub fn Shape.eased(self, share: F64) -> Shape {
+  if share == 0.0 { return self }
+  Shape {
+    rise: mix(@rise, lowest_rise, share).clamp(lowest_rise, highest_rise),
+    peak_place: mix(@peak_place, 0.5, share).clamp(0.2, 0.8),
+    left: @left.eased(share),
+    right: @right.eased(share),
+    shoulder_roundness: rounder(@shoulder_roundness, share),
+    peak_roundness: rounder(@peak_roundness, share),
+  }
+}
+
+fn Shoulder.eased(self, share: F64) -> Shoulder {
+  shoulder_near(mix(@out, gentlest_shoulder.out, share), mix(@up, gentlest_shoulder.up, share))
+}
+
+// Corners round off sooner than the rest eases, since they're what a wide form usually can't
+// follow.
+fn rounder(roundness: Roundness, share: F64) -> Roundness {
+  mix(F64(roundness), 100.0, 3.0 * share).to_int_clamped(0, 100)
+}
+
+fn mix(from: F64, to: F64, share: F64) -> F64 { from + (to - from) * share }
+
 pub table Preset | label: Str {
   round          | "Round"
   gothic         | "Gothic"

@@ -1,0 +1,69 @@
+// From a shape to the marks on its pipe.
+import ./bend { Bend, setback }
+import ./fitting { choose_bends }
+import ./geometry { Point, bisect }
+import ./plan { PipeLength, Plan, Radius, Run, mark_pipe }
+import ./shape { Shape }
+import ./sketch { Sketch }
+
+// How many steps there are from a shape to the gentlest arch.
+const easing_steps = 12
+
+// Returns none if the forms can't make the shape, nor any gentler one.
+pub fn plan_for(shape: Shape, pipe: PipeLength, forms: [Radius], most_bends: Size) -> Plan? {
+  claim if result is some(plan) { plan.pipe_length == pipe and plan.forms == forms }
+
+  // A farm with only wide forms gets the nearest hoop that those can make.
+  for step in 0..=easing_steps {
+    sketch = Sketch(shape.eased(F64(step) / F64(easing_steps)), pipe)
+    bends = choose_bends(sketch, forms, most_bends) else continue
+    runs = runs_for(bends, sketch.span, pipe) else continue
+    return mark_pipe(pipe, forms, runs)
+  }
+
+  none
+}
+
+// A straight or an arc, before its length has been rounded.
+data Length { mm: F64, form: Radius? = none }
+
+fn total(lengths: [Length]) -> F64 { lengths.sum(length => length.mm) }
+
+// The bends cut some corners and go round others, so they use a little more or less pipe than the
+// sketch does. Raising or lowering their corners makes up for that, and leaves the feet in place.
+fn lift_for(bends: [Bend], span: F64, pipe: PipeLength) -> F64 {
+  bisect(0.5, 2.0, lift => total(lengths_for(bends, span, lift)) >= F64(pipe))
+}
+
+// Returns none if the fit is so poor that no lift brings it to length.
+fn runs_for(bends: [Bend], span: F64, pipe: PipeLength) -> List<Run>? {
+  lengths = lengths_for(bends, span, lift_for(bends, span, pipe))
+  if not total(lengths).is_near(F64(pipe), 0.001) { return none }
+
+  // It's the marks that are rounded, and not the lengths, so that rounding never piles up.
+  var runs = List<Run>(), along = 0.0
+  for length in lengths {
+    along += length.mm
+    runs.push(Run { to: along.round().to_int_clamped(), form: length.form })
+  }
+
+  runs
+}
+
+// The straights and arcs from foot to foot, with each corner's height multiplied by `lift`.
+fn lengths_for(bends: [Bend], span: F64, lift: F64) -> List<Length> {
+  corners = [Point { x: -span / 2.0 }]
+    + bends.map(bend => Point { ..bend.corner, y: bend.corner.y * lift })
+    + [Point { x: span / 2.0 }]
+  sides = List.filled_by(corners.size - 1, i => corners[i + 1] - corners[i])
+
+  var lengths = List<Length>(), taken = 0.0
+  for i, bend in bends {
+    turn = sides[i].heading() - sides[i + 1].heading()
+    lengths.push(Length { mm: max(0.0, sides[i].length() - taken - setback(bend.form, turn)) })
+    lengths.push(Length { mm: F64(bend.form) * turn, form: bend.form })
+    taken = setback(bend.form, turn)
+  }
+
+  lengths + [Length { mm: max(0.0, sides[bends.size].length() - taken) }]
+}

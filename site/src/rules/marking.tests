@@ -1,0 +1,73 @@
+import ./hoop { Hoop }
+import ./samples { Dials }
+import ./shape { Preset }
+
+const usual_forms: List<Radius> = [300, 600, 1000, 1500, 2200]
+
+fn planned(shape: Shape, pipe: PipeLength, forms: [Radius], most_bends: Size) -> Plan {
+  plan_for(shape, pipe, forms, most_bends) else panic("there's no plan")
+}
+
+test "each preset is followed to within 50 mm, and its span to within 10" (preset: Preset) {
+  sketch = Sketch(preset.shape(), 7500)
+  hoop = Hoop(planned(preset.shape(), 7500, usual_forms, 5))
+  expect sketch.poses.all(pose => hoop.distance_to(pose.at) < 50.0)
+  expect hoop.span.is_near(sketch.span, 10.0)
+}
+
+test "a symmetric hoop has the same pieces from either end" (dials: Dials, pipe: PipeLength) {
+  plan = planned(dials.shape().mirrored(), pipe, usual_forms, 7)
+  pieces = plan.pieces.map(piece => (piece.length(), piece.form))
+  expect pieces == pieces.reversed()
+}
+
+test "a poor fit, which no lift brings to length, still has the same pieces from either end" {
+  dials = Dials { rise: 0, peak: none, left: (252, 0), right: none, roundness: (0, 0) }
+  lengths = planned(dials.shape(), 2000, usual_forms, 7).pieces.map(piece => piece.length())
+  expect lengths == lengths.reversed()
+}
+
+test "the runs end at the end of the pipe, with none to be cut short" (
+  dials: Dials,
+  pipe: PipeLength,
+  forms: List<Radius>,
+) {
+  sketch = Sketch(dials.shape(), pipe)
+  bends = choose_bends(sketch, forms, 7) else return
+  runs = runs_for(bends, sketch.span, pipe) else return
+  expect runs.last()?.to == pipe
+}
+
+test "every plan is an arch that stands on the deck" (
+  dials: Dials,
+  pipe: PipeLength,
+  forms: List<Radius>,
+) {
+  hoop = Hoop(plan_for(dials.shape(), pipe, forms, 5) else return)
+  expect hoop.points().all(point => point.y > -0.001)
+  expect hoop.stretches.sum(stretch => stretch.turn()).to_degrees() < 182.0
+}
+
+test "a form that's nearly as wide as the span doesn't curl the feet under" {
+  dials = Dials { rise: 188, peak: none, left: (0, 99), right: none, roundness: (0, 0) }
+  hoop = Hoop(planned(dials.shape(), 2000, [455], 5))
+  expect hoop.stretches.sum(stretch => stretch.turn()).to_degrees() <= 180.0
+}
+
+test "a shape that's too tight for the forms is eased until they can make it" {
+  plan = planned(Preset.gable.shape(), 7500, [4000], 5)
+  expect plan.bend_count() >= 1 and Hoop(plan).span > Sketch(Preset.gable.shape(), 7500).span
+}
+
+test "there's no plan without a form that can make even a shallow arch" {
+  expect plan_for(Preset.round.shape(), 7500, [], 5) is none
+  expect plan_for(Preset.round.shape(), 6000, [12_000], 5) is none
+}
+
+test "any form that's under half the pipe's length gives a plan" (
+  dials: Dials,
+  pipe: PipeLength,
+  form: Radius,
+) {
+  if form < pipe / 2 { expect plan_for(dials.shape(), pipe, [form], 3) is not none }
+}
