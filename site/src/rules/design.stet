@@ -1,0 +1,47 @@
+// All that the grower chooses. This is what's saved, shared and undone.
+import json { Json }
+import ./cover { Covering }
+import ./layout { Diameter, Racking }
+import ./plan { PipeLength, Radius }
+import ./shape { Preset, Shape }
+
+pub const most_forms = 8
+
+pub type BendLimit = Int where 1 <= it <= 9
+
+// The farm's forms, from the tightest up, with none listed twice.
+pub type Forms = List<Radius> where it.size <= most_forms and is_rising(it)
+
+fn is_rising(radii: [Radius]) -> Bool {
+  radii.size < 2 or (radii[0] < radii[1] and is_rising(radii[1..]))
+}
+
+pub data Design is Json {
+  shape: Shape = Preset.gothic.shape(),
+  is_mirrored: Bool = true,
+  pipe_length: PipeLength = 7500,
+  pipe_diameter: Diameter = 32,
+  forms: Forms = [300, 600, 1000, 1500, 2200],
+  most_bends: BendLimit = 5,
+  racking: Racking = Racking {},
+  covering: Covering = Covering {},
+} where shape.is_symmetric() or not is_mirrored
+
+// Does nothing if the form is already there, or if the list is full.
+pub fn Design.add_form(edit self, radius: Radius) {
+  if @forms.has(radius) or @forms.size == most_forms { return }
+  @forms = (@forms + [radius]).sorted()
+}
+
+pub fn Design.remove_form(edit self, radius: Radius) { @forms = @forms.filter(it => it != radius) }
+
+// A lopsided shape turns the mirror off.
+pub fn Design.reshape(edit self, shape: Shape) {
+  @is_mirrored = @is_mirrored and shape.is_symmetric()
+  @shape = shape
+}
+
+pub fn Design.set_mirrored(edit self, is_mirrored: Bool) {
+  if is_mirrored { @shape = @shape.mirrored() }
+  @is_mirrored = is_mirrored
+}

@@ -1,0 +1,31 @@
+import ./geometry { Point }
+import ./layout { Diameter, Racking }
+import ./samples { Dials }
+
+// This measures to the true arcs, in floats, and so shares nothing with the outline's check.
+test "every counted rack is under the bent pipe, with its margin" (
+  dials: Dials,
+  extra: u8,
+  pipe_diameter: Diameter,
+  racking: Racking,
+) {
+  pipe_length = 6000 + 35 * Int(extra)
+  design = Design { shape: dials.shape(), is_mirrored: false, pipe_length, pipe_diameter, racking }
+  shelter = work_out(design) else panic("the usual forms can make any shape")
+  for rack in shelter.layout.racks {
+    corners = [rack.left, rack.right].map(x => Point { x: F64(x), y: F64(rack.top) })
+    to_middle = corners.map(corner => shelter.hoop.distance_to(corner)).min() else 0.0
+    to_wall = to_middle - F64(pipe_diameter) / 2.0
+    expect to_wall >= F64(racking.margin) - 0.002
+    expect -0.002 <= to_wall - F64(shelter.layout.space.clearance_of(rack)) < 1.5
+
+    (rises, falls) = shelter.hoop.part_above(F64(rack.top)) else panic("it's above the peak")
+    expect shelter.hoop.pose_at(rises).at.x < F64(rack.left)
+    expect F64(rack.right) < shelter.hoop.pose_at(falls).at.x
+  }
+}
+
+test "the first design has racks in it, and a cover" {
+  shelter = work_out(Design {}) else panic("there's no plan")
+  expect shelter.layout.racks.size >= 3 and shelter.cover is not none
+}
