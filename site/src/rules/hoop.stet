@@ -11,6 +11,7 @@ pub fn Stretch.pose_after(self, distance: F64) -> Pose {
   @start.advance(distance, @piece.form.map(radius => F64(radius)))
 }
 
+pub fn Stretch.middle(self) -> Pose { @pose_after(F64(@piece.length()) / 2.0) }
 pub fn Stretch.end(self) -> Pose { @pose_after(F64(@piece.length())) }
 
 // How far the pipe turns, in radians.
@@ -103,11 +104,9 @@ pub fn Hoop.distance_to(self, point: Point) -> F64 {
 fn Stretch.distance_to(self, point: Point) -> F64 {
   along = if @piece.form is some(radius) {
     // This goes by the angle from the arc's middle, since the arc may be more than half a circle.
-    middle = F64(@piece.length()) / 2.0
-    pose = @pose_after(middle)
-    center = pose.inward(F64(radius))
-    (spoke, ray) = (pose.at - center, point - center)
-    middle + ray.cross(spoke).atan2(ray.dot(spoke)) * F64(radius)
+    center = @middle().inward(F64(radius))
+    (spoke, ray) = (@middle().at - center, point - center)
+    F64(@piece.length()) / 2.0 + ray.cross(spoke).atan2(ray.dot(spoke)) * F64(radius)
   } else {
     (point - @start.at).dot(direction(@start.heading))
   }

@@ -1,0 +1,42 @@
+// The picture of the shelter, seen from its end.
+import ../rules/shelter { Shelter }
+import ../workshop
+import ./camera { Camera, height, path_through, width }
+import ./labels { BendNumbers, Dimensions, RackLetters }
+import ./pipe { Film, Interior, Pipe }
+import ./racks { Racks }
+import ./rooftop { Backdrop, Deck }
+
+pub view Scene() {
+  live camera = Camera(workshop.design.pipe_length)
+
+  <svg
+    id="scene"
+    viewBox="0 0 {width} {height}"
+    role="group"
+    aria-label="The shelter, seen from its end"
+  >
+    <Backdrop/>
+    <Deck/>
+    if workshop.shelter is some(shelter) { <Built shelter={shelter} camera={@camera}/> }
+    <path
+      class="sketch"
+      transform={@camera.in_millimeters()}
+      d={path_through(workshop.sketch.poses.map(pose => pose.at))}
+    />
+  </svg>
+}
+
+view Built(shelter: Shelter, camera: Camera) {
+  <g transform={camera.in_millimeters()}>
+    <Interior hoop={shelter.hoop} layout={shelter.layout}/>
+    <Racks layout={shelter.layout}/>
+    if shelter.cover is some(cover) {
+      <Film hoop={shelter.hoop} cover={cover} camera={camera}/>
+    }
+    <Pipe hoop={shelter.hoop} forms={shelter.plan.forms} camera={camera}/>
+  </g>
+  <Dimensions hoop={shelter.hoop} camera={camera}/>
+  <RackLetters layout={shelter.layout} camera={camera}/>
+  <BendNumbers hoop={shelter.hoop} forms={shelter.plan.forms} camera={camera}/>
+}
