@@ -1,9 +1,11 @@
 // Greenhouse Hoop Bender. The rules are in rules/, and the design that they work on is in
 // workshop.stet.
+import ./figures { Figures }
 import ./scene/scene { Scene }
+import ./workshop
 
 view Page() {
-  <div class="page">
+  <div class="page" on.keydown.escape={workshop.drop_draft()}>
     <header class="masthead">
       <img src="/icon.svg" alt="" width="40" height="40"/>
       <hgroup>
@@ -12,7 +14,10 @@ view Page() {
       </hgroup>
     </header>
     <main>
-      <div class="bench"><Scene/></div>
+      <div class="bench">
+        <Scene/>
+        <Figures/>
+      </div>
     </main>
   </div>
 }

@@ -1,9 +1,12 @@
 // All that the grower chooses. This is what's saved, shared and undone.
 import json { Json }
 import ./cover { Covering }
+import ./geometry { Point }
 import ./layout { Diameter, Racking }
 import ./plan { PipeLength, Radius }
+import ./pulling { Pull, pulled }
 import ./shape { Preset, Shape }
+import ./sketch { Handle }
 
 pub const most_forms = 8
 
@@ -19,7 +22,7 @@ fn is_rising(radii: [Radius]) -> Bool {
 pub data Design is Json {
   shape: Shape = Preset.gothic.shape(),
   is_mirrored: Bool = true,
-  pipe_length: PipeLength = 7500,
+  pipe_length: PipeLength = 8000,
   pipe_diameter: Diameter = 32,
   forms: Forms = [300, 600, 1000, 1500, 2200],
   most_bends: BendLimit = 5,
@@ -34,6 +37,10 @@ pub fn Design.add_form(edit self, radius: Radius) {
 }
 
 pub fn Design.remove_form(edit self, radius: Radius) { @forms = @forms.filter(it => it != radius) }
+
+pub fn Design.shape_after(self, handle: Handle, to: Point) -> Shape {
+  pulled(@shape, @pipe_length, Pull { handle, to, is_mirrored: @is_mirrored })
+}
 
 // A lopsided shape turns the mirror off.
 pub fn Design.reshape(edit self, shape: Shape) {

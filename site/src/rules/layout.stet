@@ -47,6 +47,11 @@ fn Space.has_headroom(self, aisle: Aisle, headroom: Headroom) -> Bool {
   @outline.clears(spot_at_mm(middle, headroom), @gap_for(0))
 }
 
+// Whether there's this much headroom anywhere.
+pub fn Space.has_standing_room(self, headroom: Headroom) -> Bool {
+  @outline.room_at(headroom * per_mm, @gap_for(0)) is not none
+}
+
 // How far the nearer of a rack's top corners is from the pipe's wall, in whole millimeters.
 pub fn Space.clearance_of(self, rack: Rack) -> Int {
   gaps = [rack.left, rack.right].filter_map(x => @outline.gap_at(spot_at_mm(x, rack.top)))

@@ -2,6 +2,7 @@
 import ../rules/shelter { Shelter }
 import ../workshop
 import ./camera { Camera, height, path_through, width }
+import ./handles { Handles }
 import ./labels { BendNumbers, Dimensions, RackLetters }
 import ./pipe { Film, Interior, Pipe }
 import ./racks { Racks }
@@ -10,21 +11,23 @@ import ./rooftop { Backdrop, Deck }
 pub view Scene() {
   live camera = Camera(workshop.design.pipe_length)
 
-  <svg
-    id="scene"
-    viewBox="0 0 {width} {height}"
-    role="group"
-    aria-label="The shelter, seen from its end"
-  >
-    <Backdrop/>
-    <Deck/>
-    if workshop.shelter is some(shelter) { <Built shelter={shelter} camera={@camera}/> }
-    <path
-      class="sketch"
-      transform={@camera.in_millimeters()}
-      d={path_through(workshop.sketch.poses.map(pose => pose.at))}
-    />
-  </svg>
+  <Handles camera={@camera}>
+    <svg
+      id="scene"
+      viewBox="0 0 {width} {height}"
+      role="group"
+      aria-label="The shelter, seen from its end"
+    >
+      <Backdrop/>
+      <Deck/>
+      if workshop.shelter is some(shelter) { <Built shelter={shelter} camera={@camera}/> }
+      <path
+        class="sketch"
+        transform={@camera.in_millimeters()}
+        d={path_through(workshop.sketch.poses.map(pose => pose.at))}
+      />
+    </svg>
+  </Handles>
 }
 
 view Built(shelter: Shelter, camera: Camera) {

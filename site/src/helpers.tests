@@ -1,0 +1,48 @@
+// Steps and questions that the page tests share.
+import test_tabs { BrowserTab, css }
+
+pub const scene = "#scene"
+
+// The span and the height, as the picture gives them.
+pub fn size_shown(tab: BrowserTab) -> List<Text> { tab.texts(css(".dimension text")) }
+
+// The racks, the tiers, the bends and the cover width.
+pub fn figures(tab: BrowserTab) -> List<Text> { tab.texts(css(".figure .value")) }
+
+pub fn number_in(text: Str) -> F64 {
+  (number, _) = text.cut(' ')
+  number.replace(",", "").to_float() else panic("{text} doesn't begin with a number")
+}
+
+// The points of the dotted sketch, in millimeters.
+pub fn sketch_points(tab: BrowserTab) -> List<(F64, F64)> {
+  path = tab.attribute(css(".sketch"), "d") else panic("the sketch has no path")
+  numbers = path.words().list().filter_map(word => word.to_float())
+  numbers.chunks(2).map(pair => (pair[0], pair[1]))
+}
+
+pub fn sketch_length(tab: BrowserTab) -> F64 {
+  points = sketch_points(tab)
+  List
+    .filled_by(
+      points.size - 1,
+      i => (points[i + 1].0 - points[i].0).hypot(points[i + 1].1 - points[i].1),
+    )
+    .sum()
+}
+
+// Moves the pointer to a place given in millimeters, in the picture of a pipe of this length.
+pub fn point_to(tab: BrowserTab, x: F64, y: F64, pipe: F64 = 8000.0) {
+  tab.point_at(css(scene), 500.0 + x * 980.0 / pipe, 484.0 - y * 980.0 / pipe)
+}
+
+pub fn take_hold_of(tab: BrowserTab, handle: Str) {
+  tab.hover(handle)
+  tab.pointer_down()
+}
+
+pub fn pull(tab: BrowserTab, handle: Str, x: F64, y: F64) {
+  take_hold_of(tab, handle)
+  point_to(tab, x, y)
+  tab.pointer_up()
+}
