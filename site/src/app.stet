@@ -2,6 +2,7 @@
 // workshop.stet.
 import ./figures { Figures }
 import ./scene/scene { Scene }
+import ./sheet/sheet { Sheet }
 import ./workshop
 
 view Page() {
@@ -18,6 +19,7 @@ view Page() {
         <Scene/>
         <Figures/>
       </div>
+      if workshop.shelter is some(shelter) { <Sheet shelter={shelter} design={workshop.design}/> }
     </main>
   </div>
 }

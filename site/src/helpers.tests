@@ -46,3 +46,8 @@ pub fn pull(tab: BrowserTab, handle: Str, x: F64, y: F64) {
   point_to(tab, x, y)
   tab.pointer_up()
 }
+
+// The cells of each row of one of the sheet's tables. A blank cell is left out.
+pub fn table_rows(tab: BrowserTab, table: Str) -> List<List<Text>> {
+  tab.texts(css("#{table} tbody tr")).map(row => row.words().list().map(word => Text(word)))
+}

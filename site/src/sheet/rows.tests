@@ -1,0 +1,38 @@
+import ../rules/hoop { Hoop }
+import ../rules/layout { Racking, Space }
+import ../rules/packing { pack }
+import ../rules/samples { tunnel }
+
+fn tunnel_shelter() -> Shelter {
+  hoop = Hoop(tunnel())
+  space = Space { outline: hoop.outline(), diameter: 40 }
+  layout = pack(space, Racking { rack_width: 500, aisle_width: 500 })
+  Shelter { plan: tunnel(), hoop, layout, cover: none }
+}
+
+test "a bend's row has its marks, its form, its turn and its chord" {
+  expect piece_rows(tunnel_shelter()) == [
+    PieceRow { name: "Straight", bend: 0, color: 0, from: 0, to: 1000, length: 1000 },
+    PieceRow {
+      name: "Bend 1",
+      bend: 1,
+      color: 1,
+      from: 1000,
+      to: 6325,
+      length: 5325,
+      form: 1695,
+      turn: "180.0°",
+      chord: 3390,
+    },
+    PieceRow { name: "Straight", bend: 0, color: 0, from: 6325, to: 7325, length: 1000 },
+  ]
+}
+
+test "racks and aisles are listed in order, from the left foot" {
+  // The pipe's wall is 1,675 from (0, 1000). The corners are 1,566.05 and 1,346.3 from there.
+  expect deck_rows(tunnel_shelter())[..3] == [
+    DeckRow { name: "Rack A", from: 195, to: 695, tiers: 3, height: 1450, clearance: 108 },
+    DeckRow { name: "Aisle", from: 695, to: 1195 },
+    DeckRow { name: "Rack B", from: 1195, to: 1695, tiers: 5, height: 2250, clearance: 328 },
+  ]
+}

@@ -1,0 +1,17 @@
+.sheet { display: grid; grid-template-columns: minmax(0, 1fr); gap: 1rem; margin-block-start: 2rem; }
+h2, h3, p { margin: 0; }
+h3 { font-size: 1rem; }
+hgroup p { margin-block-start: 0.25rem; color: var(--muted-foreground); }
+
+.tables { display: grid; grid-template-columns: minmax(0, 7fr) minmax(0, 6fr); gap: 1.5rem 2rem; }
+#pieces, #deck, #cover { display: grid; grid-template-columns: minmax(0, 1fr); align-content: start; gap: 0.5rem; }
+#cover { margin-block-start: 1.5rem; }
+.total { font-weight: 600; }
+
+.piece-name { display: inline-flex; align-items: center; gap: 0.5em; color: var(--muted-foreground); }
+.piece-name::before { content: ""; width: 0.9em; border-block-start: 0.4em solid var(--form); }
+.is-bend { color: var(--foreground); font-weight: 600; }
+
+@media screen and (max-width: 62rem) {
+  .tables { grid-template-columns: minmax(0, 1fr); }
+}

@@ -1,0 +1,101 @@
+// The bending sheet, which is what the grower prints and takes to the bench.
+import extra/data_table { Query, column }
+import ../rules/design { Design }
+import ../rules/shelter { Shelter }
+import ../words { millimeters }
+import ./rows { DeckRow, PieceRow, deck_rows, piece_rows }
+import ./strip { Strip }
+
+// A table shows one page of rows, so that has to hold the most that the longest pipe can have.
+const every_row = Query { page_size: 100 }
+
+pub view Sheet(shelter: Shelter, design: Design) {
+  live pieces = piece_rows(shelter)
+
+  <section class="sheet" aria-labelledby="sheet-title">
+    <hgroup>
+      <h2 id="sheet-title">"Where to bend"</h2>
+      <p>
+        "Make every mark from the same end, while the pipe is straight. Then bend each part on its form, keeping the whole hoop flat. All lengths are in millimeters."
+      </p>
+    </hgroup>
+    <Strip rows={@pieces} pipe_length={shelter.plan.pipe_length}/>
+    <div class="tables">
+      <div id="pieces">
+        <h3>"Pipe marks"</h3>
+        <Pieces rows={@pieces}/>
+        <p class="total">
+          "The {@pieces.size.with_noun("piece adds", "pieces add")} up to {millimeters(@pieces.sum(row => row.length))} of {design.pipe_diameter} mm pipe."
+        </p>
+        <p class="muted">
+          "To check a bend, hold a tape straight between its marks: that's its chord. The finished feet are {millimeters(shelter.hoop.span.round().to_int_clamped())} apart."
+        </p>
+      </div>
+      <div>
+        <div id="deck">
+          <h3>"Racks and aisles, from the left foot"</h3>
+          <DeckPlan rows={deck_rows(shelter)}/>
+          <p class="muted">
+            "Clearance is from a rack's nearer top corner to the pipe's wall. Your margin is {millimeters(design.racking.margin)}."
+          </p>
+        </div>
+        <div id="cover">
+          <h3>"Cover"</h3>
+          <Cutting shelter={shelter} hem={design.covering.hem}/>
+        </div>
+      </div>
+    </div>
+  </section>
+}
+
+fn plain_columns(labels: [(Str, Str)]) -> List<data_table.Column> {
+  List.filled_by(
+    labels.size,
+    i => column(labels[i].0, labels[i].1, sortable: false, numeric: i > 0),
+  )
+}
+
+view Pieces(rows: List<PieceRow>) {
+  live columns = plain_columns([
+    ("name", "Piece"), ("from", "From"), ("to", "To"), ("length", "Length"),
+    ("form", "Form radius"), ("turn", "Turn"), ("chord", "Chord"),
+  ])
+  live table = data_table.table(rows, row => "{row.from}", @columns, every_row)
+
+  <data_table.Table table={@table} label="Pipe marks" cards={false} class="pin-first">
+    view cell(row, field) {
+      if field == "name" {
+        <span class="piece-name form-{row.color}" class.is-bend={row.bend > 0}>{row.name}</span>
+      } else {
+        "{@table.cell_text(row, field)}"
+      }
+    }
+  </data_table.Table>
+}
+
+view DeckPlan(rows: List<DeckRow>) {
+  live columns = plain_columns([
+    ("name", "Place"), ("from", "From"), ("to", "To"), ("tiers", "Tiers"), ("height", "Height"),
+    ("clearance", "Clearance"),
+  ])
+  live table = data_table.table(rows, row => "{row.from}", @columns, every_row)
+
+  <data_table.Table
+    table={@table}
+    label="Racks and aisles"
+    empty="No rack fits under this hoop."
+    cards={false}
+    class="pin-first"
+  />
+}
+
+view Cutting(shelter: Shelter, hem: Int) {
+  if shelter.cover is some(cover) {
+    <p>
+      "Cut the film " <strong>{millimeters(cover.width)}</strong>
+      " wide, and clip it on at the {cover.from} and {cover.to} marks. That goes over the outside of the hoop, with a hem of {millimeters(hem)} at each edge."
+    </p>
+  } else {
+    <p>"The open sides are as high as the hoop, so there's nothing to cover."</p>
+  }
+}

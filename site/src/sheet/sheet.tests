@@ -1,0 +1,92 @@
+import test_tabs { BrowserTab, css, open_tab }
+import ../helpers { figures, number_in, pull, size_shown, table_rows }
+
+with test_tabs
+
+// A line of the table of marks, as it's printed. A straight's radius is 0.
+data Printed { from: F64, to: F64, length: F64, radius: F64 }
+
+fn printed_pieces(tab: BrowserTab) -> List<Printed> {
+  table_rows(tab, "pieces").map(cells => {
+    is_bend = cells[0] == "Bend"
+    numbers = cells[if is_bend { 2 } else { 1 }..].filter_map(cell => cell.to_float())
+    Printed {
+      from: numbers[0],
+      to: numbers[1],
+      length: numbers[2],
+      radius: if is_bend { numbers[3] } else { 0.0 },
+    }
+  })
+}
+
+// Follows the printed marks a millimeter at a time, as a grower would, and stands the result up.
+fn bent_by_hand(pieces: [Printed]) -> List<(F64, F64)> {
+  var points: List<(F64, F64)> = [(0.0, 0.0)], x = 0.0, y = 0.0, heading = 0.0
+  for piece in pieces {
+    half_turn = if piece.radius > 0.0 { 0.5 / piece.radius } else { 0.0 }
+    for _ in 0..piece.length.to_int_clamped() {
+      x += (heading - half_turn).cos()
+      y += (heading - half_turn).sin()
+      heading -= 2.0 * half_turn
+      points.push((x, y))
+    }
+  }
+
+  (across, up) = (x / x.hypot(y), y / x.hypot(y))
+  points.map(((px, py)) => (px * across + py * up, py * across - px * up))
+}
+
+fn expect_a_true_sheet(tab: BrowserTab) {
+  pieces = printed_pieces(tab)
+  expect pieces.sum(piece => piece.length) == 8000.0
+  expect pieces.all(piece => piece.to - piece.from == piece.length)
+  expect pieces.all(piece => [0.0, 300.0, 600.0, 1000.0, 1500.0, 2200.0].has(piece.radius))
+  expect tab.texts(css(".strip .mark")).map(mark => number_in(mark))
+    == [0.0] + pieces.map(piece => piece.to)
+  expect tab.texts(css(".total")) == ["The {pieces.size} pieces add up to 8,000 mm of 32 mm pipe."]
+  expect figures(tab)[2] == "{pieces.count(piece => piece.radius > 0.0)}"
+
+  points = bent_by_hand(pieces)
+  peak = points.map(point => point.1).max() else 0.0
+  expect size_shown(tab)
+    == ["{(points[8000].0 / 1000.0).to_fixed(2)} m wide", "{(peak / 1000.0).to_fixed(2)} m high"]
+  expect tab.has_text(
+    css("#pieces"),
+    "feet are {points[8000].0.round().to_int_clamped().with_commas()} mm apart",
+  )
+  expect_true_racks(tab, points)
+  expect_a_true_cover(tab, points, pieces)
+}
+
+fn expect_true_racks(tab: BrowserTab, points: [(F64, F64)]) {
+  racks = table_rows(tab, "deck")
+    .filter(cells => cells[0] == "Rack")
+    .map(cells => cells[2..].map(cell => number_in(cell)))
+  expect racks.size > 0 and racks.size == tab.count(css(".rack"))
+  expect figures(tab)[..2] == ["{racks.size}", "{tab.count(css(".tier"))}"]
+  expect racks.sum(rack => rack[2]) == F64(tab.count(css(".tier")))
+  for rack in racks {
+    [from, to, tiers, top, clearance] = rack else panic("a rack has five numbers")
+    nearest =
+      points.map(((x, y)) => min((x - from).hypot(y - top), (x - to).hypot(y - top))).min() else 0.0
+    expect to - from == 600.0 and top == 250.0 + 400.0 * tiers
+    expect clearance >= 100.0 and (nearest - 16.0).is_near(clearance + 0.5, 1.25)
+  }
+}
+
+fn expect_a_true_cover(tab: BrowserTab, points: [(F64, F64)], pieces: [Printed]) {
+  from = F64(points.find_where(point => point.1 >= 600.0) else 0)
+  to = F64(points.find_last_where(point => point.1 >= 600.0) else 0)
+  turn = pieces
+    .filter(it => it.radius > 0.0)
+    .sum(it => max(0.0, min(it.to, to) - max(it.from, from)) / it.radius)
+  expect number_in(figures(tab)[3]).is_near(to - from + 16.0 * turn + 300.0 + 1.5, 1.5)
+  expect tab.texts(css("#cover strong")) == [figures(tab)[3]]
+}
+
+test "a pipe that's bent as the sheet says has the size, the racks and the cover that the page shows" {
+  tab = open_tab("/")
+  expect_a_true_sheet(tab)
+  pull(tab, "Right shoulder", 2100.0, 1700.0)
+  expect_a_true_sheet(tab)
+}
