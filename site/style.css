@@ -22,3 +22,14 @@
 .masthead p { margin: 0; color: var(--muted-foreground); }
 
 .bench { overflow: hidden; border: 1px solid var(--border); border-radius: var(--radius); background: var(--card); }
+
+.workspace { display: grid; grid-template-columns: minmax(0, 1fr) 20rem; align-items: start; gap: 1.25rem; }
+.toolbar { display: flex; flex-wrap: wrap; justify-content: space-between; gap: 0.5rem; padding: 0.5rem; }
+
+@media screen and (max-width: 62rem) {
+  .workspace { grid-template-columns: minmax(0, 1fr); }
+}
+
+@media screen and (max-width: 40rem) {
+  .page { padding-inline: 0.625rem; }
+}

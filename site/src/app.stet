@@ -1,7 +1,9 @@
 // Greenhouse Hoop Bender. The rules are in rules/, and the design that they work on is in
 // workshop.stet.
 import ./figures { Figures }
+import ./presets { Presets }
 import ./scene/scene { Scene }
+import ./settings/settings { Settings }
 import ./sheet/sheet { Sheet }
 import ./workshop
 
@@ -15,9 +17,13 @@ view Page() {
       </hgroup>
     </header>
     <main>
-      <div class="bench">
-        <Scene/>
-        <Figures/>
+      <div class="workspace">
+        <div class="bench">
+          <div class="toolbar"><Presets/></div>
+          <Scene/>
+          <Figures/>
+        </div>
+        <Settings/>
       </div>
       if workshop.shelter is some(shelter) { <Sheet shelter={shelter} design={workshop.design}/> }
     </main>

@@ -51,3 +51,8 @@ pub fn pull(tab: BrowserTab, handle: Str, x: F64, y: F64) {
 pub fn table_rows(tab: BrowserTab, table: Str) -> List<List<Text>> {
   tab.texts(css("#{table} tbody tr")).map(row => row.words().list().map(word => Text(word)))
 }
+
+pub fn enter(tab: BrowserTab, field: Str, text: Str) {
+  tab.type(field, text)
+  tab.press("enter")
+}

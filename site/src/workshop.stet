@@ -24,6 +24,12 @@ pub fn change(make_change: fn(edit Design)) {
   @kept = changed
 }
 
+pub fn preview(make_change: fn(edit Design)) {
+  var changed = copy @design
+  make_change(edit changed)
+  @draft = changed
+}
+
 pub fn keep_draft() {
   change(_ => {})
 }
@@ -45,7 +51,8 @@ pub fn drag_to(target: Point) {
   @draft = Design { ..@kept, shape: @kept.shape_after(handle, target) }
 }
 
-pub fn nudge(handle: Handle, step: Point) {
-  shape = @design.shape_after(handle, @sketch.place_of(handle) + step)
-  change(design => design.reshape(shape))
+pub fn move(handle: Handle, to: Point) {
+  change(design => design.reshape(design.shape_after(handle, to)))
 }
+
+pub fn nudge(handle: Handle, step: Point) { move(handle, @sketch.place_of(handle) + step) }

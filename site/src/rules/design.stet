@@ -48,6 +48,11 @@ pub fn Design.reshape(edit self, shape: Shape) {
   @shape = shape
 }
 
+pub fn Design.start_from(edit self, preset: Preset) {
+  @reshape(preset.shape())
+  @is_mirrored = @shape.is_symmetric()
+}
+
 pub fn Design.set_mirrored(edit self, is_mirrored: Bool) {
   if is_mirrored { @shape = @shape.mirrored() }
   @is_mirrored = is_mirrored

@@ -1,0 +1,92 @@
+import test_tabs { css, open_tab }
+import ../helpers {
+  enter, figures, number_in, pull, size_shown, sketch_length, sketch_points, table_rows,
+}
+
+with test_tabs
+
+test "another pipe keeps the shape, and the marks add up to its length" {
+  tab = open_tab("/")
+  width = number_in(tab.value("Width"))
+  enter(tab, "Pipe length", "6000")
+  expect number_in(tab.value("Width")).is_near(width * 0.75, 1.0)
+  expect sketch_length(tab).is_near(6000.0, 1.0)
+  expect tab.has_text(css(".total"), "up to 6,000 mm")
+    and tab.texts(css(".strip .mark")).last() == "6000"
+}
+
+test "a length that makes no sense is turned down, with the reason" {
+  tab = open_tab("/")
+  tab.type("Pipe length", each("80", "", "8.5", "long"))
+  tab.click(css("h1"))
+  expect tab.value("Pipe length") == "8000" and tab.has_text(css(".total"), "up to 8,000 mm")
+}
+
+test "only the forms that are listed are used, and with none there's no sheet" {
+  tab = open_tab("/")
+  for radius in [300, 600, 1000, 1500, 2200] { tab.click("Remove the {radius} mm form") }
+  expect tab.is_visible("There's nothing to bend the pipe on. Add one of the farm's bending forms.")
+  expect tab.count(css(".sheet")) == 0 and tab.count(css(".rack")) == 0
+
+  enter(tab, "New form's radius", "12000")
+  expect tab.has_text(css(".figures"), "These forms are too wide")
+
+  enter(tab, "New form's radius", "750")
+  bends = table_rows(tab, "pieces").filter(cells => cells[0] == "Bend")
+  expect bends.size > 0 and bends.all(cells => cells[5] == "750")
+  expect tab.texts(css(".forms li")) == ["750", "12000"]
+}
+
+test "a form can't be listed twice, or be too tight, or be a ninth" {
+  tab = open_tab("/")
+  enter(tab, "New form's radius", "600")
+  expect tab.is_disabled("Listed")
+  enter(tab, "New form's radius", "20")
+  expect tab.count(css(".forms li")) == 5
+  for radius in ["700", "800", "900"] { enter(tab, "New form's radius", radius) }
+  expect tab.is_visible("That's all 8 forms. Remove one to add another.")
+}
+
+test "with too few bends, the page warns that the pipe strays from the sketch" {
+  tab = open_tab("/")
+  expect not tab.has_text(css(".figures"), "can't follow")
+  tab.type("Most bends", "1")
+  expect figures(tab)[2] == "1" and tab.has_text(css(".figures"), "can't follow")
+}
+
+test "a width or a height can be typed, and one that's out of reach stops at the nearest" {
+  tab = open_tab("/")
+  tab.click("Round")
+
+  // Half a circle that's 8,000 long has a radius of 2,546.
+  expect size_shown(tab)[0] == "5.09 m wide" and number_in(tab.value("Height")).is_near(2546.0, 1.0)
+  enter(tab, "Width", "4200")
+  expect size_shown(tab)[0] == "4.20 m wide"
+  enter(tab, "Height", "2400")
+  expect sketch_points(tab)[48].1 == 2400.0
+  enter(tab, "Width", "99999")
+  expect number_in(tab.value("Width")) < 8000.0 and sketch_length(tab).is_near(8000.0, 1.0)
+}
+
+test "the peak leans only while the sides may differ, and the switch evens them out again" {
+  tab = open_tab("/")
+  pull(tab, "Peak", 600.0, 2900.0)
+  expect sketch_points(tab)[48].0 == 0.0
+  tab.click("Keep both sides the same")
+  pull(tab, "Peak", 600.0, 2900.0)
+  expect sketch_points(tab)[48].0.is_near(600.0, 10.0)
+  tab.click("Keep both sides the same")
+  expect sketch_points(tab)[48].0 == 0.0
+  tab.click("Windward")
+  expect not tab.is_checked("Keep both sides the same")
+}
+
+test "sharp corners are bent on tighter forms" {
+  tab = open_tab("/")
+  tab.click("Round")
+  expect table_rows(tab, "pieces").all(cells => cells[0] != "Bend" or cells[5] == "2200")
+  tab.type("Round shoulders", "0")
+  tab.type("Round peak", "0")
+  expect table_rows(tab, "pieces").any(cells => cells[0] == "Bend" and cells[5] == "300")
+  expect tab.texts(css(".slider .muted"))[1..] == ["0%", "0%"]
+}

@@ -1,0 +1,9 @@
+// The panel of settings beside the picture.
+import ./hoop_settings { PipeSettings, ShapeSettings }
+
+pub view Settings() {
+  <aside class="settings" aria-label="Settings">
+    <PipeSettings/>
+    <ShapeSettings/>
+  </aside>
+}
