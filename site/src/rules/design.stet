@@ -2,7 +2,7 @@
 import json { Json }
 import ./cover { Covering }
 import ./geometry { Point }
-import ./layout { Diameter, Racking }
+import ./layout { Diameter, Racking, Tiers }
 import ./plan { PipeLength, Radius }
 import ./pulling { Pull, pulled }
 import ./shape { Preset, Shape }
@@ -37,6 +37,10 @@ pub fn Design.add_form(edit self, radius: Radius) {
 }
 
 pub fn Design.remove_form(edit self, radius: Radius) { @forms = @forms.filter(it => it != radius) }
+
+pub fn Design.set_tiers(edit self, fewest: Tiers, most: Tiers) {
+  @racking = Racking { ..@racking, fewest_tiers: fewest, most_tiers: most }
+}
 
 pub fn Design.shape_after(self, handle: Handle, to: Point) -> Shape {
   pulled(@shape, @pipe_length, Pull { handle, to, is_mirrored: @is_mirrored })

@@ -12,5 +12,5 @@
 .face { fill: #c98f68; }
 .shirt { fill: #e07a4f; }
 .overalls { fill: #41658a; }
-.boots { fill: #2f4440; }
+.boots { fill: light-dark(#2f4440, #6f8a84); }
 .hat { fill: #dfb95c; }

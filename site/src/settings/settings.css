@@ -12,3 +12,4 @@
 .settings :global(.whole-row) { grid-column: 1 / -1; column-gap: 0.5rem; }
 .settings :global(.slider) { grid-column: 1 / -1; gap: 0; }
 .settings :global(.slider > span) { display: flex; justify-content: space-between; }
+.settings :global([role="tabpanel"]) { padding-block-start: 1rem; }

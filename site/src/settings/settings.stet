@@ -1,9 +1,37 @@
 // The panel of settings beside the picture.
+import widgets/tabs
+import ./growing_settings { CoverSettings, RackSettings }
 import ./hoop_settings { PipeSettings, ShapeSettings }
 
+table Topic | label: Str {
+  hoop      | "Hoop"
+  growing   | "Racks and cover"
+}
+
 pub view Settings() {
+  var topic = Topic.hoop
+
   <aside class="settings" aria-label="Settings">
-    <PipeSettings/>
-    <ShapeSettings/>
+    <tabs.Tabs
+      id="topics"
+      aria-label="Settings"
+      items={Topic.all}
+      selected={@topic}
+      on.select={@topic = value}
+    >
+      view label(tab) { {tab.label} }
+    </tabs.Tabs>
+    <tabs.Panel id="topics">
+      match @topic {
+        :hoop => {
+          <PipeSettings/>
+          <ShapeSettings/>
+        }
+        :growing => {
+          <RackSettings/>
+          <CoverSettings/>
+        }
+      }
+    </tabs.Panel>
   </aside>
 }
