@@ -18,6 +18,8 @@
 .page { max-width: 84rem; margin-inline: auto; padding: 0.75rem 1.25rem 3rem; }
 
 .masthead { display: flex; flex-wrap: wrap; align-items: center; gap: 0.5rem 0.75rem; margin-block-end: 0.75rem; }
+.masthead hgroup { flex: 1 1 16rem; }
+.masthead .actions { display: flex; gap: 0.25rem; margin-inline-start: auto; }
 .masthead h1 { margin: 0; font-size: 1.25rem; line-height: 1.2; }
 .masthead p { margin: 0; color: var(--muted-foreground); }
 

@@ -1,27 +1,35 @@
 // The design that's being worked on, and all that follows from it.
+import storage
+import extra/undo { History }
 import ./rules/design { Design }
 import ./rules/geometry { Point }
 import ./rules/shelter { work_out }
 import ./rules/sketch { Handle, Sketch }
 
-var kept = Design {}
+live saved = storage.slot("design", Design {}, on.outside_change: forget_history())
+var history = History<Design>.new()
 
 // A gesture shows its effect as a draft, which is kept or dropped when the gesture ends.
 var draft: Design? = none
 
-pub live design = @draft else @kept
-pub live sketch = Sketch(@design.shape, @design.pipe_length)
-pub live shelter = work_out(@design)
-
 // The handle that's being dragged.
 pub var held: Handle? = none
 
-// Any change ends a drag that's under way, and keeps what that has done so far.
+pub live design = @draft else @saved.value
+pub live sketch = Sketch(@design.shape, @design.pipe_length)
+pub live shelter = work_out(@design)
+
+pub live can_undo = @history.can_undo()
+pub live can_redo = @history.can_redo()
+
+// Makes a change as one step for Undo. That ends any gesture, and keeps what it has done so far.
 pub fn change(make_change: fn(edit Design)) {
   var changed = copy @design
   make_change(edit changed)
   drop_draft()
-  @kept = changed
+  if changed == @saved.value { return }
+  @history.record(@saved.value)
+  @saved.set(changed)
 }
 
 pub fn preview(make_change: fn(edit Design)) {
@@ -44,11 +52,11 @@ pub fn grab(handle: Handle) {
   @held = handle
 }
 
-// Each move starts again from the kept design, so that pulling too far and coming back does no
+// Each move starts again from the saved design, so that pulling too far and coming back does no
 // harm.
 pub fn drag_to(target: Point) {
   handle = @held else return
-  @draft = Design { ..@kept, shape: @kept.shape_after(handle, target) }
+  @draft = Design { ..@saved.value, shape: @saved.value.shape_after(handle, target) }
 }
 
 pub fn move(handle: Handle, to: Point) {
@@ -56,3 +64,22 @@ pub fn move(handle: Handle, to: Point) {
 }
 
 pub fn nudge(handle: Handle, step: Point) { move(handle, @sketch.place_of(handle) + step) }
+
+// In the middle of a gesture, it's the gesture that's undone.
+pub fn undo() {
+  keep_draft()
+  var current = copy @saved.value
+  if @history.undo(edit current) { @saved.set(current) }
+}
+
+pub fn redo() {
+  keep_draft()
+  var current = copy @saved.value
+  if @history.redo(edit current) { @saved.set(current) }
+}
+
+// Otherwise Undo here would wipe out what was just done in another tab.
+fn forget_history() {
+  drop_draft()
+  @history.clear()
+}
