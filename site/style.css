@@ -27,6 +27,7 @@
 
 .workspace { display: grid; grid-template-columns: minmax(0, 1fr) 20rem; align-items: start; gap: 1.25rem; }
 .toolbar { display: flex; flex-wrap: wrap; justify-content: space-between; gap: 0.5rem; padding: 0.5rem; }
+.tools { display: flex; gap: 0.25rem; }
 
 @media screen and (max-width: 62rem) {
   .workspace { grid-template-columns: minmax(0, 1fr); }

@@ -5,6 +5,7 @@ import widgets/shortcuts { Command }
 import widgets/toasts
 import widgets/tooltips
 import ./figures { Figures }
+import ./improve { ImproveButton }
 import ./presets { Presets }
 import ./scene/scene { Scene }
 import ./settings/settings { Settings }
@@ -37,7 +38,10 @@ view Page() {
     <main>
       <div class="workspace">
         <div class="bench">
-          <div class="toolbar"><Presets/></div>
+          <div class="toolbar">
+            <Presets/>
+            <div class="tools"><ImproveButton/></div>
+          </div>
           <Scene/>
           <Figures/>
         </div>

@@ -12,13 +12,15 @@ var history = History<Design>.new()
 // A gesture shows its effect as a draft, which is kept or dropped when the gesture ends.
 var draft: Design? = none
 
-// The handle that's being dragged.
-pub var held: Handle? = none
+// What's making the draft. A search ends as a drag does, so it can be stopped in the same ways.
+pub type Gesture = dragging(Handle) | sliding | searching
+pub var gesture: Gesture? = none
 
 pub live design = @draft else @saved.value
 pub live sketch = Sketch(@design.shape, @design.pipe_length)
 pub live shelter = work_out(@design)
 
+pub live is_dragging = @gesture is some(:dragging(_))
 pub live can_undo = @history.can_undo()
 pub live can_redo = @history.can_redo()
 
@@ -32,11 +34,15 @@ pub fn change(make_change: fn(edit Design)) {
   @saved.set(changed)
 }
 
+// Shows where a slider has got to, before it's let go.
 pub fn preview(make_change: fn(edit Design)) {
+  if @gesture != Gesture.sliding { begin(:sliding) }
   var changed = copy @design
   make_change(edit changed)
-  @draft = changed
+  show_draft(changed)
 }
+
+pub fn show_draft(design: Design) { @draft = design }
 
 pub fn keep_draft() {
   change(_ => {})
@@ -44,18 +50,18 @@ pub fn keep_draft() {
 
 pub fn drop_draft() {
   @draft = none
-  @held = none
+  @gesture = none
 }
 
-pub fn grab(handle: Handle) {
+pub fn begin(gesture: Gesture) {
   keep_draft()
-  @held = handle
+  @gesture = gesture
 }
 
 // Each move starts again from the saved design, so that pulling too far and coming back does no
 // harm.
 pub fn drag_to(target: Point) {
-  handle = @held else return
+  some(:dragging(handle)) = @gesture else return
   @draft = Design { ..@saved.value, shape: @saved.value.shape_after(handle, target) }
 }
 

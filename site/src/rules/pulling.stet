@@ -22,7 +22,7 @@ fn first_rise_where(is_enough: fn(Rise) -> Bool) -> Rise {
 }
 
 // The hoop sinks as its feet spread.
-fn with_span(shape: Shape, pipe: PipeLength, span: F64) -> Shape {
+pub fn with_span(shape: Shape, pipe: PipeLength, span: F64) -> Shape {
   Shape {
     ..shape,
     rise: first_rise_where(rise => Sketch(Shape { ..shape, rise }, pipe).span <= span),

@@ -2,7 +2,7 @@
 // stay the size of a finger on a phone, and a finger anywhere else still scrolls the page.
 import ../rules/geometry { Point }
 import ../rules/sketch { Handle }
-import ../workshop
+import ../workshop { Gesture }
 import ./camera { Camera, height, width }
 
 // Which pointer has the handle, and how many pixels from its middle it took hold.
@@ -12,15 +12,13 @@ pub view Handles(camera: Camera, children: view()) {
   var grip: Grip? = none
 
   fn take_hold(handle: Handle, event: PointerEvent) {
-    if event.button != 0 or workshop.held is not none { return }
+    if event.button != 0 or workshop.is_dragging { return }
     offset = Point { x: event.x - event.width / 2.0, y: event.y - event.height / 2.0 }
     @grip = Grip { pointer: event.id, offset }
-    workshop.grab(handle)
+    workshop.begin(:dragging(handle))
   }
 
-  fn has_hold(event: PointerEvent) -> Bool {
-    workshop.held is not none and @grip?.pointer == event.id
-  }
+  fn has_hold(event: PointerEvent) -> Bool { workshop.is_dragging and @grip?.pointer == event.id }
 
   fn follow(event: PointerEvent) {
     if not has_hold(event) { return }
@@ -39,7 +37,7 @@ pub view Handles(camera: Camera, children: view()) {
       at = camera.to_picture(workshop.sketch.place_of(handle))
       <button
         class="handle plain"
-        class.held={workshop.held == handle}
+        class.held={workshop.gesture == Gesture.dragging(handle)}
         style.left="{100.0 * at.x / width}%"
         style.top="{100.0 * at.y / height}%"
         aria-label={handle.label}

@@ -1,0 +1,41 @@
+import test_tabs { css, open_tab, wait }
+import ./helpers { enter, figures, number_in, sketch_points }
+
+with test_tabs
+
+test "the search finds more tiers at the same width, as one step for Undo" {
+  set_time_limit(120s)
+  tab = open_tab("/")
+  (before, width) = (sketch_points(tab), tab.value("Width"))
+  tab.double_click("Fit more lettuce")
+  wait(2s)
+  tiers = figures(tab)[1]
+  expect number_in(tiers) > 14.0 and tab.value("Width") == width
+  expect tab.is_visible("Found room for {tiers} tiers at this width, up from 14.")
+
+  tab.click("Fit more lettuce")
+  wait(2s)
+  expect tab.is_visible("None of 192 other shapes holds more at this width.")
+  tab.click("Undo")
+  expect sketch_points(tab) == before and tab.is_disabled("Undo")
+}
+
+test "Escape calls off a search" {
+  tab = open_tab("/")
+  before = sketch_points(tab)
+  tab.click("Fit more lettuce")
+  wait(400ms)
+  expect sketch_points(tab) != before
+  tab.press("escape")
+  wait(2s)
+  expect sketch_points(tab) == before and tab.is_disabled("Undo")
+}
+
+test "a change in the middle of a search stops it, and isn't lost" {
+  tab = open_tab("/")
+  tab.click("Fit more lettuce")
+  wait(100ms)
+  enter(tab, "Pipe length", "9000")
+  wait(2s)
+  expect tab.has_text(css(".total"), "up to 9,000 mm") and tab.count(css(".toast")) == 0
+}

@@ -1,0 +1,50 @@
+// The shapes to try when looking for more growing room, without moving the feet.
+import ./design { Design }
+import ./pulling { with_span }
+import ./shape { Roundness, Shape, shoulder_near }
+import ./shelter { work_out }
+import ./sketch { Sketch }
+
+// How far, in millimeters, the bent hoop's span may be from the one that was asked for.
+const span_tolerance = 15.0
+
+// The rounder ones come first, so that a sharper hoop is only chosen if it holds more.
+const corner_styles: List<(Roundness, Roundness)> = [(100, 100), (100, 10), (30, 10)]
+
+pub fn shapes_to_try() -> List<Shape> {
+  var shapes = List<Shape>()
+  for (shoulder_roundness, peak_roundness) in corner_styles {
+    for out in 65..=100 by 5 {
+      for up in 45..=87 by 6 {
+        shoulder = shoulder_near(F64(out) / 100.0, F64(up) / 100.0)
+        shapes.push(Shape {
+          rise: 0.5,
+          left: shoulder,
+          right: shoulder,
+          shoulder_roundness,
+          peak_roundness,
+        })
+      }
+    }
+  }
+
+  shapes
+}
+
+// The best design so far, with how many tiers it holds.
+pub type Search { pub readonly best: Design, pub readonly tiers: Int, span: F64 }
+
+pub fn Search.new(design: Design) -> Search {
+  tiers = work_out(design)?.layout.tier_count() else 0
+  Search { best: design, tiers, span: Sketch(design.shape, design.pipe_length).span }
+}
+
+// Takes the shape, at the same span, if it holds more tiers than the best so far.
+pub fn Search.consider(edit self, shape: Shape) {
+  design = Design { ..@best, shape: with_span(shape, @best.pipe_length, @span) }
+  shelter = work_out(design) else return
+  if shelter.layout.tier_count() > @tiers and shelter.hoop.span.is_near(@span, span_tolerance) {
+    @best = design
+    @tiers = shelter.layout.tier_count()
+  }
+}

@@ -1,0 +1,22 @@
+import ./layout { Racking }
+
+fn searched(design: Design) -> Search {
+  var search = Search(design)
+  for shape in shapes_to_try() { search.consider(shape) }
+  search
+}
+
+test "a search finds more tiers at the same span, and changes nothing but the shape" {
+  before = work_out(Design {}) else panic("there's no plan")
+  search = searched(Design {})
+  after = work_out(search.best) else panic("there's no plan")
+  expect after.layout.tier_count() == search.tiers and search.tiers > before.layout.tier_count()
+  expect after.hoop.span.is_near(before.hoop.span, 25.0)
+  expect search.best == Design { shape: search.best.shape }
+}
+
+test "a design that can't be bettered is left alone" {
+  design =
+    each(Design { forms: [] }, Design { racking: Racking { fewest_tiers: 8, most_tiers: 8 } })
+  expect searched(design).best == design
+}
