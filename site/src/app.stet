@@ -7,6 +7,7 @@ import widgets/tooltips
 import ./figures { Figures }
 import ./improve { ImproveButton }
 import ./presets { Presets }
+import ./replay
 import ./scene/scene { Scene }
 import ./settings/settings { Settings }
 import ./sharing
@@ -18,7 +19,7 @@ type Shortcut = undo | redo | cancel
 const commands = [
   Command { id: Shortcut.undo, label: "Undo", keys: "mod+z" },
   Command { id: Shortcut.redo, label: "Redo", keys: "mod+shift+z" },
-  Command { id: Shortcut.cancel, label: "Cancel a drag", keys: "escape" },
+  Command { id: Shortcut.cancel, label: "Cancel", keys: "escape" },
 ]
 
 var listener = shortcuts.Listener()
@@ -28,7 +29,10 @@ fn press(event: KeyEvent) {
   match shortcut {
     :undo => workshop.undo()
     :redo => workshop.redo()
-    :cancel => workshop.drop_draft()
+    :cancel => {
+      workshop.drop_draft()
+      replay.stop()
+    }
   }
 }
 
@@ -40,7 +44,10 @@ view Page() {
         <div class="bench">
           <div class="toolbar">
             <Presets/>
-            <div class="tools"><ImproveButton/></div>
+            <div class="tools">
+              <replay.ReplayButton/>
+              <ImproveButton/>
+            </div>
           </div>
           <Scene/>
           <Figures/>

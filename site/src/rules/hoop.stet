@@ -25,6 +25,18 @@ pub type Hoop { pub readonly stretches: List<Stretch>, pub readonly span: F64, l
 
 pub fn Hoop.new(plan: Plan) -> Hoop { stand_up(plan.pieces) }
 
+// The pipe when it has been bent as far as this mark, and is still straight beyond it.
+pub fn partly_bent(plan: Plan, mark: Int) -> Hoop {
+  var pieces = List<Piece>()
+  for piece in plan.pieces {
+    split = mark.clamp(piece.from, piece.to)
+    if split > piece.from { pieces.push(Piece { ..piece, to: split }) }
+    if split < piece.to { pieces.push(Piece { from: split, to: piece.to }) }
+  }
+
+  stand_up(pieces)
+}
+
 fn stand_up(pieces: [Piece]) -> Hoop {
   // The pipe is traced once to see where its far end lands, and again turned so that that is level.
   lying = trace(pieces, Pose { at: Point {}, heading: 0.0 })

@@ -38,3 +38,9 @@ test "a distance is to the nearest part of the pipe, whether it's an arc, a stra
   expect hoop.distance_to(Point { x: -1800.0, y: 500.0 }).is_near(105.0, 0.01)
   expect hoop.distance_to(Point { x: 1665.0, y: -40.0 }).is_near(50.0, 0.01)
 }
+
+test "a pipe goes from straight to the finished hoop as it's bent" {
+  expect partly_bent(lopsided(), 0).span.is_near(6903.0, 0.01)
+  expect 5000.0 < partly_bent(lopsided(), 2950).span < 6903.0
+  expect partly_bent(lopsided(), 3129) == Hoop(lopsided())
+}

@@ -16,6 +16,17 @@ svg {
   vector-effect: non-scaling-stroke;
 }
 
+.replay { position: relative; }
+
+.replay p {
+  position: absolute;
+  inset: auto 0.5rem 3%;
+  margin: 0;
+  font-size: clamp(0.75rem, 2vw, 1.125rem);
+  font-weight: 600;
+  text-align: center;
+}
+
 /* The picture shrinks on a phone, so its words grow to make up for that. */
 @media screen and (max-width: 40rem) {
   svg { --pipe-width: 4px; font-size: 28px; }

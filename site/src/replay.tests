@@ -1,0 +1,29 @@
+import test_tabs { css, open_tab, wait }
+import ./helpers { table_rows }
+
+with test_tabs
+
+test "the replay makes the sheet's bends in order, and then gives the handles back" {
+  tab = open_tab("/")
+  tab.set_frame_rate(10)
+  second = table_rows(tab, "pieces")[3]
+  tab.click("Watch it bend")
+  expect tab.count(css(".bend-number")) == 0 and tab.count(css(".handle")) == 0
+  wait(3500ms)
+  expect tab.texts(css(".replay p"))
+    == ["Bend 2: from {second[2]} to {second[3]}, on the {second[5]} mm form"]
+  expect tab.texts(css(".bend-number")) == ["1", "2"]
+  wait(7s)
+  expect tab.count(css(".handle")) == 5 and tab.is_visible("Watch it bend")
+}
+
+test "Stop, Escape or a change of design ends the replay for good" {
+  tab = open_tab("/")
+  tab.click("Watch it bend")
+  wait(1500ms)
+  way = each("Stop", "Gable", "escape")
+  if way == "escape" { tab.press(way) } else { tab.click(way) }
+  expect tab.count(css(".replay")) == 0
+  wait(2s)
+  expect tab.count(css(".replay")) == 0 and tab.count(css(".handle")) == 5
+}
