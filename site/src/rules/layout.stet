@@ -10,7 +10,11 @@ pub type Margin = Int where 0 <= it <= 1000, "The margin is from 0 to 1,000 mm."
 pub type Diameter = Int where 10 <= it <= 80, "A pipe is from 10 to 80 mm thick."
 pub type Tiers = Int where 1 <= it <= 8
 
-// What the grower asks of racks and aisles. Headroom is measured over the middle of an aisle.
+// An aisle's headroom is needed for this far on each side of its middle, which leaves room for a
+// hat.
+pub const half_a_head = 150
+
+// What the grower asks of racks and aisles.
 pub data Racking is Json {
   rack_width: Width = 600,
   leg_height: LegHeight = 250,
@@ -42,14 +46,19 @@ fn Space.has_room_for(self, rack: Rack, margin: Margin) -> Bool {
     and @outline.clears(spot_at_mm(rack.right, 0), gap)
 }
 
-fn Space.has_headroom(self, aisle: Aisle, headroom: Headroom) -> Bool {
-  middle = (aisle.left + aisle.right).floor_div(2)
-  @outline.clears(spot_at_mm(middle, headroom), @gap_for(0))
+// The whole aisle is between the feet, and someone can stand in the middle of it.
+fn Space.can_walk_in(self, aisle: Aisle, headroom: Headroom) -> Bool {
+  (middle, gap) = ((aisle.left + aisle.right).floor_div(2), @gap_for(0))
+  @outline.clears(spot_at_mm(middle - half_a_head, headroom), gap)
+    and @outline.clears(spot_at_mm(middle + half_a_head, headroom), gap)
+    and @outline.clears(spot_at_mm(aisle.left, 0), gap)
+    and @outline.clears(spot_at_mm(aisle.right, 0), gap)
 }
 
 // Whether there's this much headroom anywhere.
 pub fn Space.has_standing_room(self, headroom: Headroom) -> Bool {
-  @outline.room_at(headroom * per_mm, @gap_for(0)) is not none
+  (left, right) = @outline.room_at(headroom * per_mm, @gap_for(0)) else return false
+  right - left >= 2 * half_a_head * per_mm
 }
 
 // How far the nearer of a rack's top corners is from the pipe's wall, in whole millimeters.
@@ -70,7 +79,7 @@ pub type Layout {
   claim every rack in @racks { is_to_size(rack, @racking) }
   // Every aisle is as wide and as high as they asked, and every rack can be reached from one.
   claim every aisle in @aisles { aisle.right - aisle.left == @racking.aisle_width }
-  claim every aisle in @aisles { @space.has_headroom(aisle, @racking.headroom) }
+  claim every aisle in @aisles { @space.can_walk_in(aisle, @racking.headroom) }
   claim every rack in @racks {
     any aisle in @aisles { are_side_by_side(rack, aisle) }
   }
@@ -96,12 +105,12 @@ fn blocks(rack: Rack, aisle: Aisle) -> Bool { rack.left < aisle.right and aisle.
 
 pub fn Layout.new(take space: Space, racking: Racking) -> Layout { Layout { space, racking } }
 
-// Adds an aisle, unless it lacks headroom or a rack is in its way.
+// Adds an aisle, unless there's no room for it or a rack is in its way.
 pub fn Layout.add_aisle(edit self, left: Int) -> Bool {
   claim identical(self, Layout { ..old self, aisles: @aisles })
 
   aisle = Aisle { left, right: left + @racking.aisle_width }
-  if not @space.has_headroom(aisle, @racking.headroom) { return false }
+  if not @space.can_walk_in(aisle, @racking.headroom) { return false }
   if @racks.any(rack => blocks(rack, aisle)) { return false }
   @aisles.push(aisle)
   true

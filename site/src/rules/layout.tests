@@ -36,8 +36,13 @@ test "a rack needs an aisle, a place of its own, and enough tiers" {
   expect not layout.add_aisle(500)
 }
 
-test "an aisle needs headroom over its middle" {
+test "an aisle needs headroom over its middle 300 mm" {
   // At a height of 2,005 mm, the wall is 1,340 mm from the middle.
-  var layout = with_aisle(1039, racking: Racking { headroom: 2005 })
-  expect not layout.add_aisle(1041)
+  var layout = with_aisle(889, racking: Racking { headroom: 2005 })
+  expect not layout.add_aisle(891) and not layout.add_aisle(-1491)
+}
+
+test "an aisle stays between the feet" {
+  var layout = with_aisle(1074, racking: Racking { headroom: 500 })
+  expect not layout.add_aisle(1076) and not layout.add_aisle(-1676)
 }

@@ -2,7 +2,7 @@
 //
 // A row is made of bays, each of which is an aisle with a rack on one side or both. A hoop only
 // gets higher toward its peak, so a gap between bays never helps, and the search tries none.
-import ./layout { Layout, Margin, Racking, Space }
+import ./layout { Layout, Margin, Racking, Space, half_a_head }
 import ./outline { per_mm }
 
 table Bay | has_left: Bool | has_right: Bool {
@@ -26,13 +26,16 @@ fn Bay.width(self, racking: Racking) -> Int {
 // The places, in whole millimeters and with both ends included, that have room at some height.
 data Room { left: Int, right: Int }
 
+fn Room.holds(self, left: Int, right: Int) -> Bool { @left <= left and right <= @right }
+
 fn room_at(space: Space, height: Int, margin: Margin) -> Room? {
   (left, right) = try space.outline.room_at(height * per_mm, space.gap_for(margin))
   Room { left: left.ceil_div(per_mm), right: right.floor_div(per_mm) }
 }
 
-// What the hoop has room for. `tops` begins with a rack of the fewest tiers, and goes up by one.
-data Survey { racking: Racking, deck: Room, heads: Room, tops: List<Room> }
+// What the hoop has room for: a grower's feet and head, and a rack's base and top. `tops` begins
+// with a rack of the fewest tiers, and goes up by one.
+data Survey { racking: Racking, feet: Room, heads: Room, bases: Room, tops: List<Room> }
 
 fn survey(space: Space, racking: Racking) -> Survey? {
   var tops = List<Room>()
@@ -40,22 +43,25 @@ fn survey(space: Space, racking: Racking) -> Survey? {
     tops.push(room_at(space, racking.height_of(tiers), racking.margin) else break)
   }
 
-  deck = try room_at(space, 0, racking.margin)
+  feet = try room_at(space, 0, 0)
   heads = try room_at(space, racking.headroom, 0)
-  Survey { racking, deck, heads, tops }
+  bases = try room_at(space, 0, racking.margin)
+  Survey { racking, feet, heads, bases, tops }
 }
 
 // The most tiers that a rack can have with its left side here, or none if there's no room for one.
 fn Survey.tiers_at(self, left: Int) -> Int? {
   right = left + @racking.rack_width
-  if left < @deck.left or right > @deck.right { return none }
-  @racking.fewest_tiers + try @tops.find_last_where(top => top.left <= left and right <= top.right)
+  if not @bases.holds(left, right) { return none }
+  @racking.fewest_tiers + try @tops.find_last_where(top => top.holds(left, right))
 }
 
 // The tiers in a bay that starts here, or none if any part of it doesn't fit.
 fn Survey.tiers_in(self, bay: Bay, start: Int) -> Int? {
   aisle = start + bay.aisle_offset(@racking)
-  if not (@heads.left <= aisle + @racking.aisle_width / 2 <= @heads.right) { return none }
+  middle = aisle + @racking.aisle_width / 2
+  if not @feet.holds(aisle, aisle + @racking.aisle_width) { return none }
+  if not @heads.holds(middle - half_a_head, middle + half_a_head) { return none }
   on_left = if bay.has_left { try @tiers_at(start) } else { 0 }
   on_right = if bay.has_right { try @tiers_at(aisle + @racking.aisle_width) } else { 0 }
   on_left + on_right
@@ -91,8 +97,8 @@ fn Survey.best_rows(self, origin: Int, count: Size) -> List<Row> {
 
 // The bays of the best row, each with where it starts. Of equal rows, it's the most central.
 fn Survey.best_bays(self) -> List<(Bay, Int)> {
-  origin = min(@deck.left, @heads.left - @racking.aisle_width / 2)
-  rows = @best_rows(origin, max(@deck.right, @heads.right) - origin + 1)
+  origin = @feet.left
+  rows = @best_rows(origin, @feet.right - origin + 1)
   center = (@heads.left + @heads.right) / 2 - origin
   starts = List.filled_by(rows.size, i => i)
   var at =

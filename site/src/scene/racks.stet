@@ -13,6 +13,7 @@ pub view Racks(layout: Layout) {
   for i, aisle in layout.aisles key i {
     <rect
       class="aisle"
+      clip-path="url(#under-hoop)"
       x={aisle.left}
       width={aisle.right - aisle.left}
       height={layout.racking.headroom}

@@ -39,7 +39,12 @@ pub view Scene() {
 }
 
 view Picture(children: view()) {
-  <svg id="scene" viewBox="0 0 {width} {height}" role="group" aria-label="The shelter, seen from its end">
+  <svg
+    id="scene"
+    viewBox="0 0 {width} {height}"
+    role="group"
+    aria-label="The shelter, seen from its end"
+  >
     <Backdrop/>
     <Deck/>
     children()

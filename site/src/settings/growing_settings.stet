@@ -1,6 +1,7 @@
 // The racks, the aisles between them, and the film that goes over it all.
 import widgets/range_slider { Range }
 import ../rules/design { Design }
+import ../rules/layout { half_a_head }
 import ../workshop { change, preview }
 import ./controls { LengthField }
 
@@ -44,7 +45,7 @@ pub view RackSettings() {
       on.change={change(it => it.racking.headroom = value)}
     />
     <small class="whole-row">
-      "Every rack stands beside an aisle. Headroom is measured over the aisle's middle."
+      "Every rack stands beside an aisle. Headroom is over the aisle's middle {2 * half_a_head} mm."
     </small>
   </fieldset>
 }
