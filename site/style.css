@@ -36,3 +36,13 @@
 @media screen and (max-width: 40rem) {
   .page { padding-inline: 0.625rem; }
 }
+
+@media print {
+  @page { margin: 12mm; }
+  :root { --font-size: 11px; color-scheme: light; }
+  .page { padding: 0 0.625rem; }
+  .masthead :is(img, p, .actions), .toolbar, .workspace > aside, .toasts { display: none; }
+  .workspace { display: block; }
+  .bench { border: none; border-radius: 0; }
+  .bench #scene { width: 76%; margin-inline: auto; }
+}

@@ -36,6 +36,27 @@ fn press(event: KeyEvent) {
   }
 }
 
+action print() {
+  skip if running
+
+  settle()
+  await next_draw()
+  Window.print()
+}
+
+// The browser's own Print command has to get a finished hoop too.
+task settle_before_printing {
+  loop {
+    await Window.wait_for(["beforeprint"])
+    settle()
+  }
+}
+
+fn settle() {
+  workshop.keep_draft()
+  replay.stop()
+}
+
 view Page() {
   <div class="page" on.keydown={press(event)}>
     <Masthead/>
@@ -89,6 +110,9 @@ view Masthead() {
       </button>
       <button class="ghost" on.click={sharing.copy_link()}>
         <Icon name={icons.link}/>"Copy link"
+      </button>
+      <button class="primary" disabled={workshop.shelter is none} on.click={print()}>
+        <Icon name={icons.printer}/>"Print sheet"
       </button>
     </div>
   </header>

@@ -11,3 +11,8 @@ dt, .note { color: var(--muted-foreground); font-size: 0.8125rem; }
 @media screen and (max-width: 40rem) {
   dl { grid-template-columns: 1fr 1fr; }
 }
+
+@media print {
+  .figures { padding: 0.5rem 0; border-block-end: 1px solid var(--border); }
+  .value { font-size: 1.125rem; }
+}

@@ -1,6 +1,7 @@
 .sheet { display: grid; grid-template-columns: minmax(0, 1fr); gap: 1rem; margin-block-start: 2rem; }
 h2, h3, p { margin: 0; }
-h3 { font-size: 1rem; }
+h2 { font-size: 1.45em; }
+h3 { font-size: 1.1em; }
 hgroup p { margin-block-start: 0.25rem; color: var(--muted-foreground); }
 
 .tables { display: grid; grid-template-columns: minmax(0, 7fr) minmax(0, 6fr); gap: 1.5rem 2rem; }
@@ -14,4 +15,17 @@ hgroup p { margin-block-start: 0.25rem; color: var(--muted-foreground); }
 
 @media screen and (max-width: 62rem) {
   .tables { grid-template-columns: minmax(0, 1fr); }
+}
+
+.sheet :global(:is(td, th)) { height: auto; padding-block: 0.375rem; }
+
+@media screen and (max-width: 40rem) {
+  .sheet :global(:is(td, th)) { padding-inline: 0.25rem; font-size: 0.8125rem; }
+}
+
+@media print {
+  .sheet { gap: 0.5rem; margin-block-start: 0.5rem; }
+  .tables { gap: 1.25rem; }
+  .piece-name { print-color-adjust: exact; }
+  .sheet :global(:is(td, th)) { padding: 0.125rem 0.25rem; }
 }

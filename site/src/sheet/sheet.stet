@@ -16,7 +16,7 @@ pub view Sheet(shelter: Shelter, design: Design) {
     <hgroup>
       <h2 id="sheet-title">"Where to bend"</h2>
       <p>
-        "Make every mark from the same end, while the pipe is straight. Then bend each part on its form, keeping the whole hoop flat. All lengths are in millimeters."
+        "Make every mark from the same end, while the pipe is straight. Then bend each part on the form of that radius, keeping the whole hoop flat. All lengths are in millimeters."
       </p>
     </hgroup>
     <Strip rows={@pieces} pipe_length={shelter.plan.pipe_length}/>
@@ -58,7 +58,7 @@ fn plain_columns(labels: [(Str, Str)]) -> List<data_table.Column> {
 view Pieces(rows: List<PieceRow>) {
   live columns = plain_columns([
     ("name", "Piece"), ("from", "From"), ("to", "To"), ("length", "Length"),
-    ("form", "Form radius"), ("turn", "Turn"), ("chord", "Chord"),
+    ("form", "Radius"), ("turn", "Turn"), ("chord", "Chord"),
   ])
   live table = data_table.table(rows, row => "{row.from}", @columns, every_row)
 
