@@ -2,7 +2,11 @@
 
 @palette { color: #2c7a4b }
 
-:root { --radius: 10px; }
+:root {
+  --radius: 10px;
+  --margin-color: light-dark(#e8833a38, #e8a05a38);
+  --aisle-color: light-dark(#6a9fd424, #8fc0f01c);
+}
 
 /* Each form has a color, which is the same in the picture, in the settings and on the sheet. */
 .form-0 { --form: light-dark(#7b898f, #9aa8ae); }
@@ -34,7 +38,12 @@
 }
 
 @media screen and (max-width: 40rem) {
-  .page { padding-inline: 0.625rem; }
+  .page { padding-inline: 0.75rem; }
+  .masthead p { display: none; }
+  .masthead .actions { flex: 1; }
+  .masthead .actions > :last-child { margin-inline-start: auto; }
+  .bench { margin-inline: -0.75rem; border-inline: none; border-radius: 0; }
+  .tools, .tools > * { flex: 1 1 100%; }
 }
 
 @media print {

@@ -25,3 +25,17 @@ test "there's nothing to print without a plan" {
   for radius in [300, 600, 1000, 1500, 2200] { tab.click("Remove the {radius} mm form") }
   expect tab.is_disabled("Print sheet") and tab.is_disabled("Watch it bend")
 }
+
+test "the page fits a phone, and its handles stay the size of a finger" {
+  tab = open_tab("/")
+  tab.resize(360, 740)
+  expect not tab.overflows_horizontally(css("html"))
+  expect tab.bounding_boxes(css(".handle")).all(box => box.width >= 44.0 and box.x >= 0.0)
+}
+
+test "nothing that a person does at random breaks the page" {
+  set_time_limit(120s)
+  tab = open_tab("/")
+  tab.run_random_steps(60)
+  expect tab.is_visible("Greenhouse Hoop Bender")
+}

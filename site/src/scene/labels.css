@@ -1,8 +1,8 @@
 text { text-anchor: middle; dominant-baseline: central; font-weight: 600; fill: var(--ink); }
 
 .bend-number circle { fill: var(--form); }
-.bend-number text { fill: var(--background); font-size: 0.9em; }
-.rack-letter { font-size: 0.9em; }
+.bend-number text { fill: var(--background); }
+.bend-number, .rack-letter { font-size: 0.9em; }
 
 .dimension path { fill: none; stroke: var(--ink); stroke-width: 1.2; }
 .dimension .leader { stroke-dasharray: 2 5; opacity: 0.6; }

@@ -9,12 +9,14 @@ import ./camera { Camera, deck, width }
 // The bends are numbered from the left foot, as they are on the bending sheet.
 pub view BendNumbers(hoop: Hoop, forms: [Radius], camera: Camera) {
   for i, bend in hoop.stretches.filter(stretch => stretch.piece.form is not none) key i {
+    // The offset is in ems, so that a number still clears its pipe where a phone enlarges it.
+    outward = bend.middle().inward(-2.2) - bend.middle().at
     <g
       class="bend-number form-{color_number(bend.piece.form, forms)}"
-      transform={camera.pinned_to(bend.middle().inward(-32.0 / camera.scale))}
+      transform={camera.pinned_to(bend.middle().at)}
     >
-      <circle r="0.72em"/>
-      <text>"{i + 1}"</text>
+      <circle cx="{outward.x.to_fixed(2)}em" cy="{(-outward.y).to_fixed(2)}em" r="0.8em"/>
+      <text x="{outward.x.to_fixed(2)}em" y="{(-outward.y).to_fixed(2)}em">"{i + 1}"</text>
     </g>
   }
 }
@@ -29,7 +31,7 @@ pub view RackLetters(layout: Layout, camera: Camera) {
 pub view Dimensions(hoop: Hoop, camera: Camera) {
   live half_span = hoop.span * camera.scale / 2.0
   live peak = camera.to_picture(hoop.peak())
-  live line = deck + 50.0
+  live line = deck + 54.0
   live side = width - 28.0
 
   <g class="dimension">

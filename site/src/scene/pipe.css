@@ -1,5 +1,5 @@
 .interior { fill: light-dark(#fbfdf4e6, #1d2c26e6); }
-.margin { fill: none; stroke: light-dark(#e8833a2b, #e8a05a2b); }
+.margin { fill: none; stroke: var(--margin-color); }
 
 .film, .piece, .mark { fill: none; vector-effect: non-scaling-stroke; }
 .film { stroke: light-dark(#ffffffe6, #bfe3f566); stroke-width: 3px; stroke-linecap: round; }

@@ -1,4 +1,4 @@
-.aisle { fill: light-dark(#e9c46a1f, #e9c46a12); }
+.aisle { fill: var(--aisle-color); }
 .rack { fill: light-dark(#ffffff99, #ffffff0d); }
 .frame { fill: none; stroke: light-dark(#66757c, #8b9aa1); }
 .tray { fill: light-dark(#8a989e, #66757c); }

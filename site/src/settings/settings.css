@@ -13,3 +13,21 @@
 .settings :global(.slider) { grid-column: 1 / -1; gap: 0; }
 .settings :global(.slider > span) { display: flex; justify-content: space-between; }
 .settings :global([role="tabpanel"]) { padding-block-start: 1rem; }
+
+.key {
+  display: grid;
+  grid-template-columns: 1fr 1fr;
+  gap: 0.25rem 0.75rem;
+  margin: 0;
+  padding: 0.75rem 0 0;
+  border-block-start: 1px solid var(--border);
+  color: var(--muted-foreground);
+  font-size: 0.8125rem;
+}
+
+.key li { display: flex; align-items: center; gap: 0.5rem; margin: 0; }
+.key li::before { content: ""; width: 1.5rem; }
+.sketch-key::before { border-block-start: 2px dotted var(--foreground); }
+.pipe-key::before { height: 5px; background: linear-gradient(90deg, #7b898f 45%, #2462c4 0); }
+.margin-key::before { height: 12px; background: var(--margin-color); }
+.aisle-key::before { height: 12px; background: var(--aisle-color); }

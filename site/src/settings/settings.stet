@@ -33,5 +33,15 @@ pub view Settings() {
         }
       }
     </tabs.Panel>
+    <Key/>
   </aside>
+}
+
+view Key() {
+  <ul class="key" aria-label="Key to the picture">
+    <li class="sketch-key">"Your sketch"</li>
+    <li class="pipe-key">"The bent pipe"</li>
+    <li class="margin-key">"Margin"</li>
+    <li class="aisle-key">"Aisle"</li>
+  </ul>
 }

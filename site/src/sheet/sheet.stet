@@ -16,7 +16,7 @@ pub view Sheet(shelter: Shelter, design: Design) {
     <hgroup>
       <h2 id="sheet-title">"Where to bend"</h2>
       <p>
-        "Make every mark from the same end, while the pipe is straight. Then bend each part on the form of that radius, keeping the whole hoop flat. All lengths are in millimeters."
+        "Make every mark from the left foot's end, while the pipe is straight. Then bend each part on the form of that radius, keeping the whole hoop flat. All lengths are in millimeters."
       </p>
     </hgroup>
     <Strip rows={@pieces} pipe_length={shelter.plan.pipe_length}/>
