@@ -62,14 +62,15 @@ pub fn begin(gesture: Gesture) {
 // harm.
 pub fn drag_to(target: Point) {
   some(:dragging(handle)) = @gesture else return
-  @draft = Design { ..@saved.value, shape: @saved.value.shape_after(handle, target) }
+  var dragged = copy @saved.value
+  dragged.pull(handle, target)
+  show_draft(dragged)
 }
 
-pub fn move(handle: Handle, to: Point) {
-  change(design => design.reshape(design.shape_after(handle, to)))
+pub fn nudge(handle: Handle, step: Point) {
+  target = @sketch.place_of(handle) + step
+  change(design => design.pull(handle, target))
 }
-
-pub fn nudge(handle: Handle, step: Point) { move(handle, @sketch.place_of(handle) + step) }
 
 // In the middle of a gesture, it's the gesture that's undone.
 pub fn undo() {

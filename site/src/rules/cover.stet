@@ -3,8 +3,8 @@ import json { Json }
 import ./hoop { Hoop }
 import ./layout { Diameter }
 
-pub type Opening = Int where 0 <= it <= 3000, "The open sides are from 0 to 3,000 mm high."
-pub type Hem = Int where 0 <= it <= 1000, "A hem is from 0 to 1,000 mm wide."
+pub type Opening = Int where 0 <= it <= 3000
+pub type Hem = Int where 0 <= it <= 1000
 
 // A rain shelter's sides are left open up to `opening`. Each edge has a hem for its clips.
 pub data Covering is Json { opening: Opening = 600, hem: Hem = 150 }

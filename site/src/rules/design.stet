@@ -42,8 +42,8 @@ pub fn Design.set_tiers(edit self, fewest: Tiers, most: Tiers) {
   @racking = Racking { ..@racking, fewest_tiers: fewest, most_tiers: most }
 }
 
-pub fn Design.shape_after(self, handle: Handle, to: Point) -> Shape {
-  pulled(@shape, @pipe_length, Pull { handle, to, is_mirrored: @is_mirrored })
+pub fn Design.pull(edit self, handle: Handle, to: Point) {
+  @shape = pulled(@shape, @pipe_length, Pull { handle, to, is_mirrored: @is_mirrored })
 }
 
 // A lopsided shape turns the mirror off.

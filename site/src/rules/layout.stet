@@ -2,12 +2,12 @@
 import json { Json }
 import ./outline { Outline, Spot, are_apart, keeps_its_distance, per_mm, spot_at_mm }
 
-pub type Width = Int where 300 <= it <= 2000, "A width is from 300 to 2,000 mm."
-pub type TierHeight = Int where 150 <= it <= 1000, "A tier is from 150 to 1,000 mm high."
-pub type LegHeight = Int where 0 <= it <= 1200, "A rack's legs are from 0 to 1,200 mm high."
-pub type Headroom = Int where 500 <= it <= 2500, "Headroom is from 500 to 2,500 mm."
-pub type Margin = Int where 0 <= it <= 1000, "The margin is from 0 to 1,000 mm."
-pub type Diameter = Int where 10 <= it <= 80, "A pipe is from 10 to 80 mm thick."
+pub type Width = Int where 300 <= it <= 2000
+pub type TierHeight = Int where 150 <= it <= 1000
+pub type LegHeight = Int where 0 <= it <= 1200
+pub type Headroom = Int where 500 <= it <= 2500
+pub type Margin = Int where 0 <= it <= 1000
+pub type Diameter = Int where 10 <= it <= 80
 pub type Tiers = Int where 1 <= it <= 8
 
 // An aisle's headroom is needed for this far on each side of its middle, which leaves room for a

@@ -1,8 +1,11 @@
 // The marks on one pipe. Every length is in whole millimeters, measured along the pipe's middle.
 
+pub const tightest_radius = 150
+pub const widest_radius = 12_000
+
 // A bending form is known by the radius that it leaves in the pipe.
-pub type Radius = Int where 150 <= it <= 12_000, "A form's radius is from 150 to 12,000 mm."
-pub type PipeLength = Int where 2000 <= it <= 15_000, "A pipe is from 2,000 to 15,000 mm long."
+pub type Radius = Int where tightest_radius <= it <= widest_radius
+pub type PipeLength = Int where 2000 <= it <= 15_000
 
 // The pipe between two marks. It's bent on `form`, or left straight if that's none.
 pub data Piece { from: Int, to: Int, form: Radius? = none }

@@ -47,7 +47,9 @@ pub view Handles(camera: Camera, children: view()) {
         on.keydown={press(handle, event)}
       ></button>
     }
-    <p id="handle-help">"Drag a handle" <span class="wide-only">", or pick one and use the arrow keys"</span></p>
+    <p id="handle-help">
+      "Drag a handle" <span class="wide-only">", or pick one and use the arrow keys"</span>
+    </p>
   </div>
 }
 

@@ -1,15 +1,33 @@
 // The two kinds of control that the settings are made of.
+import widgets/toasts
+import ../rules/measures { Measure, whole_millimeters }
+import ../workshop
 
-// The limits are on the type of its `value`, so a bad entry is turned down in that type's own
-// words.
-pub view LengthField(label: Str, ...input) {
+pub view LengthField(measure: Measure) {
+  fn enter(typed: Str) {
+    mm = accept(typed, measure.label, measure.low, measure.high) else return
+    workshop.change(design => measure.write(edit design, mm))
+  }
+
   <label>
-    {label}
+    {measure.label}
     <span class="input">
-      <input aria-label={label} inputmode="numeric" .../>
+      <input
+        aria-label={measure.label}
+        inputmode="numeric"
+        value="{measure.read(workshop.design)}"
+        on.change={enter(value)}
+      />
       <span class="muted">"mm"</span>
     </span>
   </label>
+}
+
+// Reads a length, or else tells the person what would do.
+pub fn accept(typed: Str, label: Str, low: Int, high: Int) -> Int? {
+  if whole_millimeters(typed) is some(mm) and low <= mm <= high { return mm }
+  toasts.show("{label}: enter whole millimeters, from {low.with_commas()} to {high.with_commas()}.")
+  none
 }
 
 // It sends `on.input` as it slides, and `on.change` once it's let go.

@@ -10,40 +10,16 @@ pub view RackSettings() {
 
   <fieldset>
     <legend>"Racks"</legend>
-    <LengthField
-      label="Rack width"
-      value={@racking.rack_width}
-      on.change={change(it => it.racking.rack_width = value)}
-    />
-    <LengthField
-      label="Margin from the pipe"
-      value={@racking.margin}
-      on.change={change(it => it.racking.margin = value)}
-    />
-    <LengthField
-      label="Tier height"
-      value={@racking.tier_height}
-      on.change={change(it => it.racking.tier_height = value)}
-    />
-    <LengthField
-      label="Leg height"
-      value={@racking.leg_height}
-      on.change={change(it => it.racking.leg_height = value)}
-    />
+    <LengthField measure={:rack_width}/>
+    <LengthField measure={:margin}/>
+    <LengthField measure={:tier_height}/>
+    <LengthField measure={:leg_height}/>
     <TierRange fewest={@racking.fewest_tiers} most={@racking.most_tiers}/>
   </fieldset>
   <fieldset>
     <legend>"Aisles"</legend>
-    <LengthField
-      label="Aisle width"
-      value={@racking.aisle_width}
-      on.change={change(it => it.racking.aisle_width = value)}
-    />
-    <LengthField
-      label="Headroom"
-      value={@racking.headroom}
-      on.change={change(it => it.racking.headroom = value)}
-    />
+    <LengthField measure={:aisle_width}/>
+    <LengthField measure={:headroom}/>
     <small class="whole-row">
       "Every rack stands beside an aisle. Headroom is over the aisle's middle {2 * half_a_head} mm."
     </small>
@@ -83,20 +59,10 @@ view TierRange(fewest: Int, most: Int) {
 }
 
 pub view CoverSettings() {
-  live covering = workshop.design.covering
-
   <fieldset>
     <legend>"Cover"</legend>
-    <LengthField
-      label="Sides open up to"
-      value={@covering.opening}
-      on.change={change(it => it.covering.opening = value)}
-    />
-    <LengthField
-      label="Hem at each edge"
-      value={@covering.hem}
-      on.change={change(it => it.covering.hem = value)}
-    />
+    <LengthField measure={:opening}/>
+    <LengthField measure={:hem}/>
     <small class="whole-row">
       "Open sides let the heat out. For film down to the deck, enter 0."
     </small>

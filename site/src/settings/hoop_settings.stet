@@ -1,27 +1,19 @@
 // The pipe, the forms that it's bent on, and the finer points of its shape.
 import icons { Icon }
+import widgets/toasts
 import ../rules/design { most_forms }
-import ../rules/geometry { Point }
-import ../rules/plan { Radius }
+import ../rules/plan { Radius, tightest_radius, widest_radius }
 import ../words { color_number }
 import ../workshop { change, preview }
-import ./controls { LengthField, Slider }
+import ./controls { LengthField, Slider, accept }
 
 pub view PipeSettings() {
   live design = workshop.design
 
   <fieldset>
     <legend>"Pipe"</legend>
-    <LengthField
-      label="Pipe length"
-      value={@design.pipe_length}
-      on.change={change(it => it.pipe_length = value)}
-    />
-    <LengthField
-      label="Pipe diameter"
-      value={@design.pipe_diameter}
-      on.change={change(it => it.pipe_diameter = value)}
-    />
+    <LengthField measure={:pipe_length}/>
+    <LengthField measure={:pipe_diameter}/>
   </fieldset>
   <fieldset>
     <legend>"Bending forms, by radius"</legend>
@@ -57,13 +49,13 @@ view Forms(forms: [Radius]) {
 }
 
 view NewForm(forms: [Radius]) {
-  var radius: Radius? = none
-  live is_listed = @radius is some(typed) and forms.has(typed)
+  var typed = ""
 
   fn add() {
-    typed = @radius else return
-    change(it => it.add_form(typed))
-    @radius = none
+    radius = accept(@typed, "A form's radius", tightest_radius, widest_radius) else return
+    if forms.has(radius) { toasts.show("The {radius} mm form is already listed.") }
+    change(it => it.add_form(radius))
+    @typed = ""
   }
 
   if forms.size == most_forms {
@@ -75,33 +67,22 @@ view NewForm(forms: [Radius]) {
           aria-label="New form's radius"
           placeholder="Another radius"
           inputmode="numeric"
-          value={edit @radius}
+          value={edit @typed}
         />
         <span class="muted">"mm"</span>
       </span>
-      <button disabled={@is_listed}>
-        if @is_listed { "Listed" } else { "Add form" }
-      </button>
+      <button>"Add form"</button>
     </form>
   }
 }
 
 pub view ShapeSettings() {
   live shape = workshop.design.shape
-  live peak = workshop.sketch.place_of(:peak)
 
   <fieldset>
     <legend>"Your sketch"</legend>
-    <LengthField
-      label="Width"
-      value={workshop.sketch.span.round().to_int_clamped()}
-      on.change={workshop.move(:right_foot, Point { x: F64(value) / 2.0 })}
-    />
-    <LengthField
-      label="Height"
-      value={@peak.y.round().to_int_clamped()}
-      on.change={workshop.move(:peak, Point { ..@peak, y: F64(value) })}
-    />
+    <LengthField measure={:span}/>
+    <LengthField measure={:height}/>
     <Slider
       label="Round shoulders"
       shown="{@shape.shoulder_roundness}%"

@@ -19,6 +19,7 @@ test "a length that makes no sense is turned down, with the reason" {
   tab = open_tab("/")
   tab.type("Pipe length", each("80", "", "8.5", "long"))
   tab.click(css("h1"))
+  expect tab.is_visible("Pipe length: enter whole millimeters, from 2,000 to 15,000.")
   expect tab.value("Pipe length") == "8000" and tab.has_text(css(".total"), "up to 8,000 mm")
 }
 
@@ -40,8 +41,9 @@ test "only the forms that are listed are used, and with none there's no sheet" {
 test "a form can't be listed twice, or be too tight, or be a ninth" {
   tab = open_tab("/")
   enter(tab, "New form's radius", "600")
-  expect tab.is_disabled("Listed")
+  expect tab.is_visible("The 600 mm form is already listed.")
   enter(tab, "New form's radius", "20")
+  expect tab.is_visible("A form's radius: enter whole millimeters, from 150 to 12,000.")
   expect tab.count(css(".forms li")) == 5
   for radius in ["700", "800", "900"] { enter(tab, "New form's radius", radius) }
   expect tab.is_visible("That's all 8 forms. Remove one to add another.")

@@ -1,0 +1,65 @@
+// The lengths in a design that a grower types, in whole millimeters.
+import ./design { Design }
+import ./geometry { Point }
+import ./sketch { Sketch }
+
+// The limits are those of the fields' types, except for the sketch's, where the pipe sets them.
+pub table Measure | label: Str             | low: Int | high: Int {
+  pipe_length     | "Pipe length"          | 2000     | 15_000
+  pipe_diameter   | "Pipe diameter"        | 10       | 80
+  span            | "Width"                | 100      | 100_000
+  height          | "Height"               | 100      | 100_000
+  rack_width      | "Rack width"           | 300      | 2000
+  margin          | "Margin from the pipe" | 0        | 1000
+  tier_height     | "Tier height"          | 150      | 1000
+  leg_height      | "Leg height"           | 0        | 1200
+  aisle_width     | "Aisle width"          | 300      | 2000
+  headroom        | "Headroom"             | 500      | 2500
+  opening         | "Sides open up to"     | 0        | 3000
+  hem             | "Hem at each edge"     | 0        | 1000
+}
+
+pub fn Measure.read(self, design: Design) -> Int {
+  match self {
+    :pipe_length => design.pipe_length
+    :pipe_diameter => design.pipe_diameter
+    :span => sketch_of(design).span.round().to_int_clamped()
+    :height => sketch_of(design).height.round().to_int_clamped()
+    :rack_width => design.racking.rack_width
+    :margin => design.racking.margin
+    :tier_height => design.racking.tier_height
+    :leg_height => design.racking.leg_height
+    :aisle_width => design.racking.aisle_width
+    :headroom => design.racking.headroom
+    :opening => design.covering.opening
+    :hem => design.covering.hem
+  }
+}
+
+pub fn Measure.write(self, edit design: Design, mm: Int) {
+  require @low <= mm <= @high
+
+  match self {
+    :pipe_length => design.pipe_length = mm
+    :pipe_diameter => design.pipe_diameter = mm
+    :span => design.pull(:right_foot, Point { x: F64(mm) / 2.0 })
+    :height => design.pull(:peak, Point { ..sketch_of(design).place_of(:peak), y: F64(mm) })
+    :rack_width => design.racking.rack_width = mm
+    :margin => design.racking.margin = mm
+    :tier_height => design.racking.tier_height = mm
+    :leg_height => design.racking.leg_height = mm
+    :aisle_width => design.racking.aisle_width = mm
+    :headroom => design.racking.headroom = mm
+    :opening => design.covering.opening = mm
+    :hem => design.covering.hem = mm
+  }
+}
+
+fn sketch_of(design: Design) -> Sketch { Sketch(design.shape, design.pipe_length) }
+
+// Reads "6400" or "6,400". Any other comma may be a decimal mark, so it's turned down.
+pub fn whole_millimeters(typed: Str) -> Int? {
+  text = typed.trim()
+  number = try text.replace(",", "").to_int()
+  if text.has(',') and text != number.with_commas() { none } else { number }
+}
