@@ -50,6 +50,11 @@ view Answers(shelter: Shelter) {
   </dl>
   <div role="status">
     if shelter.layout.racks.is_empty() { <p class="alert warning">{why_no_racks(shelter)}</p> }
+    if shelter.may_pool_rain() {
+      <p class="alert warning">
+        "The top is nearly flat, so rain may pool on the film. Give it more of a peak."
+      </p>
+    }
     if @stray > noticeable_stray {
       <p class="alert warning">
         "The pipe can't follow your dotted sketch closely. Allow more bends, add a form, or round the corners."

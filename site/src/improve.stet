@@ -23,11 +23,11 @@ task search_shapes {
 
   if search.tiers > tiers_before {
     toasts.show(
-      "Found room for {search.tiers.with_noun("tier", "tiers")} at this width, up from {tiers_before}.",
+      "Now {search.tiers.with_noun("tier", "tiers")} at this width, up from {tiers_before}.",
       kind: :success,
     )
   } else {
-    toasts.show("None of {shapes.size} other shapes holds more at this width.")
+    toasts.show("Tried {shapes.size} shapes at this width. None that sheds rain holds more.")
   }
 
   workshop.keep_draft()

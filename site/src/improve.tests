@@ -11,11 +11,11 @@ test "the search finds more tiers at the same width, as one step for Undo" {
   wait(2s)
   tiers = figures(tab)[1]
   expect number_in(tiers) > 14.0 and tab.value("Width") == width
-  expect tab.is_visible("Found room for {tiers} tiers at this width, up from 14.")
+  expect tab.is_visible("Now {tiers} tiers at this width, up from 14.")
 
   tab.click("Fit more lettuce")
   wait(2s)
-  expect tab.is_visible("None of 192 other shapes holds more at this width.")
+  expect tab.is_visible("Tried 192 shapes at this width. None that sheds rain holds more.")
   tab.click("Undo")
   expect sketch_points(tab) == before and tab.is_disabled("Undo")
 }

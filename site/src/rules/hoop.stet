@@ -68,6 +68,12 @@ fn Hoop.crest(self) -> F64 {
   bisect(0.0, @length, along => @pose_at(along).heading <= 0.0)
 }
 
+// How much of the pipe is within this many radians of level.
+pub fn Hoop.length_flatter_than(self, slope: F64) -> F64 {
+  bisect(0.0, @length, along => @pose_at(along).heading < -slope)
+    - bisect(0.0, @length, along => @pose_at(along).heading <= slope)
+}
+
 pub fn Hoop.peak(self) -> Point { @pose_at(@crest()).at }
 
 // How far along the pipe it rises past `height`, and how far along it comes down past it again.

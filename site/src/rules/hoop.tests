@@ -44,3 +44,7 @@ test "a pipe goes from straight to the finished hoop as it's bent" {
   expect 5000.0 < partly_bent(lopsided(), 2950).span < 6903.0
   expect partly_bent(lopsided(), 3129) == Hoop(lopsided())
 }
+
+test "the flat part of an arc is its radius times the angle" {
+  expect Hoop(tunnel()).length_flatter_than(0.1).is_near(339.0, 0.01)
+}

@@ -39,10 +39,11 @@ pub fn Search.new(design: Design) -> Search {
   Search { best: design, tiers, span: Sketch(design.shape, design.pipe_length).span }
 }
 
-// Takes the shape, at the same span, if it holds more tiers than the best so far.
+// Takes the shape, at the same span, if it holds more tiers than the best so far and sheds rain.
 pub fn Search.consider(edit self, shape: Shape) {
   design = Design { ..@best, shape: with_span(shape, @best.pipe_length, @span) }
   shelter = work_out(design) else return
+  if shelter.may_pool_rain() { return }
   if shelter.layout.tier_count() > @tiers and shelter.hoop.span.is_near(@span, span_tolerance) {
     @best = design
     @tiers = shelter.layout.tier_count()

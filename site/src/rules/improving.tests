@@ -11,7 +11,7 @@ test "a search finds more tiers at the same span, and changes nothing but the sh
   search = searched(Design {})
   after = work_out(search.best) else panic("there's no plan")
   expect after.layout.tier_count() == search.tiers and search.tiers > before.layout.tier_count()
-  expect after.hoop.span.is_near(before.hoop.span, 25.0)
+  expect after.hoop.span.is_near(before.hoop.span, 25.0) and not after.may_pool_rain()
   expect search.best == Design { shape: search.best.shape }
 }
 

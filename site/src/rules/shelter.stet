@@ -36,3 +36,8 @@ pub fn Shelter.stray_from(self, sketch: Sketch) -> F64 {
 pub fn Shelter.bed_area(self) -> F64 {
   F64(@layout.tier_count() * @layout.racking.rack_width) / 1000.0
 }
+
+// A rule of thumb: film sags and holds water where over a meter of it is within 5 degrees of level.
+pub fn Shelter.may_pool_rain(self) -> Bool {
+  @hoop.length_flatter_than((5.0).to_radians()) > 1000.0
+}

@@ -53,7 +53,7 @@ view NewForm(forms: [Radius]) {
 
   fn add() {
     radius = accept(@typed, "A form's radius", tightest_radius, widest_radius) else return
-    if forms.has(radius) { toasts.show("The {radius} mm form is already listed.") }
+    if forms.has(Radius(radius)) { toasts.show("The {radius} mm form is already listed.") }
     change(it => it.add_form(radius))
     @typed = ""
   }

@@ -92,3 +92,15 @@ test "sharp corners are bent on tighter forms" {
   expect table_rows(tab, "pieces").any(cells => cells[0] == "Bend" and cells[5] == "300")
   expect tab.texts(css(".slider .muted"))[1..] == ["0%", "0%"]
 }
+
+test "a flat top gets a warning about rain, and no starting shape does" {
+  tab = open_tab("/")
+  for preset in ["Round", "Gothic", "High wall", "Gable", "Windward"] {
+    tab.click(preset)
+    expect tab.count(css(".alert")) == 0
+  }
+
+  tab.click("Gable")
+  pull(tab, "Right shoulder", 1900.0, 2400.0)
+  expect tab.has_text(css(".figures"), "rain may pool")
+}
