@@ -14,11 +14,14 @@ pub fn number_in(text: Str) -> F64 {
   number.replace(",", "").to_float() else panic("{text} doesn't begin with a number")
 }
 
-// The points of the dotted sketch, in millimeters.
+// The numbers in one of the picture's paths, which are in millimeters.
+pub fn path_numbers(tab: BrowserTab, selector: Str) -> List<F64> {
+  path = tab.attribute(css(selector), "d") else panic("{selector} isn't a path")
+  path.words().list().filter_map(word => word.to_float())
+}
+
 pub fn sketch_points(tab: BrowserTab) -> List<(F64, F64)> {
-  path = tab.attribute(css(".sketch"), "d") else panic("the sketch has no path")
-  numbers = path.words().list().filter_map(word => word.to_float())
-  numbers.chunks(2).map(pair => (pair[0], pair[1]))
+  path_numbers(tab, ".sketch").chunks(2).map(pair => (pair[0], pair[1]))
 }
 
 pub fn sketch_length(tab: BrowserTab) -> F64 {

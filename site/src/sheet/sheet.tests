@@ -1,7 +1,10 @@
 import test_tabs { BrowserTab, css, open_tab }
-import ../helpers { figures, number_in, pull, size_shown, table_rows }
+import ../helpers { figures, number_in, path_numbers, pull, size_shown, table_rows }
 
 with test_tabs
+
+// A straight, and then the forms that the page starts with.
+const radii = [0.0, 300.0, 600.0, 1000.0, 1500.0, 2200.0]
 
 // A line of the table of marks, as it's printed. A straight's radius is 0.
 data Printed { from: F64, to: F64, length: F64, radius: F64 }
@@ -40,7 +43,7 @@ fn expect_a_true_sheet(tab: BrowserTab) {
   pieces = printed_pieces(tab)
   expect pieces.sum(piece => piece.length) == 8000.0
   expect pieces.all(piece => piece.to - piece.from == piece.length)
-  expect pieces.all(piece => [0.0, 300.0, 600.0, 1000.0, 1500.0, 2200.0].has(piece.radius))
+  expect pieces.all(piece => radii.has(piece.radius))
   expect tab.texts(css(".strip .mark")).map(mark => number_in(mark))
     == [0.0] + pieces.map(piece => piece.to)
   expect tab.texts(css(".total")) == ["The {pieces.size} pieces add up to 8,000 mm of 32 mm pipe."]
@@ -56,6 +59,7 @@ fn expect_a_true_sheet(tab: BrowserTab) {
   )
   expect_true_racks(tab, points)
   expect_a_true_cover(tab, points, pieces)
+  expect_a_true_drawing(tab, points, pieces)
 }
 
 fn expect_true_racks(tab: BrowserTab, points: [(F64, F64)]) {
@@ -69,6 +73,8 @@ fn expect_true_racks(tab: BrowserTab, points: [(F64, F64)]) {
     [from, to, tiers, top, clearance] = rack else panic("a rack has five numbers")
     nearest =
       points.map(((x, y)) => min((x - from).hypot(y - top), (x - to).hypot(y - top))).min() else 0.0
+    left = (from - (points[8000].0 / 2.0).round()).to_int_clamped()
+    expect tab.count(css(".rack[x='{left}'][height='{top.to_int_clamped()}']")) == 1
     expect to - from == 600.0 and top == 250.0 + 400.0 * tiers
     expect clearance >= 100.0 and (nearest - 16.0).is_near(clearance + 0.5, 1.25)
   }
@@ -84,9 +90,28 @@ fn expect_a_true_cover(tab: BrowserTab, points: [(F64, F64)], pieces: [Printed])
   expect tab.texts(css("#cover strong")) == [figures(tab)[3]]
 }
 
+// Each piece is drawn between the places where its marks end up, with its radius and its form's
+// color.
+fn expect_a_true_drawing(tab: BrowserTab, points: [(F64, F64)], pieces: [Printed]) {
+  for i, piece in pieces {
+    selector = ".piece:nth-child({i + 1} of .piece)"
+    numbers = path_numbers(tab, selector)
+    for (mark, at) in [(piece.from, 0), (piece.to, numbers.size - 2)] {
+      (x, y) = points[mark.to_int_clamped()]
+      expect (numbers[at] - (x - points[8000].0 / 2.0)).hypot(numbers[at + 1] - y) < 0.2
+    }
+
+    color = radii.find(piece.radius) else panic("that form isn't listed")
+    expect tab.count(css("{selector}.form-{color}")) == 1
+    if piece.radius > 0.0 { expect numbers[2] == piece.radius }
+  }
+}
+
 test "a pipe that's bent as the sheet says has the size, the racks and the cover that the page shows" {
   tab = open_tab("/")
   expect_a_true_sheet(tab)
   pull(tab, "Right shoulder", 2100.0, 1700.0)
+  expect_a_true_sheet(tab)
+  tab.click("Windward")
   expect_a_true_sheet(tab)
 }
