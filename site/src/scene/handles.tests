@@ -79,3 +79,13 @@ test "a hoop that's pulled flat says why it has no racks" {
   expect tab.count(css(".rack")) == 0
   expect tab.is_visible("No aisle has 1,800 mm of headroom. Raise the peak, or ask for less.")
 }
+
+test "a handle that's taken by its edge doesn't jump to the pointer" {
+  tab = open_tab("/")
+  peak = sketch_points(tab)[48].1
+  tab.point_at("Peak", 22.0, 6.0)
+  tab.pointer_down()
+  tab.point_at("Peak", 30.0, 6.0)
+  tab.pointer_up()
+  expect sketch_points(tab)[48].1.is_near(peak, 10.0)
+}

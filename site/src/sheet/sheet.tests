@@ -60,6 +60,7 @@ fn expect_a_true_sheet(tab: BrowserTab) {
   expect_true_racks(tab, points)
   expect_a_true_cover(tab, points, pieces)
   expect_a_true_drawing(tab, points, pieces)
+  expect_a_true_strip(tab, pieces)
 }
 
 fn expect_true_racks(tab: BrowserTab, points: [(F64, F64)]) {
@@ -75,6 +76,10 @@ fn expect_true_racks(tab: BrowserTab, points: [(F64, F64)]) {
       points.map(((x, y)) => min((x - from).hypot(y - top), (x - to).hypot(y - top))).min() else 0.0
     left = (from - (points[8000].0 / 2.0).round()).to_int_clamped()
     expect tab.count(css(".rack[x='{left}'][height='{top.to_int_clamped()}']")) == 1
+    for level in [250, top.to_int_clamped() - 400] {
+      expect tab.count(css(".tier[transform='translate({left} {level})']")) == 1
+    }
+
     expect to - from == 600.0 and top == 250.0 + 400.0 * tiers
     expect clearance >= 100.0 and (nearest - 16.0).is_near(clearance + 0.5, 1.25)
   }
@@ -103,7 +108,24 @@ fn expect_a_true_drawing(tab: BrowserTab, points: [(F64, F64)], pieces: [Printed
 
     color = radii.find(piece.radius) else panic("that form isn't listed")
     expect tab.count(css("{selector}.form-{color}")) == 1
-    if piece.radius > 0.0 { expect numbers[2] == piece.radius }
+
+    // With y pointing up, the last of an arc's flags has to be 0 for it to turn right.
+    if piece.radius > 0.0 {
+      expect numbers[2..7] == [piece.radius, piece.radius, 0.0, 0.0, 0.0]
+    }
+  }
+
+  film = path_numbers(tab, ".film")
+  expect film[0] < 0.0 and film[1].is_near(600.0, 40.0) and film[film.size - 1].is_near(600.0, 40.0)
+  expect tab.attribute(css(".margin"), "stroke-width") == "{2 * (100 + 16)}"
+}
+
+fn expect_a_true_strip(tab: BrowserTab, pieces: [Printed]) {
+  boxes = tab.bounding_boxes(css(".strip rect"))
+  scale = boxes.sum(box => box.width) / 8000.0
+  for i, piece in pieces {
+    expect (boxes[i].x - boxes[0].x).is_near(piece.from * scale, 0.1)
+    expect boxes[i].width.is_near(piece.length * scale, 0.1)
   }
 }
 
