@@ -97,7 +97,6 @@ proof fn is_no_shorter(across: Int, up: Int, length: Int, x: Int, y: Int, gap: I
 
   inward = up * x - across * y
   lagrange(across, up, x, y)
-  mul_monotonic(across * across + up * up, length * length, x * x + y * y)
   cancels_a_length(inward, gap, length, x * x + y * y)
 }
 
@@ -105,6 +104,7 @@ proof fn lagrange(across: Int, up: Int, x: Int, y: Int) {
   spec inward = up * x - across * y
   claim inward * inward <= (across * across + up * up) * (x * x + y * y)
 
+  // The prover needs no help here, but this identity is the reason.
   along = across * x + up * y
   prove inward * inward + along * along == (across * across + up * up) * (x * x + y * y)
 }
@@ -115,6 +115,4 @@ proof fn cancels_a_length(inward: Int, gap: Int, length: Int, squared: Int) {
   claim squared >= gap * gap
 
   mul_monotonic(gap * length, inward, inward)
-  mul_monotonic(gap * length, inward, gap * length)
-  if squared < gap * gap { mul_monotonic(squared + 1, gap * gap, length * length) }
 }

@@ -120,8 +120,6 @@ pub fn pack(space: Space, racking: Racking) -> Layout {
   var packed = Layout(space, racking)
   found = survey(space, racking) else return packed
   for (bay, start) in found.best_bays() {
-    invariant packed.space == space and packed.racking == racking
-
     aisle = start + bay.aisle_offset(racking)
     beyond = aisle + racking.aisle_width
     _ = packed.add_aisle(aisle)
