@@ -15,8 +15,17 @@ test "each preset is followed to within 50 mm, and its span to within 10" (prese
   expect hoop.span.is_near(sketch.span, 10.0)
 }
 
-test "a symmetric hoop has the same pieces from either end" (dials: Dials, pipe: PipeLength) {
+// Two arcs that meet in the middle of an odd length can't be equal, so a mark may be 1 mm out.
+test "a symmetric hoop has the same marks from either end" (dials: Dials, pipe: PipeLength) {
   plan = planned(dials.shape().mirrored(), pipe, usual_forms, 7)
+  for i, piece in plan.pieces {
+    twin = plan.pieces[plan.pieces.size - 1 - i]
+    expect piece.form == twin.form and (piece.from + twin.to - pipe).abs() <= 1
+  }
+}
+
+test "a symmetric preset has exactly the same pieces from either end" (preset: Preset) {
+  plan = planned(preset.shape().mirrored(), 8000, usual_forms, 7)
   pieces = plan.pieces.map(piece => (piece.length(), piece.form))
   expect pieces == pieces.reversed()
 }
