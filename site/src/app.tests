@@ -24,6 +24,7 @@ test "there's nothing to print without a plan" {
   tab.click("Print sheet")
   for radius in [300, 600, 1000, 1500, 2200] { tab.click("Remove the {radius} mm form") }
   expect tab.is_disabled("Print sheet") and tab.is_disabled("Watch it bend")
+  expect tab.is_disabled("Fit more lettuce")
 }
 
 test "the page fits a phone, and its handles stay the size of a finger" {

@@ -36,6 +36,7 @@ task search_shapes {
 pub view ImproveButton() {
   <button
     data-tip="Tries other shapes, with the feet where they are"
+    disabled={workshop.shelter is none}
     aria-busy={@is_searching}
     on.click={if not @is_searching { workshop.begin(:searching) }}
   >

@@ -10,10 +10,10 @@ const label_width = 36.0
 pub view Strip(rows: [PieceRow], pipe_length: Int) {
   live scale = width / F64(pipe_length)
   live marks = [0] + rows.map(row => row.to)
-  live levels = stagger(@marks.map(mark => F64(mark) * @scale))
+  live baselines = stagger(@marks.map(mark => F64(mark) * @scale)).map(line => 60 + 15 * line)
 
   <div class="strip" tabindex="0" role="group" aria-label="The straight pipe, with its marks">
-    <svg viewBox="0 0 1000 {72 + 15 * (@levels.max() else 0)}" role="presentation">
+    <svg viewBox="0 0 1000 {12 + (@baselines.max() else 0)}" role="presentation">
       for i, row in rows key i {
         <g class="form-{row.color}">
           <rect
@@ -29,10 +29,12 @@ pub view Strip(rows: [PieceRow], pipe_length: Int) {
           }
         </g>
       }
+      // The lines all come first, so that none is drawn through a neighbor's number.
       for i, mark in @marks key i {
-        (x, y) = (left + F64(mark) * @scale, 60 + 15 * @levels[i])
-        <path d="M {x} 24 V {y - 8}"/>
-        <text class="mark" x={x} y={y}>"{mark}"</text>
+        <path d="M {left + F64(mark) * @scale} 24 V {@baselines[i] - 8}"/>
+      }
+      for i, mark in @marks key i {
+        <text class="mark" x={left + F64(mark) * @scale} y={@baselines[i]}>"{mark}"</text>
       }
     </svg>
   </div>
