@@ -9,19 +9,33 @@ import ./sketch { Sketch }
 // How many steps there are from a shape to the gentlest arch.
 const easing_steps = 12
 
+// The least and the most that the corners' heights may be multiplied by.
+data Lifts { low: F64, high: F64 }
+
+// A fit that needs more than this is so poor that a gentler shape is better. But a lone tight bend
+// has its corner far above any sketch, and may only come to length when it's pressed flatter.
+const usual_lifts = Lifts { low: 0.5, high: 2.0 }
+const flattening_lifts = Lifts { low: 0.0, high: 0.5 }
+
 // Returns none if the forms can't make the shape, nor any gentler one.
 pub fn plan_for(shape: Shape, pipe: PipeLength, forms: [Radius], most_bends: Size) -> Plan? {
   claim if result is some(plan) { plan.pipe_length == pipe and plan.forms == forms }
 
   // A farm with only wide forms gets the nearest hoop that those can make.
+  var last_resort: Plan? = none
   for step in 0..=easing_steps {
     sketch = Sketch(shape.eased(F64(step) / F64(easing_steps)), pipe)
     bends = choose_bends(sketch, forms, most_bends) else continue
-    runs = runs_for(bends, sketch.span, pipe) else continue
-    return mark_pipe(pipe, forms, runs)
+    if runs_for(bends, sketch.span, pipe, usual_lifts) is some(runs) {
+      return mark_pipe(pipe, forms, runs)
+    }
+
+    if last_resort is none and runs_for(bends, sketch.span, pipe, flattening_lifts) is some(runs) {
+      last_resort = mark_pipe(pipe, forms, runs)
+    }
   }
 
-  none
+  last_resort
 }
 
 // A straight or an arc, before its length has been rounded.
@@ -31,13 +45,13 @@ fn total(lengths: [Length]) -> F64 { lengths.sum(length => length.mm) }
 
 // The bends cut some corners and go round others, so they use a little more or less pipe than the
 // sketch does. Raising or lowering their corners makes up for that, and leaves the feet in place.
-fn lift_for(bends: [Bend], span: F64, pipe: PipeLength) -> F64 {
-  bisect(0.5, 2.0, lift => total(lengths_for(bends, span, lift)) >= F64(pipe))
+fn lift_for(bends: [Bend], span: F64, pipe: PipeLength, lifts: Lifts) -> F64 {
+  bisect(lifts.low, lifts.high, lift => total(lengths_for(bends, span, lift)) >= F64(pipe))
 }
 
 // Returns none if the fit is so poor that no lift brings it to length.
-fn runs_for(bends: [Bend], span: F64, pipe: PipeLength) -> List<Run>? {
-  lengths = lengths_for(bends, span, lift_for(bends, span, pipe))
+fn runs_for(bends: [Bend], span: F64, pipe: PipeLength, lifts: Lifts) -> List<Run>? {
+  lengths = lengths_for(bends, span, lift_for(bends, span, pipe, lifts))
   if not total(lengths).is_near(F64(pipe), 0.001) { return none }
 
   // It's the marks that are rounded, and not the lengths, so that rounding never piles up.

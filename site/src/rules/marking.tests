@@ -1,3 +1,4 @@
+import ./design { BendLimit, Forms }
 import ./hoop { Hoop }
 import ./samples { Dials }
 import ./shape { Preset }
@@ -43,7 +44,7 @@ test "the runs end at the end of the pipe, with none to be cut short" (
 ) {
   sketch = Sketch(dials.shape(), pipe)
   bends = choose_bends(sketch, forms, 7) else return
-  runs = runs_for(bends, sketch.span, pipe) else return
+  runs = runs_for(bends, sketch.span, pipe, each(usual_lifts, flattening_lifts)) else return
   expect runs.last()?.to == pipe
 }
 
@@ -77,6 +78,27 @@ test "any form that's under half the pipe's length gives a plan" (
   dials: Dials,
   pipe: PipeLength,
   form: Radius,
+  others: Forms,
+  most_bends: BendLimit,
 ) {
-  if form < pipe / 2 { expect plan_for(dials.shape(), pipe, [form], 3) is not none }
+  if 2 * form >= pipe { return }
+  expect plan_for(dials.shape(), pipe, [form], most_bends) is not none
+  expect plan_for(dials.shape(), pipe, others + [form], most_bends) is not none
+}
+
+// Every shape is eased as far as this one, so it's where a plan has to be found in the end.
+test "the gentlest arch can be made on any form under half the pipe, with any number of bends" {
+  gentlest = Preset.round.shape().eased(1.0).mirrored()
+  pipe = each(2000, 2001, 3500, 8000, 15_000)
+  for form in [150, 151, 160, 200, 300, 600, pipe / 4, pipe / 3, (pipe - 1) / 2] {
+    for most_bends in 1..=9 {
+      expect plan_for(gentlest, pipe, [form], most_bends) is not none
+    }
+  }
+}
+
+test "one bend on a tight form makes two straight legs, with the feet near the sketch's" {
+  plan = planned(Preset.gothic.shape(), 8000, [600], 1)
+  expect plan.pieces.map(piece => piece.form) == [none, some(600), none]
+  expect Hoop(plan).span.is_near(Sketch(Preset.gothic.shape(), 8000).span, 200.0)
 }

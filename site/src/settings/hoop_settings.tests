@@ -56,6 +56,14 @@ test "with too few bends, the page warns that the pipe strays from the sketch" {
   expect figures(tab)[2] == "1" and tab.has_text(css(".figures"), "can't follow")
 }
 
+test "one bend on one tight form still gives a sheet" {
+  tab = open_tab("/")
+  for radius in [300, 1000, 1500, 2200] { tab.click("Remove the {radius} mm form") }
+  tab.type("Most bends", "1")
+  expect table_rows(tab, "pieces").map(cells => cells[0]) == ["Straight", "Bend", "Straight"]
+  expect not tab.has_text(css(".figures"), "too wide")
+}
+
 test "a width or a height can be typed, and one that's out of reach stops at the nearest" {
   tab = open_tab("/")
   tab.click("Round")
