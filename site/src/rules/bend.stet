@@ -1,14 +1,11 @@
 // One bend of a fitted hoop: an arc of a form that rounds off the corner between two straight
 // lines.
 import ./geometry { Point, Pose, direction }
-import ./plan { Radius }
+import ./plan { Radius, shortest_arc }
 
 // A slighter bend than this isn't worth setting up, and a greater one has its corner too far away.
 const least_turn = 0.05
 const most_turn = 2.9
-
-// A form can't grip less pipe than this.
-const shortest_arc = 80.0
 
 // `error` is the sketch's squared distance from the pipe, summed along the part that this stands
 // for.
@@ -27,7 +24,8 @@ pub fn best_bend(part: [Pose], forms: [Radius]) -> Bend? {
   corner = from.at + direction(from.heading) * lead_in
   forms
     .filter(
-      form => F64(form) * turn >= shortest_arc and setback(form, turn) <= min(lead_in, lead_out)
+      form => F64(form) * turn >= F64(shortest_arc)
+        and setback(form, turn) <= min(lead_in, lead_out)
     )
     .map(form => Bend { corner, form, error: error_along(part, corner, form) })
     .min_by(bend => bend.error)

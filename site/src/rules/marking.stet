@@ -19,23 +19,38 @@ const flattening_lifts = Lifts { low: 0.0, high: 0.5 }
 
 // Returns none if the forms can't make the shape, nor any gentler one.
 pub fn plan_for(shape: Shape, pipe: PipeLength, forms: [Radius], most_bends: Size) -> Plan? {
-  claim if result is some(plan) { plan.pipe_length == pipe and plan.forms == forms }
+  claim if result is some(plan) {
+    plan.pipe_length == pipe and plan.forms == forms and plan.most_bends == most_bends
+  }
 
   // A farm with only wide forms gets the nearest hoop that those can make.
-  var last_resort: Plan? = none
-  for step in 0..=easing_steps {
-    sketch = Sketch(shape.eased(F64(step) / F64(easing_steps)), pipe)
-    bends = choose_bends(sketch, forms, most_bends) else continue
-    if runs_for(bends, sketch.span, pipe, usual_lifts) is some(runs) {
-      return mark_pipe(pipe, forms, runs)
-    }
-
-    if last_resort is none and runs_for(bends, sketch.span, pipe, flattening_lifts) is some(runs) {
-      last_resort = mark_pipe(pipe, forms, runs)
+  for lifts in [usual_lifts, flattening_lifts] {
+    for step in 0..=easing_steps {
+      sketch = Sketch(shape.eased(F64(step) / F64(easing_steps)), pipe)
+      if plan_near(sketch, pipe, forms, most_bends, lifts) is some(plan) { return plan }
     }
   }
 
-  last_resort
+  none
+}
+
+// A lift can leave an arc too short to grip. The sketch is then fitted again with fewer bends.
+fn plan_near(
+  sketch: Sketch,
+  pipe: PipeLength,
+  forms: [Radius],
+  most_bends: Size,
+  lifts: Lifts,
+) -> Plan? {
+  var allowed: Size = most_bends
+  while allowed > 0 {
+    bends = try choose_bends(sketch, forms, allowed)
+    runs = try runs_for(bends, sketch.span, pipe, lifts)
+    if mark_pipe(pipe, forms, most_bends, runs) is some(plan) { return plan }
+    allowed = bends.size - 1
+  }
+
+  none
 }
 
 // A straight or an arc, before its length has been rounded.

@@ -1,7 +1,7 @@
 import ./design { BendLimit, Forms }
 import ./hoop { Hoop }
 import ./samples { Dials }
-import ./shape { Preset }
+import ./shape { Preset, Shoulder }
 
 const usual_forms: List<Radius> = [300, 600, 1000, 1500, 2200]
 
@@ -101,4 +101,18 @@ test "one bend on a tight form makes two straight legs, with the feet near the s
   plan = planned(Preset.gothic.shape(), 8000, [600], 1)
   expect plan.pieces.map(piece => piece.form) == [none, some(600), none]
   expect Hoop(plan).span.is_near(Sketch(Preset.gothic.shape(), 8000).span, 200.0)
+}
+
+test "a fit whose lift would leave arcs of 57 mm gives way to one that the forms can grip" {
+  shoulder = Shoulder { out: 0.625, up: 0.66 }
+  shape = Shape {
+    rise: 0.98,
+    left: shoulder,
+    right: shoulder,
+    shoulder_roundness: 40,
+    peak_roundness: 92,
+  }
+
+  plan = planned(shape, 6962, [1826, 1908], 5)
+  expect plan.pieces.all(piece => piece.form is none or piece.length() >= 80)
 }

@@ -4,7 +4,8 @@ import ./shape { Roundness, Shape, Shoulder, highest_rise, lowest_rise, shoulder
 
 pub fn plan_of(runs: [Run]) -> Plan {
   last = runs.last() else panic("there are no runs")
-  mark_pipe(last.to, runs.filter_map(run => run.form), runs) else panic("a form is missing")
+  mark_pipe(last.to, runs.filter_map(run => run.form), runs.size, runs)
+    else panic("a form is missing")
 }
 
 // Upright walls of 1,000 mm, under a half circle whose radius is 1,695 mm. That radius is 15 × 113,

@@ -16,6 +16,7 @@ pub fn work_out(design: Design) -> Shelter? {
   claim if result is some(shelter) {
     shelter.plan.pipe_length == design.pipe_length
       and shelter.plan.forms == design.forms
+      and shelter.plan.most_bends == design.most_bends
       and shelter.layout.racking == design.racking
       and shelter.layout.space.diameter == design.pipe_diameter
   }
