@@ -20,8 +20,14 @@ pub fn Stretch.turn(self) -> F64 { @start.heading - @end().heading }
 // What a tape reads when it's held straight from one of the piece's marks to the other.
 pub fn Stretch.chord(self) -> F64 { (@end().at - @start.at).length() }
 
-// A hoop stands with both feet on the deck, equally far from x = 0. `span` is between those feet.
-pub type Hoop { pub readonly stretches: List<Stretch>, pub readonly span: F64, length: F64 }
+// A hoop stands with both feet on the deck, and `span` is between them. x = 0 is about midway, but
+// the left foot is at a whole millimeter, so that measuring from it moves no rack by a fraction.
+pub type Hoop {
+  pub readonly stretches: List<Stretch>,
+  pub readonly left_foot: Int,
+  pub readonly span: F64,
+  length: F64,
+}
 
 pub fn Hoop.new(plan: Plan) -> Hoop { stand_up(plan.pieces) }
 
@@ -42,8 +48,14 @@ fn stand_up(pieces: [Piece]) -> Hoop {
   lying = trace(pieces, Pose { at: Point {}, heading: 0.0 })
   last = lying.last() else panic("a plan always has a piece")
   reach = last.end().at
-  left_foot = Pose { at: Point { x: -reach.length() / 2.0 }, heading: -reach.heading() }
-  Hoop { stretches: trace(pieces, left_foot), span: reach.length(), length: F64(last.piece.to) }
+  left_foot = -(reach.length() / 2.0).round().to_int_clamped()
+  start = Pose { at: Point { x: F64(left_foot) }, heading: -reach.heading() }
+  Hoop {
+    stretches: trace(pieces, start),
+    left_foot,
+    span: reach.length(),
+    length: F64(last.piece.to),
+  }
 }
 
 fn trace(pieces: [Piece], start: Pose) -> List<Stretch> {

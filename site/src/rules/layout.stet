@@ -1,4 +1,4 @@
-// The racks and aisles under a hoop. Places are in whole millimeters from midway between its feet.
+// The racks and aisles under a hoop. Places are in whole millimeters from x = 0, as in hoop.stet.
 import json { Json }
 import ./outline { Outline, Spot, are_apart, keeps_its_distance, per_mm, spot_at_mm }
 

@@ -29,13 +29,13 @@ pub view RackLetters(layout: Layout, camera: Camera) {
 }
 
 pub view Dimensions(hoop: Hoop, camera: Camera) {
-  live half_span = hoop.span * camera.scale / 2.0
+  live foot = camera.to_picture(Point { x: F64(hoop.left_foot) })
   live peak = camera.to_picture(hoop.peak())
   live line = deck + 54.0
   live side = width - 28.0
 
   <g class="dimension">
-    <path d="M {width / 2.0 - @half_span} {@line - 7.0} v 14 m 0 -7 h {2.0 * @half_span} m 0 -7 v 14"/>
+    <path d="M {@foot.x} {@line - 7.0} v 14 m 0 -7 h {hoop.span * camera.scale} m 0 -7 v 14"/>
     <text class="span" x={width / 2.0} y={@line}>"{meters(hoop.span)} wide"</text>
     <path d="M {@side - 7.0} {@peak.y} h 14 m -7 0 V {deck}"/>
     <path class="leader" d="M {@peak.x + 56.0} {@peak.y} H {@side - 12.0}"/>

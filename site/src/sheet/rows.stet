@@ -70,18 +70,15 @@ pub DeckRow is Fields
 
 pub fn deck_rows(shelter: Shelter) -> List<DeckRow> {
   layout = shelter.layout
-  middle = (shelter.hoop.span / 2.0).round().to_int_clamped()
-  var rows = layout.aisles.map(it => DeckRow {
-    name: "Aisle",
-    from: middle + it.left,
-    to: middle + it.right,
-  })
+  foot = shelter.hoop.left_foot
+  var rows =
+    layout.aisles.map(it => DeckRow { name: "Aisle", from: it.left - foot, to: it.right - foot })
 
   for i, rack in layout.racks {
     rows.push(DeckRow {
       name: "Rack {rack_letter(i)}",
-      from: middle + rack.left,
-      to: middle + rack.right,
+      from: rack.left - foot,
+      to: rack.right - foot,
       tiers: rack.tiers,
       height: rack.top,
       clearance: layout.space.clearance_of(rack),

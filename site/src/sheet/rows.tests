@@ -1,7 +1,10 @@
+import ../rules/design { Design }
+import ../rules/geometry { Point }
 import ../rules/hoop { Hoop }
 import ../rules/layout { Racking, Space }
 import ../rules/packing { pack }
 import ../rules/samples { tunnel }
+import ../rules/shelter { work_out }
 
 fn tunnel_shelter() -> Shelter {
   hoop = Hoop(tunnel())
@@ -35,4 +38,17 @@ test "racks and aisles are listed in order, from the left foot" {
     DeckRow { name: "Aisle", from: 695, to: 1195 },
     DeckRow { name: "Rack B", from: 1195, to: 1695, tiers: 5, height: 2250, clearance: 328 },
   ]
+}
+
+// With a pipe of 6,500 mm, Rack B was once printed with a clearance of 100 where it had 99.87.
+test "a rack has its margin at the printed place, though half the span isn't a whole number" {
+  shelter = work_out(Design { pipe_length: each(6490..=6510) }) else panic("there's no plan")
+  foot = shelter.hoop.pose_at(0.0).at
+  for row in deck_rows(shelter) {
+    (some(top), some(clearance)) = (row.height, row.clearance) else continue
+    for x in [row.from, row.to] {
+      to_wall = shelter.hoop.distance_to(foot + Point { x: F64(x), y: F64(top) }) - 16.0
+      expect clearance >= 100 and to_wall >= F64(clearance) - 0.002
+    }
+  }
 }

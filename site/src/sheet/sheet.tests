@@ -103,7 +103,7 @@ fn expect_a_true_drawing(tab: BrowserTab, points: [(F64, F64)], pieces: [Printed
     numbers = path_numbers(tab, selector)
     for (mark, at) in [(piece.from, 0), (piece.to, numbers.size - 2)] {
       (x, y) = points[mark.to_int_clamped()]
-      expect (numbers[at] - (x - points[8000].0 / 2.0)).hypot(numbers[at + 1] - y) < 0.2
+      expect (numbers[at] - (x - (points[8000].0 / 2.0).round())).hypot(numbers[at + 1] - y) < 0.2
     }
 
     color = radii.find(piece.radius) else panic("that form isn't listed")
