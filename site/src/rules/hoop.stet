@@ -1,7 +1,7 @@
 // The hoop that comes off the forms. It's traced from a plan's marks alone, so the racks and the
 // cover are worked out for the pipe that the grower will really bend, and not for their sketch.
 import ./geometry { Point, Pose, bisect, direction }
-import ./outline { Edge, Outline, Spot, per_mm }
+import ./outline { Outline, Spot, per_mm, spot_at_mm }
 import ./plan { Piece, Plan }
 
 // A piece of the pipe, and where it starts once the hoop is standing.
@@ -29,7 +29,11 @@ pub type Hoop {
   length: F64,
 }
 
-pub fn Hoop.new(plan: Plan) -> Hoop { stand_up(plan.pieces) }
+pub fn Hoop.new(plan: Plan) -> Hoop {
+  claim result.stretches.map(stretch => stretch.piece) == plan.pieces
+
+  stand_up(plan.pieces)
+}
 
 // The pipe when it has been bent as far as this mark, and is still straight beyond it.
 pub fn partly_bent(plan: Plan, mark: Int) -> Hoop {
@@ -117,8 +121,11 @@ pub fn Hoop.points(self) -> List<Point> {
 
 // A chord lies inside its arc, so whatever clears the outline clears the pipe's middle too.
 pub fn Hoop.outline(self) -> Outline {
-  spots = @points().map(point => Spot { x: in_micrometers(point.x), y: in_micrometers(point.y) })
-  Outline { edges: List.filled_by(spots.size - 1, i => Edge(spots[i], spots[i + 1])) }
+  claim result.spots[0].x == @left_foot * 1000 and result.spots[0].y == 0
+
+  rest =
+    @points()[1..].map(point => Spot { x: in_micrometers(point.x), y: in_micrometers(point.y) })
+  Outline([spot_at_mm(@left_foot, 0)] + rest)
 }
 
 fn in_micrometers(mm: F64) -> Int {

@@ -8,10 +8,10 @@ pub fn spot_at_mm(x: Int, y: Int) -> Spot { Spot { x: x * per_mm, y: y * per_mm 
 
 // The edges run from the left foot to the right one, so the inside is on each one's right.
 // `length` is rounded up, which can only make a spot seem nearer to the edge than it is.
-pub type Edge { from: Spot, across: Int, up: Int, length: Int }
+type Edge { from: Spot, across: Int, up: Int, length: Int }
   claim @length > 0 and @length * @length >= @across * @across + @up * @up
 
-pub fn Edge.new(from: Spot, to: Spot) -> Edge {
+fn Edge.new(from: Spot, to: Spot) -> Edge {
   claim result.from == from and result.across == to.x - from.x and result.up == to.y - from.y
 
   (across, up) = (to.x - from.x, to.y - from.y)
@@ -24,7 +24,22 @@ pub fn Edge.new(from: Spot, to: Spot) -> Edge {
 // How far inside the edge's line a spot is, times the edge's true length.
 fn Edge.depth(self, spot: Spot) -> Int { @up * (spot.x - @from.x) - @across * (spot.y - @from.y) }
 
-pub data Outline { edges: List<Edge> }
+// The edges join the spots, with none left out. An outline with no edges would clear everything.
+pub type Outline { pub readonly spots: List<Spot>, edges: List<Edge> }
+  claim @edges.size > 0 and @spots.size == @edges.size + 1
+  claim every i, edge in @edges {
+    edge.from == @spots[i]
+      and edge.from.x + edge.across == @spots[i + 1].x
+      and edge.from.y + edge.up == @spots[i + 1].y
+  }
+
+pub fn Outline.new(take spots: List<Spot>) -> Outline {
+  require spots.size >= 2
+  claim result.spots == spots
+
+  edges = List.filled_by(spots.size - 1, i => Edge(spots[i], spots[i + 1]))
+  Outline { spots, edges }
+}
 
 // Whether a spot is inside the outline, with at least `gap` to spare.
 pub fn Outline.clears(self, spot: Spot, gap: Int) -> Bool {

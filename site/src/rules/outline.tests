@@ -1,7 +1,6 @@
 // A house that's 80 wide, with walls of 20, and rafters of 50 that meet 50 above the floor.
 fn house() -> Outline {
-  corners = [(-40, 0), (-40, 20), (0, 50), (40, 20), (40, 0)].map(((x, y)) => Spot { x, y })
-  Outline { edges: List.filled_by(4, i => Edge(corners[i], corners[i + 1])) }
+  Outline([(-40, 0), (-40, 20), (0, 50), (40, 20), (40, 0)].map(((x, y)) => Spot { x, y }))
 }
 
 test "a gap is measured square to the pipe, and not straight up" {

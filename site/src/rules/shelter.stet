@@ -1,14 +1,34 @@
 // All that follows from a design.
-import ./cover { Cover, cover_for }
+import ./cover { Cover, Covering, cover_for }
 import ./design { Design }
 import ./hoop { Hoop }
-import ./layout { Layout, Space }
+import ./layout { Diameter, Layout, Racking, Space }
 import ./marking { plan_for }
 import ./packing { pack }
 import ./plan { Plan }
 import ./sketch { Sketch }
 
-pub data Shelter { plan: Plan, hoop: Hoop, layout: Layout, cover: Cover? }
+pub type Shelter {
+  pub readonly plan: Plan,
+  pub readonly hoop: Hoop,
+  pub readonly layout: Layout,
+  pub readonly cover: Cover?,
+}
+  // The hoop is traced from this plan's marks, and it's that hoop's outline that the racks clear.
+  claim identical(@hoop, Hoop(@plan))
+  claim @layout.space.outline == @hoop.outline()
+
+pub fn Shelter.new(
+  take plan: Plan,
+  diameter: Diameter,
+  racking: Racking,
+  covering: Covering,
+) -> Shelter {
+  hoop = Hoop(plan)
+  layout = pack(Space { outline: hoop.outline(), diameter }, racking)
+  cover = cover_for(hoop, diameter, covering)
+  Shelter { plan, hoop, layout, cover }
+}
 
 // Returns none if the farm's forms can't make a hoop of this pipe.
 pub fn work_out(design: Design) -> Shelter? {
@@ -19,13 +39,11 @@ pub fn work_out(design: Design) -> Shelter? {
       and shelter.plan.most_bends == design.most_bends
       and shelter.layout.racking == design.racking
       and shelter.layout.space.diameter == design.pipe_diameter
+      and shelter.cover == cover_for(shelter.hoop, design.pipe_diameter, design.covering)
   }
 
   plan = try plan_for(design.shape, design.pipe_length, design.forms, design.most_bends)
-  hoop = Hoop(plan)
-  space = Space { outline: hoop.outline(), diameter: design.pipe_diameter }
-  cover = cover_for(hoop, design.pipe_diameter, design.covering)
-  Shelter { plan, hoop, layout: pack(space, design.racking), cover }
+  Shelter(plan, design.pipe_diameter, design.racking, design.covering)
 }
 
 // The farthest that any part of the sketch is from the pipe.

@@ -1,16 +1,12 @@
+import ../rules/cover { Covering }
 import ../rules/design { Design }
 import ../rules/geometry { Point }
-import ../rules/hoop { Hoop }
-import ../rules/layout { Racking, Space }
-import ../rules/packing { pack }
+import ../rules/layout { Racking }
 import ../rules/samples { tunnel }
 import ../rules/shelter { work_out }
 
 fn tunnel_shelter() -> Shelter {
-  hoop = Hoop(tunnel())
-  space = Space { outline: hoop.outline(), diameter: 40 }
-  layout = pack(space, Racking { rack_width: 500, aisle_width: 500 })
-  Shelter { plan: tunnel(), hoop, layout, cover: none }
+  Shelter(tunnel(), 40, Racking { rack_width: 500, aisle_width: 500 }, Covering {})
 }
 
 test "a bend's row has its marks, its form, its turn and its chord" {
