@@ -28,7 +28,7 @@ test "the part above a height is measured along the pipe" {
 }
 
 test "the outline is never outside the pipe, and at most a quarter of a millimeter inside it" {
-  gap = Hoop(tunnel()).outline().gap_at(Spot { x: 0, y: 1_000_000 }) else panic("it has no edges")
+  gap = Hoop(tunnel()).outline().gap_at(Spot { x: 0, y: 1_000_000 })
   expect 1_694_750 <= gap <= 1_695_000
 }
 

@@ -43,14 +43,17 @@ pub fn Outline.new(take spots: List<Spot>) -> Outline {
 
 // Whether a spot is inside the outline, with at least `gap` to spare.
 pub fn Outline.clears(self, spot: Spot, gap: Int) -> Bool {
-  claim result == every edge in @edges { edge.exact_depth(spot) >= gap * edge.length }
+  claim result == @leaves_gap(spot.x, spot.y, gap)
 
   @edges.all(edge => edge.depth(spot) >= gap * edge.length)
 }
 
 // The largest gap that a spot clears the outline by.
-pub fn Outline.gap_at(self, spot: Spot) -> Int? {
+pub fn Outline.gap_at(self, spot: Spot) -> Int {
+  claim every gap: Int { @leaves_gap(spot.x, spot.y, gap) == (gap <= result) }
+
   @edges.map(edge => edge.depth(spot).floor_div(edge.length)).min()
+    else panic("an outline always has an edge")
 }
 
 // The leftmost and rightmost x, at this height, that clear the outline by `gap`.
@@ -75,13 +78,18 @@ pub fn Outline.room_at(self, y: Int, gap: Int) -> (Int, Int)? {
 }
 
 // The same as `depth`, in the prover's numbers, which can't overflow.
-spec fn Edge.exact_depth(self, spot: Spot) -> Int {
-  @up * (spot.x - @from.x) - @across * (spot.y - @from.y)
+spec fn Edge.exact_depth(self, x: Int, y: Int) -> Int {
+  @up * (x - @from.x) - @across * (y - @from.y)
+}
+
+// Whether (x, y) is at least `gap` inside every edge.
+pub spec fn Outline.leaves_gap(self, x: Int, y: Int, gap: Int) -> Bool {
+  every edge in @edges { edge.exact_depth(x, y) >= gap * edge.length }
 }
 
 // Whether a spot is on the outline or beyond it.
 pub spec fn Outline.leaves_out(self, spot: Spot) -> Bool {
-  any edge in @edges { edge.exact_depth(spot) <= 0 }
+  any edge in @edges { edge.exact_depth(spot.x, spot.y) <= 0 }
 }
 
 pub spec fn are_apart(a: Spot, b: Spot, gap: Int) -> Bool {
@@ -91,17 +99,46 @@ pub spec fn are_apart(a: Spot, b: Spot, gap: Int) -> Bool {
 // `clears` means what a tape would: the spot is inside, and nothing outside is nearer than the gap.
 pub proof fn keeps_its_distance(outline: Outline, spot: Spot, gap: Int, other: Spot) {
   require gap > 0 and outline.leaves_out(other)
-  require every edge in outline.edges { edge.exact_depth(spot) >= gap * edge.length }
+  require outline.leaves_gap(spot.x, spot.y, gap)
   claim not outline.leaves_out(spot)
   claim are_apart(spot, other, gap)
 
   prove every edge in outline.edges {
-    if edge.exact_depth(other) <= 0 { are_apart(spot, other, gap) }
+    if edge.exact_depth(other.x, other.y) <= 0 { are_apart(spot, other, gap) }
   } by {
-    if edge.exact_depth(other) <= 0 {
+    if edge.exact_depth(other.x, other.y) <= 0 {
       is_no_shorter(edge.across, edge.up, edge.length, spot.x - other.x, spot.y - other.y, gap)
     }
   }
+}
+
+// A box on the deck is nearest to each edge at one of its corners.
+pub proof fn clears_between_corners(
+  outline: Outline,
+  left: Int,
+  right: Int,
+  top: Int,
+  spot: Spot,
+  gap: Int,
+) {
+  require left <= spot.x <= right and 0 <= spot.y <= top
+  require outline.leaves_gap(left, 0, gap) and outline.leaves_gap(right, 0, gap)
+  require outline.leaves_gap(left, top, gap) and outline.leaves_gap(right, top, gap)
+  claim outline.leaves_gap(spot.x, spot.y, gap)
+
+  prove every edge in outline.edges {
+    spec x = if edge.up >= 0 { left } else { right }
+    spec y = if edge.across >= 0 { top } else { 0 }
+    edge.exact_depth(spot.x, spot.y) >= edge.exact_depth(x, y)
+  }
+}
+
+// So that there's something to keep away from: each spot that the outline joins counts as on it.
+pub proof fn leaves_out_its_own_spots(outline: Outline, i: Int) {
+  require 0 <= i < outline.spots.size
+  claim outline.leaves_out(outline.spots[i])
+
+  prove outline.edges[max(i - 1, 0)].exact_depth(outline.spots[i].x, outline.spots[i].y) == 0
 }
 
 // A step of (x, y) is no shorter than its part at right angles to an edge.
