@@ -17,6 +17,10 @@ pub type Shelter {
   // The hoop is traced from this plan's marks, and it's that hoop's outline that the racks clear.
   claim identical(@hoop, Hoop(@plan))
   claim @layout.space.outline == @hoop.outline()
+  // The sheet lists the hoop's pieces, and measures from its left foot.
+  claim @hoop.stretches.map(stretch => stretch.piece) == @plan.pieces
+  claim @layout.space.outline.spots[0].x == @hoop.left_foot * 1000
+  claim @layout.space.outline.spots[0].y == 0
 
 pub fn Shelter.new(
   take plan: Plan,

@@ -1,6 +1,8 @@
 // What goes on each line of the bending sheet's two tables.
 import fields { Fields }
 import ../rules/hoop { Stretch }
+import ../rules/layout { Rack }
+import ../rules/outline { Spot, are_apart, keeps_its_distance }
 import ../rules/shelter { Shelter }
 import ../words { color_number, rack_letter }
 
@@ -20,6 +22,18 @@ pub data PieceRow {
 pub PieceRow is Fields
 
 pub fn piece_rows(shelter: Shelter) -> List<PieceRow> {
+  // There's a row for each of the plan's pieces, so the printed lengths add up to the pipe too.
+  spec pieces = shelter.plan.pieces
+  claim result.size == pieces.size
+  claim every i, row in result {
+    row.from == pieces[i].from
+      and row.to == pieces[i].to
+      and row.form == pieces[i].form
+      and row.length == row.to - row.from
+  }
+
+  claim result.sum(row => row.length) == shelter.plan.pipe_length
+
   var rows = List<PieceRow>(), bends = 0
   for stretch in shelter.hoop.stretches {
     piece = stretch.piece
@@ -69,6 +83,23 @@ pub data DeckRow {
 pub DeckRow is Fields
 
 pub fn deck_rows(shelter: Shelter) -> List<DeckRow> {
+  claim result.size == shelter.layout.racks.size + shelter.layout.aisles.size
+  claim every rack in shelter.layout.racks {
+    any row in result { is_row_for(row, rack, shelter) }
+  }
+
+  claim every aisle in shelter.layout.aisles {
+    any row in result {
+      is_at(row, aisle.left, aisle.right, shelter) and row.height is none
+    }
+  }
+
+  claim every row in result {
+    if row.height is not none {
+      any rack in shelter.layout.racks { is_row_for(row, rack, shelter) }
+    }
+  }
+
   layout = shelter.layout
   foot = shelter.hoop.left_foot
   var rows =
@@ -86,4 +117,48 @@ pub fn deck_rows(shelter: Shelter) -> List<DeckRow> {
   }
 
   rows.sorted_by(row => row.from)
+}
+
+// Whether a row's places, taped from where the outline starts, are exactly these.
+spec fn is_at(row: DeckRow, left: Int, right: Int, shelter: Shelter) -> Bool {
+  spec foot = shelter.layout.space.outline.spots[0]
+  foot.x + row.from * 1000 == left * 1000 and foot.x + row.to * 1000 == right * 1000
+}
+
+spec fn is_row_for(row: DeckRow, rack: Rack, shelter: Shelter) -> Bool {
+  is_at(row, rack.left, rack.right, shelter)
+    and row.height == rack.top
+    and row.tiers == rack.tiers
+    and row.clearance is some(clearance)
+    and shelter.layout.space.has_margin(rack.left, rack.right, rack.top, clearance)
+    and not shelter.layout.space.has_margin(rack.left, rack.right, rack.top, clearance + 1)
+    and clearance >= shelter.layout.racking.margin
+}
+
+// The harm: a grower tapes a rack's place from the left foot, as the sheet says, and finds that a
+// top corner is nearer to the pipe than the printed clearance, or than their margin.
+pub proof fn a_printed_rack_has_its_clearance(
+  shelter: Shelter,
+  row: DeckRow,
+  corner: Spot,
+  other: Spot,
+) {
+  spec space = shelter.layout.space
+  spec foot = space.outline.spots[0]
+
+  require deck_rows(shelter).has(row) and space.outline.leaves_out(other)
+  require corner.x == foot.x + row.from * 1000 or corner.x == foot.x + row.to * 1000
+  require row.height is some(height) and corner.y == foot.y + height * 1000
+
+  claim not space.outline.leaves_out(corner)
+  claim row.clearance is some(clearance)
+    and clearance >= shelter.layout.racking.margin
+    and are_apart(corner, other, clearance * 1000 + space.diameter * 500)
+
+  keeps_its_distance(
+    space.outline,
+    corner,
+    (row.clearance else 0) * 1000 + space.diameter * 500,
+    other,
+  )
 }
