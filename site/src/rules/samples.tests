@@ -1,4 +1,8 @@
-// Hoops that are simple enough to work out by hand, and shapes of every kind.
+// Hoops that are simple enough to work out by hand, and shapes and designs of every kind.
+import random
+import ./cover { Covering }
+import ./design { Design }
+import ./layout { Racking }
 import ./plan { Plan, Run, mark_pipe }
 import ./shape { Roundness, Shape, Shoulder, highest_rise, lowest_rise, shoulder_near }
 
@@ -45,4 +49,42 @@ fn shoulder_for(dials: (u8, u8)) -> Shoulder {
 
 fn between(low: F64, high: F64, dial: u8) -> F64 {
   min(low + (high - low) * F64(dial) / 255.0, high)
+}
+
+// A design in which every choice is drawn from a range that a real farm might use.
+pub fn farm_design(seed: Int) -> Design {
+  var rng = random.new(seed)
+  bytes = rng.bytes(6)
+  is_mirrored = rng.chance(0.5)
+  dials = Dials {
+    rise: bytes[0],
+    peak: if is_mirrored { none } else { bytes[1] },
+    left: (bytes[2], bytes[3]),
+    right: if is_mirrored { none } else { (bytes[4], bytes[5]) },
+    roundness: (rng.below(101), rng.below(101)),
+  }
+
+  fewest_tiers = rng.between(1, 3)
+  var design = Design {
+    shape: dials.shape(),
+    is_mirrored,
+    pipe_length: rng.between(4000, 15_000),
+    pipe_diameter: rng.between(10, 80),
+    forms: [],
+    most_bends: rng.between(1, 9),
+    racking: Racking {
+      rack_width: rng.between(300, 1200),
+      leg_height: rng.between(0, 600),
+      tier_height: rng.between(150, 600),
+      fewest_tiers,
+      most_tiers: rng.between(fewest_tiers, 8),
+      aisle_width: rng.between(300, 1000),
+      headroom: rng.between(500, 2200),
+      margin: rng.between(0, 300),
+    },
+    covering: Covering { opening: rng.between(0, 2000), hem: rng.between(0, 400) },
+  }
+
+  for _ in 0..rng.between(1, 5) { design.add_form(rng.between(150, design.pipe_length / 2)) }
+  design
 }

@@ -1,9 +1,13 @@
 import ../rules/cover { Covering }
-import ../rules/design { Design }
+import ../rules/design { BendLimit, Design, Forms }
 import ../rules/geometry { Point }
-import ../rules/layout { Racking }
-import ../rules/samples { tunnel }
+import ../rules/layout { Diameter, Racking }
+import ../rules/plan { PipeLength }
+import ../rules/samples { Dials, farm_design, tunnel }
 import ../rules/shelter { work_out }
+import ./by_hand {
+  Place, Printed, bent_by_hand, expect_a_true_cover, expect_true_marks, expect_true_places,
+}
 
 fn tunnel_shelter() -> Shelter {
   Shelter(tunnel(), 40, Racking { rack_width: 500, aisle_width: 500 }, Covering {})
@@ -47,4 +51,70 @@ test "a rack has its margin at the printed place, though half the span isn't a w
       expect clearance >= 100 and to_wall >= F64(clearance) - 0.002
     }
   }
+}
+
+// Bends a pipe by the design's rows, and checks the rest of the sheet. Returns how many racks it
+// has.
+fn racks_checked_by_hand(design: Design) -> Int {
+  shelter = work_out(design) else {
+    expect design.forms.all(form => 2 * form >= design.pipe_length)
+    return 0
+  }
+
+  bent = bent_by_hand(piece_rows(shelter).map(as_printed))
+  expect_true_marks(bent, design)
+  expect shelter.hoop.span.is_near(bent.span(), 0.005)
+  expect shelter.hoop.peak().y.is_near(bent.height(), 0.005)
+  places = deck_rows(shelter).map(as_place)
+  expect_true_places(bent, places, design)
+  expect_a_true_cover(
+    bent,
+    shelter.cover.map(it => (F64(it.from), F64(it.to), F64(it.width))),
+    design,
+  )
+  places.count(place => place.rack is not none)
+}
+
+fn as_printed(row: PieceRow) -> Printed {
+  Printed {
+    from: F64(row.from),
+    to: F64(row.to),
+    length: F64(row.length),
+    radius: F64(row.form else 0),
+    degrees: row.turn.replace("°", "").to_float() else 0.0,
+    chord: F64(row.chord else 0),
+  }
+}
+
+fn as_place(row: DeckRow) -> Place {
+  rack = row.tiers.map(tiers => (F64(tiers), F64(row.height else -1), F64(row.clearance else -1)))
+  Place { from: F64(row.from), to: F64(row.to), rack }
+}
+
+test "a pipe that's bent by the rows of any design has the racks and the cover that they give" (
+  dials: Dials,
+  pipe_length: PipeLength,
+  pipe_diameter: Diameter,
+  forms: Forms,
+  most_bends: BendLimit,
+  racking: Racking,
+  covering: Covering,
+) {
+  _ = racks_checked_by_hand(Design {
+    shape: dials.shape(),
+    is_mirrored: false,
+    pipe_length,
+    pipe_diameter,
+    forms,
+    most_bends,
+    racking,
+    covering,
+  })
+}
+
+// Generated values lean toward their limits, where few racks fit. These are spread evenly.
+test "so has one for each of many farms, most of which have racks" {
+  set_time_limit(120s)
+  racks = List.filled_by(400, seed => racks_checked_by_hand(farm_design(seed)))
+  expect racks.count(count => count > 0) > 200 and racks.sum() > 1000
 }
