@@ -1,6 +1,7 @@
 import ./hoop { Hoop }
 import ./plan { Plan }
-import ./samples { lopsided, tunnel }
+import ./samples { farm_design, lopsided, tunnel }
+import ./shelter { work_out }
 
 fn space_under(plan: Plan) -> Space { Space { outline: Hoop(plan).outline(), diameter: 40 } }
 
@@ -26,11 +27,15 @@ test "there are no racks if nobody could stand in the aisle, or no rack is low e
   expect pack(space_under(lopsided()), Racking { fewest_tiers: 5 }).aisles.is_empty()
 }
 
+// The most racks win, then the most tiers, and then the fewest aisles.
+fn score_of(layout: Layout) -> (Int, Int, Int) {
+  (layout.racks.size, layout.tier_count(), -layout.aisles.size)
+}
+
 // The slow way: try every order of racks and aisles from `at` on, and let the
 // layout turn down what doesn't fit. `waiting` is a rack that's to be served by the next aisle.
-fn best_by_trial(so_far: Layout, at: Int, waiting: Int?) -> (Int, Int) {
-  var best = (so_far.racks.size, so_far.tier_count())
-  if at > 2500 { return best }
+fn best_by_trial(so_far: Layout, at: Int, waiting: Int?) -> (Int, Int, Int) {
+  var best = score_of(so_far)
 
   var with_aisle = copy so_far
   if with_aisle.add_aisle(at)
@@ -60,8 +65,7 @@ test "no order of racks and aisles does better than the search" (
   space = space_under(if is_tunnel { tunnel() } else { lopsided() })
   layout = pack(space, racking)
   for start in -3500..1500 by 97 {
-    expect best_by_trial(Layout(space, racking), start, none)
-      <= (layout.racks.size, layout.tier_count())
+    expect best_by_trial(Layout(space, racking), start, none) <= score_of(layout)
   }
 }
 
@@ -69,4 +73,27 @@ test "the layout accepts every rack that the search proposes" (racking: Racking,
   space = space_under(if is_tunnel { tunnel() } else { lopsided() })
   bays = survey(space, racking)?.best_bays() else []
   expect pack(space, racking).racks.size == bays.sum(((bay, _)) => bay.rack_count())
+}
+
+test "under a farm's own hoop, every proposal is accepted and no other row does better" {
+  set_time_limit(120s)
+  var compared = 0
+  for seed in 0..150 {
+    design = farm_design(seed)
+    shelter = work_out(design) else panic("each of its forms is tight enough")
+    layout = shelter.layout
+    bays = survey(layout.space, design.racking)?.best_bays() else []
+    expect layout.racks.size == bays.sum(((bay, _)) => bay.rack_count())
+    expect layout.aisles.size == bays.size
+
+    // The slow way's work doubles with each rack that there's room for.
+    if layout.racks.size > 5 { continue }
+    for start in shelter.hoop.left_foot..-shelter.hoop.left_foot by 97 {
+      expect best_by_trial(Layout(layout.space, design.racking), start, none) <= score_of(layout)
+    }
+
+    if layout.racks.size > 0 { compared += 1 }
+  }
+
+  expect compared >= 50
 }
