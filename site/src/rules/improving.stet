@@ -33,6 +33,7 @@ pub fn shapes_to_try() -> List<Shape> {
 
 // The best design so far, with how many tiers it holds.
 pub type Search { pub readonly best: Design, pub readonly tiers: Int, span: F64 }
+  claim @tiers == (work_out(@best)?.layout.tier_count() else 0)
 
 pub fn Search.new(design: Design) -> Search {
   tiers = work_out(design)?.layout.tier_count() else 0
@@ -41,6 +42,10 @@ pub fn Search.new(design: Design) -> Search {
 
 // Takes the shape, at the same span, if it holds more tiers than the best so far and sheds rain.
 pub fn Search.consider(edit self, shape: Shape) {
+  // It never wins tiers by changing the pipe, the forms, the racks or the margin.
+  claim identical(@best, Design { ..old @best, shape: @best.shape })
+  claim identical(self, old self) or @tiers > old @tiers
+
   design = Design { ..@best, shape: with_span(shape, @best.pipe_length, @span) }
   shelter = work_out(design) else return
   if shelter.may_pool_rain() { return }
