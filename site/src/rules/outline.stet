@@ -125,20 +125,12 @@ pub proof fn clears_between_corners(
   require outline.leaves_gap(left, 0, gap) and outline.leaves_gap(right, 0, gap)
   require outline.leaves_gap(left, top, gap) and outline.leaves_gap(right, top, gap)
   claim outline.leaves_gap(spot.x, spot.y, gap)
-
-  prove every edge in outline.edges {
-    spec x = if edge.up >= 0 { left } else { right }
-    spec y = if edge.across >= 0 { top } else { 0 }
-    edge.exact_depth(spot.x, spot.y) >= edge.exact_depth(x, y)
-  }
 }
 
 // So that there's something to keep away from: each spot that the outline joins counts as on it.
 pub proof fn leaves_out_its_own_spots(outline: Outline, i: Int) {
   require 0 <= i < outline.spots.size
   claim outline.leaves_out(outline.spots[i])
-
-  prove outline.edges[max(i - 1, 0)].exact_depth(outline.spots[i].x, outline.spots[i].y) == 0
 }
 
 // A step of (x, y) is no shorter than its part at right angles to an edge.
@@ -156,8 +148,9 @@ proof fn lagrange(across: Int, up: Int, x: Int, y: Int) {
   spec inward = up * x - across * y
   claim inward * inward <= (across * across + up * up) * (x * x + y * y)
 
-  // The prover needs no help here, but this identity is the reason.
   along = across * x + up * y
+
+  // The prover needs no help here, but this identity is the reason.
   prove inward * inward + along * along == (across * across + up * up) * (x * x + y * y)
 }
 
