@@ -32,28 +32,43 @@ dimensions are all worked out from the pipe, as its rounded marks give it.
 
 - The marked pieces add up to the pipe's length in whole millimeters. Each starts where the last one
   ends, and no mark is off the pipe.
-- Every arc is bent on one of the forms that you listed.
-- A rack is counted only if both of its top corners are inside the hoop's outline, and no point on or
-  beyond that outline is nearer to them than your margin plus half the pipe's diameter.
+- Every arc is bent on one of the forms that you listed, and is at least 80 mm long, so that a form can
+  grip it. There are no more arcs than **Most bends**.
+- The rows of the sheet's table of marks are those pieces, with their marks, lengths and radii.
+- A rack is counted only if all of it, top corners included, is inside the hoop's outline, and no point
+  on or beyond that outline is nearer to it than your margin plus half the pipe's diameter.
+- That outline is the one that's traced from the marks on the sheet. It starts at the left foot, and is
+  an unbroken chain of at least one edge.
+- The sheet has a row for each rack and aisle. A rack that's measured out from the left foot as its row
+  says has at least the row's clearance at both top corners, and that's at least your margin.
 - Every rack has the size and the number of tiers that you allowed, stands beside an aisle, and
-  overlaps no aisle and no other rack. Every aisle has the width that you asked for, and passes a
-  check of its headroom against the same outline.
+  overlaps no aisle and no other rack. Every aisle has the width that you asked for, and both its floor
+  and its headroom are inside the outline by half the pipe's diameter.
+- Each step of **Fit more lettuce** changes nothing but the shape, and only for more tiers.
 
-The searches for bends and for racks only propose. Small proved functions, in `plan.stet` and
-`layout.stet`, check each proposal every time. So the proofs say that what's shown keeps the rules,
-and not that anything will be found, or that no calculation can panic.
+The searches for bends and for racks only propose. Small functions, in `plan.stet` and `layout.stet`,
+check each proposal on every call, and are proved to accept just those that keep the rules. So the
+proofs don't say that anything will be found, or that no calculation can panic. They stop at the
+outline, since tracing it takes sines and cosines, and at the tables' rows, since no claim covers a view.
+
+**Checked as the page runs:** the limits on each setting, whether it's typed, saved or in a link.
 
 **Only tested:**
 
-- That the outline is the hoop's. It's a polygon that's traced from the marks in floating point, at
-  most about a quarter of a millimeter inside the arcs. Generated designs check each rack against the
-  true arcs.
-- That the sketch keeps the pipe's length however it's pulled, and that the pipe follows the sketch.
-- That there's a plan whenever a form's radius is under half the pipe's length.
-- That no other row holds more racks, which is compared with a slow search.
-- The cover's width, and the turns, chords and clearances on the sheet.
-- All that the page draws and prints. One test reads the printed marks, bends a pipe by them a
-  millimeter at a time, and compares that with the figures, the racks, the cover and the picture.
+- That the tracing is right, so that the outline is the bent pipe's. It's a polygon that's at most about
+  a quarter of a millimeter inside the arcs, and its rounding may put it a micrometer outside them.
+- The cover's width and marks, the turns and the chords, that a clearance is within 1.25 mm of the true
+  one, and that aisles don't overlap each other. For these and the tracing, `sheet/by_hand.tests` bends
+  a pipe by the sheet's rows a millimeter at a time, for generated designs in which every choice varies.
+- That the sketch keeps the pipe's length however it's pulled, and that the pipe follows each starting
+  shape to within 50 mm, with the starting forms and five bends.
+- That there's a plan whenever a form's radius is under half the pipe's length, whatever **Most bends** is.
+- That no other row is better. That's compared with a slow search, which starts a row every 97 mm, under
+  two fixed hoops and under generated ones that hold up to five racks.
+- That **Fit more lettuce** keeps the width and passes over flat tops.
+- All that the page draws and prints. Tests read the printed marks, bend a pipe by them in the same way,
+  and compare that with the figures, the racks, the aisles, the cover and the picture. They use the
+  starting settings, and those of two farms that have changed every one.
 
 **Not covered:** the page knows nothing of wind, snow or the pipe's strength.
 
@@ -61,12 +76,15 @@ and not that anything will be found, or that no calculation can panic.
 
 - Lengths and radii are along the middle of the pipe. A form's radius is the one that it leaves in
   the pipe after springback, so measure a test bend. The whole pipe is above the deck.
+- Places on the deck are measured from the middle of the left foot.
 - Racks are counted across one cross-section. The row with the most racks wins, then the one with the
   most tiers, and then the one with the fewest aisles. A rack's bottom corners keep the margin too.
 - An aisle lies between the feet, and needs its headroom over its middle 300 mm.
 - A bend is left out if it would hardly bring the pipe nearer to the sketch. If the forms are too wide
   for a sketch, it's eased toward a shallow arch until they can make it. The page warns when the pipe
   is over 100 mm from the sketch.
+- A fit that leaves an arc under 80 mm is tried again with fewer bends. If no eased shape gives a plan,
+  as with one bend on a tight form, the corners are pressed down as far as it takes to use just the pipe.
 - The cover is measured over the outside of the pipe, between the open sides, plus two hems, and is
   rounded up.
 - The page warns of pooling rain when over a meter of pipe is within 5° of level. That's a rule of
@@ -85,7 +103,8 @@ and not that anything will be found, or that no calculation can panic.
 | `packing`, `layout`, `cover` | Fit the racks, the aisles and the film |
 | `shelter`, `improving` | Put all of that together, and look for a better shape |
 
-`workshop.stet` has the page's state, and `scene/`, `settings/` and `sheet/` draw it.
+`workshop.stet` has the page's state, and `scene/`, `settings/` and `sheet/` draw it. `sheet/rows.stet`
+has no views either, and holds the claims about the sheet's numbers.
 
 The page uses Stet's look, data tables, tabs, range slider, toasts, tooltips, shortcuts, undo and icons.
 It leaves these parts:
