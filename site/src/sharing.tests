@@ -33,3 +33,22 @@ test "a link that was cut short changes nothing, and the page says so" {
   tab = open_tab("/#{fragment_for(Design { pipe_length: 7000 })[..200]}")
   expect tab.value("Pipe length") == "8000" and tab.has_text(css(".toasts"), "That link is damaged")
 }
+
+// The pipes of the designs that someone who opens the page afresh can still get to.
+fn pipes_within_reach() -> List<Text> {
+  tab = open_tab("/")
+  var pipes: List<Text> = [tab.value("Pipe length")]
+  for number in 1..=tab.count(css(".shelf li")) {
+    tab.click("Open design {number}")
+    pipes.push(tab.value("Pipe length"))
+  }
+
+  pipes
+}
+
+test "someone who looks at a link, and closes it, still has their own design" {
+  own = open_tab("/")
+  enter(own, "Pipe length", "6400")
+  open_tab("/#{fragment_for(Design { pipe_length: 7000 })}").close()
+  expect pipes_within_reach().has("6400")
+}
