@@ -1,3 +1,4 @@
+import random
 import test_tabs { css, open_tab }
 import ./helpers { enter, pull, table_rows }
 
@@ -51,4 +52,41 @@ test "someone who looks at a link, and closes it, still has their own design" {
   enter(own, "Pipe length", "6400")
   open_tab("/#{fragment_for(Design { pipe_length: 7000 })}").close()
   expect pipes_within_reach().has("6400")
+}
+
+type Step = link_here | link_in_new_tab | own_change | undo | redo | reload | open_first
+
+test "whatever is done afterward, a design that was replaced by another can be had back" {
+  set_time_limit(120s)
+  var rng = random.new(each(0..6))
+  var tab = open_tab("/"), replaced = List<Text>()
+  enter(tab, "Pipe length", "6400")
+
+  // Each design is known by its pipe.
+  for pipe_length in 7000..7008 {
+    before = tab.value("Pipe length")
+    link = "/#{fragment_for(Design { pipe_length })}"
+    step = Step.all[rng.below(Step.all.size)]
+    match step {
+      :link_here => tab.visit(link)
+      :link_in_new_tab => tab = open_tab(link)
+      :own_change => enter(tab, "Pipe length", "{pipe_length}")
+      :undo => if not tab.is_disabled("Undo") { tab.click("Undo") }
+      :redo => if not tab.is_disabled("Redo") { tab.click("Redo") }
+      :reload => tab.reload()
+      :open_first => if tab.count(css(".shelf li")) > 0 {
+        tab.click("Open design 1")
+      } else {
+        continue
+      }
+    }
+
+    // Nobody made the starting design, which has the only pipe of 8,000.
+    if step is :link_here | :link_in_new_tab | :open_first and before != "8000" {
+      replaced.push(before)
+    }
+  }
+
+  within_reach = pipes_within_reach()
+  expect replaced.filter(pipe => not within_reach.has(pipe)) == []
 }
