@@ -22,6 +22,8 @@ been tried in Chromium.
 4. **Fit more lettuce** tries 192 symmetric shapes at the same width, and keeps one if it holds more
    tiers. **Watch it bend** plays the bends in order.
 5. **Print sheet**, or **Copy link**. The design is saved in your browser, and Undo takes back a change.
+6. A link opens in place of your design, which is kept under **Designs set aside** until you discard
+   it. Opening one from that list sets the other aside in turn.
 
 The dotted line is your sketch, and the solid one is the pipe. The racks, the cover and the picture's
 dimensions are all worked out from the pipe, as its rounded marks give it.
@@ -102,6 +104,7 @@ outline, since tracing it takes sines and cosines, and at the tables' rows, sinc
 | `hoop`, `outline` | Trace those marks, and decide exactly what clears them |
 | `packing`, `layout`, `cover` | Fit the racks, the aisles and the film |
 | `shelter`, `improving` | Put all of that together, and look for a better shape |
+| `shelf` | Keeps the designs that were set aside |
 
 `workshop.stet` has the page's state, and `scene/`, `settings/` and `sheet/` draw it. `sheet/rows.stet`
 has no views either, and holds the claims about the sheet's numbers.

@@ -9,6 +9,7 @@ import ./improve { ImproveButton }
 import ./presets { Presets }
 import ./replay
 import ./scene/scene { Scene }
+import ./set_aside { SetAside }
 import ./settings/settings { Settings }
 import ./sharing
 import ./sheet/sheet { Sheet }
@@ -72,6 +73,7 @@ view Page() {
           </div>
           <Scene/>
           <Figures/>
+          <SetAside/>
         </div>
         <Settings/>
       </div>

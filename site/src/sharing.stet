@@ -31,8 +31,8 @@ task open_link {
 
   if router.fragment().is_empty() { return }
   if design_in(router.fragment()) is some(shared) {
-    workshop.change(design => design = copy shared)
-    toasts.show("Opened a shared design. Undo brings back your own.")
+    workshop.open(shared)
+    toasts.show("Opened a shared design. If you had your own, it's set aside under the picture.")
   } else {
     toasts.show("That link is damaged, so this is your own design.", kind: :warning)
   }

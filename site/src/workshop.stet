@@ -3,10 +3,12 @@ import storage
 import extra/undo { History }
 import ./rules/design { Design }
 import ./rules/geometry { Point }
+import ./rules/shelf { Shelf }
 import ./rules/shelter { work_out }
 import ./rules/sketch { Handle, Sketch }
 
 live saved = storage.slot("design", Design {}, on.outside_change: forget_history())
+live shelf = storage.slot("shelf", Shelf {})
 var history = History<Design>.new()
 
 // A gesture shows its effect as a draft, which is kept or dropped when the gesture ends.
@@ -19,6 +21,7 @@ pub var gesture: Gesture? = none
 pub live design = @draft else @saved.value
 pub live sketch = Sketch(@design.shape, @design.pipe_length)
 pub live shelter = work_out(@design)
+pub live shelved = @shelf.value.designs
 
 pub live is_dragging = @gesture is some(:dragging(_))
 pub live can_undo = @history.can_undo()
@@ -33,6 +36,17 @@ pub fn change(make_change: fn(edit Design)) {
   @history.record(@saved.value)
   @saved.set(changed)
 }
+
+// Puts another design in this one's place. Undo lasts only as long as its tab, so this one is
+// saved on the shelf first.
+pub fn open(other: Design) {
+  if other != @design { set_aside(copy @design) }
+  change(design => design = copy other)
+}
+
+pub fn set_aside(design: Design) { @shelf.change(it => it.keep(design)) }
+
+pub fn discard(design: Design) { @shelf.change(it => it.discard(design)) }
 
 // Shows where a slider has got to, before it's let go.
 pub fn preview(make_change: fn(edit Design)) {
