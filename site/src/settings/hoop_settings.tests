@@ -112,3 +112,13 @@ test "a flat top gets a warning about rain, and no starting shape does" {
   pull(tab, "Right shoulder", 1900.0, 2400.0)
   expect tab.has_text(css(".figures"), "rain may pool")
 }
+
+test "the distance from the sketch counts feet that land far outside it" {
+  tab = open_tab("/")
+  tab.click("High wall")
+  tab.type("Most bends", "1")
+
+  // Each foot is half the difference beyond the sketch's.
+  expect tab.value("Width") == "3977" and tab.has_text(css("#pieces"), "feet are 6,842 mm apart")
+  expect tab.texts(css(".figure .note"))[2] == "within 1,433 mm of your sketch"
+}
