@@ -1,6 +1,6 @@
 import ./geometry { Point }
 import ./layout { Diameter, Racking }
-import ./samples { Dials }
+import ./samples { Dials, farm_design }
 
 // This measures to the true arcs, in floats, and so shares nothing with the outline's check.
 test "every counted rack is under the bent pipe, with its margin" (
@@ -28,4 +28,29 @@ test "every counted rack is under the bent pipe, with its margin" (
 test "the first design has racks in it, and a cover" {
   shelter = work_out(Design {}) else panic("there's no plan")
   expect shelter.layout.racks.size >= 3 and shelter.cover is not none
+}
+
+// How far the worst of `points` is from the nearest of `others`.
+fn worst_gap(points: [Point], others: [Point]) -> F64 {
+  points.filter_map(point => others.map(other => (other - point).length()).min()).max()
+    else panic("there are no points")
+}
+
+test "neither the pipe nor the sketch is anywhere farther from the other than the stray" {
+  set_time_limit(120s)
+  design = farm_design(each(0..60))
+  shelter = work_out(design) else return
+  sketch = Sketch(design.shape, design.pipe_length)
+
+  // Both lines are cut into 768 steps, and the nearest place can be halfway along the longest.
+  pipe = List.filled_by(769, i => shelter.hoop.pose_at(F64(i * design.pipe_length) / 768.0).at)
+  drawn = List.filled_by(769, i => {
+    (from, to) = (sketch.poses[i / 8].at, sketch.poses[i.ceil_div(8)].at)
+    from + (to - from) * (F64(i % 8) / 8.0)
+  })
+
+  longest = List.filled_by(768, i => (drawn[i + 1] - drawn[i]).length()).max() else 0.0
+  farthest = max(worst_gap(pipe, drawn), worst_gap(drawn, pipe))
+  stray = shelter.stray_from(sketch)
+  expect stray <= farthest + 0.25 and farthest <= stray + longest / 2.0
 }
