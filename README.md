@@ -83,8 +83,8 @@ outline, since tracing it takes sines and cosines, and at the tables' rows, sinc
   most tiers, and then the one with the fewest aisles. A rack's bottom corners keep the margin too.
 - An aisle lies between the feet, and needs its headroom over its middle 300 mm.
 - A bend is left out if it would hardly bring the pipe nearer to the sketch. If the forms are too wide
-  for a sketch, it's eased toward a shallow arch until they can make it. The page warns when the pipe
-  is over 100 mm from the sketch.
+  for a sketch, it's eased toward a shallow arch until they can make it. The page warns when any part
+  of the pipe is over 100 mm from the sketch, or the other way round.
 - A fit that leaves an arc under 80 mm is tried again with fewer bends. If no eased shape gives a plan,
   as with one bend on a tight form, the corners are pressed down as far as it takes to use just the pipe.
 - The cover is measured over the outside of the pipe, between the open sides, plus two hems, and is

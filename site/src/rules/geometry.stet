@@ -11,6 +11,13 @@ pub fn Point.mirrored(self) -> Point { Point { ..self, x: -@x } }
 // This is positive if `other` points to the left of self.
 pub fn Point.cross(self, other: Point) -> F64 { @x * other.y - @y * other.x }
 
+// How far this is from the nearest place between two different points.
+pub fn Point.distance_to_line(self, from: Point, to: Point) -> F64 {
+  line = to - from
+  share = ((self - from).dot(line) / line.dot(line)).clamp(0.0, 1.0)
+  (self - (from + line * share)).length()
+}
+
 // The angle from the x axis, counterclockwise and in radians.
 pub fn Point.heading(self) -> F64 { @y.atan2(@x) }
 

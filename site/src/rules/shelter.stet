@@ -50,9 +50,12 @@ pub fn work_out(design: Design) -> Shelter? {
   Shelter(plan, design.pipe_diameter, design.racking, design.covering)
 }
 
-// The farthest that any part of the sketch is from the pipe.
+// The farthest that any part of the pipe is from the sketch, or any part of the sketch from the
+// pipe. Neither has a dent, so that's never in the middle of a straight.
 pub fn Shelter.stray_from(self, sketch: Sketch) -> F64 {
-  sketch.poses.map(pose => @hoop.distance_to(pose.at)).max() else panic("a sketch is never empty")
+  distances = @hoop.points().map(point => sketch.distance_to(point))
+    + sketch.poses.map(pose => @hoop.distance_to(pose.at))
+  distances.max() else panic("a sketch is never empty")
 }
 
 // The square meters of growing bed in each meter of the shelter's length.

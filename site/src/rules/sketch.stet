@@ -33,6 +33,12 @@ pub fn Sketch.new(shape: Shape, pipe_length: PipeLength) -> Sketch {
 
 pub fn Sketch.place_of(self, handle: Handle) -> Point { @poses[Int(handle) * steps].at }
 
+// How far a point is from the nearest part of the sketch.
+pub fn Sketch.distance_to(self, point: Point) -> F64 {
+  List.filled_by(@poses.size - 1, i => point.distance_to_line(@poses[i].at, @poses[i + 1].at)).min()
+    else panic("a sketch is never empty")
+}
+
 pub fn length_of(poses: [Pose]) -> F64 {
   var length = 0.0
   for i in 1..poses.size { length += (poses[i].at - poses[i - 1].at).length() }

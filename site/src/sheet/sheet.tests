@@ -85,14 +85,26 @@ fn foot_of(bent: Bent) -> F64 { -(bent.span() / 2.0).round() }
 // The figure is rounded up, and the sketch and the bent pipe are each known to under a millimeter.
 fn expect_a_true_stray(tab: BrowserTab, bent: Bent) {
   foot = foot_of(bent)
-  stray = sketch_points(tab)
-      .filter_map(
-        ((x, y)) => bent.points.map(point => (foot + point.0 - x).hypot(point.1 - y)).min()
-      )
-      .max()
-    else panic("there's no sketch")
+  sketch = sketch_points(tab).map(((x, y)) => (x - foot, y))
+  from_pipe =
+    sketch.filter_map(((x, y)) => bent.points.map(point => (point.0 - x).hypot(point.1 - y)).min())
+  pipe = bent.points.chunks(10).map(chunk => chunk[0]) + [(bent.span(), 0.0)]
+  from_sketch = pipe.map(point => distance_to_path(point, sketch))
+  stray = (from_pipe + from_sketch).max() else panic("there's no sketch")
   shown = number_in(tab.texts(css(".figure .note"))[2].replace("within ", ""))
   expect stray - 0.6 <= shown <= stray + 1.1
+}
+
+fn distance_to_path(point: (F64, F64), path: [(F64, F64)]) -> F64 {
+  var nearest = 1e18
+  for i in 1..path.size {
+    (x, y) = (point.0 - path[i].0, point.1 - path[i].1)
+    (across, up) = (path[i - 1].0 - path[i].0, path[i - 1].1 - path[i].1)
+    share = ((x * across + y * up) / (across * across + up * up)).clamp(0.0, 1.0)
+    nearest = min(nearest, (x - share * across).hypot(y - share * up))
+  }
+
+  nearest
 }
 
 fn expect_true_racks(tab: BrowserTab, bent: Bent, chosen: Design) {
