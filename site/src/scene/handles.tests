@@ -89,3 +89,11 @@ test "a handle that's taken by its edge doesn't jump to the pointer" {
   tab.pointer_up()
   expect sketch_points(tab)[48].1.is_near(peak, 10.0)
 }
+
+test "a handle can be dragged straight after typing in a field, with no Enter between" {
+  tab = open_tab("/")
+  tab.type("Pipe diameter", "40")
+  pull(tab, "Peak", 0.0, 2400.0)
+  expect sketch_points(tab)[48].1.is_near(2400.0, 10.0)
+  expect tab.has_text(css(".total"), "of 40 mm pipe")
+}
