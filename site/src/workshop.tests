@@ -80,3 +80,40 @@ test "the page still works when the browser can't save" {
   enter(tab, "Pipe length", "9000")
   expect tab.has_text(css(".total"), "up to 9,000 mm")
 }
+
+type Next = drag | touch_a_handle | cancel_a_drag | pick_a_shape | search
+
+// What the page shows after a length is typed and the pointer goes elsewhere, and after each Undo.
+fn after_typing(browser: Str, field: Str, presses_enter: Bool, next: Next) -> List<Text> {
+  tab = open_tab("/", browser: browser)
+  tab.type(field, "5000")
+  if presses_enter { tab.press("enter") }
+  match next {
+    :drag => pull(tab, "Right foot", 2900.0, 0.0)
+    :touch_a_handle => tab.click("Peak")
+    :cancel_a_drag => {
+      take_hold_of(tab, "Peak")
+      point_to(tab, 0.0, 2000.0)
+      tab.press("escape")
+      tab.pointer_up()
+    }
+    :pick_a_shape => tab.click("Gable")
+    :search => tab.click("Fit more lettuce")
+  }
+
+  var shown: List<Text> = ["{tab.count(css(".held, [aria-busy=true]"))} under way"]
+  tab.press("escape")
+  while not tab.is_disabled("Undo") {
+    shown += tab.texts(css("#pieces"))
+    tab.click("Undo")
+  }
+
+  tab.close()
+  shown
+}
+
+test "a length that's typed and left does just what Enter would, whatever the pointer does next" {
+  set_time_limit(120s)
+  (field, next) = (each("Pipe length", "Width"), each(Next.all))
+  expect after_typing("one", field, false, next) == after_typing("other", field, true, next)
+}
