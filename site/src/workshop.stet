@@ -31,7 +31,10 @@ pub live can_redo = @history.can_redo()
 pub fn change(make_change: fn(edit Design)) {
   var changed = copy @design
   make_change(edit changed)
-  drop_draft()
+
+  // But taking hold of a handle leaves a field, whose change comes just after the drag has begun.
+  is_about_to_drag = @is_dragging and @draft is none
+  if not is_about_to_drag { drop_draft() }
   if changed == @saved.value { return }
   @history.record(@saved.value)
   @saved.set(changed)
@@ -60,6 +63,7 @@ pub fn show_draft(design: Design) { @draft = design }
 
 pub fn keep_draft() {
   change(_ => {})
+  drop_draft()
 }
 
 pub fn drop_draft() {
