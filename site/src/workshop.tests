@@ -117,3 +117,15 @@ test "a length that's typed and left does just what Enter would, whatever the po
   (field, next) = (each("Pipe length", "Width"), each(Next.all))
   expect after_typing("one", field, false, next) == after_typing("other", field, true, next)
 }
+
+test "an arrow key that can't move its handle leaves Redo as it was" {
+  tab = open_tab("/")
+  tab.click("Gable")
+  tab.click("Round")
+  round = sketch_points(tab)
+  tab.click("Undo")
+  tab.press_in("Left foot", "up")
+  expect not tab.is_disabled("Redo")
+  tab.click("Redo")
+  expect sketch_points(tab) == round
+}
