@@ -47,6 +47,20 @@ test "a handle that's pulled to where it is changes nothing" (preset: Preset, ha
   expect Handle.all.all(it => (after.place_of(it) - before.place_of(it)).length() < 0.01)
 }
 
+test "a pull either moves its handle, or leaves exactly the shape that there was" (
+  dials: Dials,
+  pipe: PipeLength,
+  handle: Handle,
+  is_mirrored: Bool,
+) {
+  shape = if is_mirrored { dials.shape().mirrored() } else { dials.shape() }
+  from = Sketch(shape, pipe).place_of(handle)
+  for (x, y) in [(0.0, 0.0), (10.0, 0.0), (-10.0, 0.0), (0.0, 10.0), (0.0, -10.0)] {
+    after = pulled(shape, pipe, Pull { handle, to: from + Point { x, y }, is_mirrored })
+    expect after == shape or (Sketch(after, pipe).place_of(handle) - from).length() > 0.001
+  }
+}
+
 test "no pull, however wild, changes the length or breaks the mirror" (
   dials: Dials,
   handle: Handle,
