@@ -7,7 +7,17 @@ import ./sketch { Handle, Sketch }
 
 pub data Pull { handle: Handle, to: Point, is_mirrored: Bool }
 
+// The search for a rise is inexact, so a handle that moves less than this, in millimeters, hasn't.
+const least_move = 0.01
+
+// A pull that doesn't move its handle gives back the very same shape, and so isn't a step for Undo.
 pub fn pulled(shape: Shape, pipe: PipeLength, pull: Pull) -> Shape {
+  after = giving_way(shape, pipe, pull)
+  moved = Sketch(after, pipe).place_of(pull.handle) - Sketch(shape, pipe).place_of(pull.handle)
+  if moved.length() < least_move { shape } else { after }
+}
+
+fn giving_way(shape: Shape, pipe: PipeLength, pull: Pull) -> Shape {
   match pull.handle {
     :left_foot => with_span(shape, pipe, -2.0 * pull.to.x)
     :right_foot => with_span(shape, pipe, 2.0 * pull.to.x)
