@@ -12,6 +12,18 @@ been tried in Chromium.
     stet prove          # proves the claims
     stet release        # writes the site to site/dist
 
+## Questions for the owner
+
+- **Should one bend keep the feet where they were sketched?** Gothic on a 1,000 mm form, with one bend,
+  comes out 7.1 m wide for a 4.6 m sketch, with a warning. On a 600 mm form it's 4.8 m. So adding a form
+  can make the fit worse. A fit that kept the feet would change the marks of such saved designs.
+- **Which width should Fit more lettuce keep?** It keeps the sketch's. If the pipe was far from the
+  sketch, as above, its feet move back there. It also goes by tiers, so it can give up a rack.
+- **Should the page say how to measure?** Only this file says that a radius is to the middle of the
+  pipe, after springback, and that places on the deck are from the middle of the left foot.
+- **Should a shoulder stop short, or the rest give way?** Today the rest does. With a shoulder close to
+  the peak, one arrow key can raise the peak by 400 mm. At the lowest and highest rise, the feet move.
+
 ## Using it
 
 1. Enter your pipe's length and the radius of each of your forms.
@@ -19,8 +31,8 @@ been tried in Chromium.
    feet in, and a fuller shoulder lowers the peak. Arrow keys move a handle by 10 mm, or by 100 with
    Shift, and Escape cancels a drag. You can also type a width or a height.
 3. Under **Racks and cover**, set the racks, the aisles, the margin and the open sides.
-4. **Fit more lettuce** tries 192 symmetric shapes at the same width, and keeps one if it holds more
-   tiers. **Watch it bend** plays the bends in order.
+4. **Fit more lettuce** tries 192 symmetric shapes at your sketch's width, and keeps one if it holds
+   more tiers. **Watch it bend** plays the bends in order.
 5. **Print sheet**, or **Copy link**. The design is saved in your browser, and Undo takes back a change.
 6. A link opens in place of your design, which is kept under **Designs set aside** until you discard
    it. Opening one from that list sets the other aside in turn.
@@ -44,9 +56,11 @@ dimensions are all worked out from the pipe, as its rounded marks give it.
 - The sheet has a row for each rack and aisle. A rack that's measured out from the left foot as its row
   says has at least the row's clearance at both top corners, and that's at least your margin.
 - Every rack has the size and the number of tiers that you allowed, stands beside an aisle, and
-  overlaps no aisle and no other rack. Every aisle has the width that you asked for, and both its floor
-  and its headroom are inside the outline by half the pipe's diameter.
+  overlaps no aisle and no other rack. Every aisle has the width that you asked for. Its floor, and the
+  headroom over its middle 300 mm, are inside the outline by half the pipe's diameter.
 - Each step of **Fit more lettuce** changes nothing but the shape, and only for more tiers.
+- Setting a design aside keeps it, unless it's the starting one, and keeps all the others. Discarding
+  one removes no other.
 
 The searches for bends and for racks only propose. Small functions, in `plan.stet` and `layout.stet`,
 check each proposal on every call, and are proved to accept just those that keep the rules. So the
@@ -67,7 +81,9 @@ outline, since tracing it takes sines and cosines, and at the tables' rows, sinc
 - That there's a plan whenever a form's radius is under half the pipe's length, whatever **Most bends** is.
 - That no other row is better. That's compared with a slow search, which starts a row every 97 mm, under
   two fixed hoops and under generated ones that hold up to five racks.
-- That **Fit more lettuce** keeps the width and passes over flat tops.
+- That **Fit more lettuce** keeps the sketch's width, to about 15 mm, and passes over flat tops.
+- How far the pipe is said to be from the sketch.
+- That a link sets your design aside, and that it's still there after a reload and in other tabs.
 - All that the page draws and prints. Tests read the printed marks, bend a pipe by them in the same way,
   and compare that with the figures, the racks, the aisles, the cover and the picture. They use the
   starting settings, and those of two farms that have changed every one.
@@ -89,6 +105,7 @@ outline, since tracing it takes sines and cosines, and at the tables' rows, sinc
   as with one bend on a tight form, the corners are pressed down as far as it takes to use just the pipe.
 - The cover is measured over the outside of the pipe, between the open sides, plus two hems, and is
   rounded up.
+- A handle that can't move the way that it's pulled changes nothing, and isn't a step for Undo.
 - The page warns of pooling rain when over a meter of pipe is within 5° of level. That's a rule of
   thumb, and **Fit more lettuce** passes over such shapes.
 
