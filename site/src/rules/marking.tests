@@ -1,6 +1,6 @@
 import ./design { BendLimit, Forms }
 import ./hoop { Hoop }
-import ./samples { Dials }
+import ./samples { Dials, farm_design }
 import ./shape { Preset, Shoulder }
 
 const usual_forms: List<Radius> = [300, 600, 1000, 1500, 2200]
@@ -115,4 +115,25 @@ test "a fit whose lift would leave arcs of 57 mm gives way to one that the forms
 
   plan = planned(shape, 6962, [1826, 1908], 5)
   expect plan.pieces.all(piece => piece.form is none or piece.length() >= 80)
+}
+
+// One number that depends on every mark and form of 60 farms.
+fn checksum_of_marks(most_bends: BendLimit) -> Int {
+  var sum = 0
+  for seed in 0..60 {
+    farm = farm_design(100 * most_bends + seed)
+    for piece in planned(farm.shape, farm.pipe_length, farm.forms, most_bends).pieces {
+      sum = ((sum * 20_011 + piece.to) * 20_011 + (piece.form else 0)) % 1_000_000_007
+    }
+  }
+
+  sum
+}
+
+// A design is saved without its marks, and a grower may have bent half their hoops by them. If this
+// fails, `stet eval --since` shows which have changed.
+test "a saved design with two bends or more keeps its marks" {
+  set_time_limit(120s)
+  expect List.filled_by(8, i => checksum_of_marks(i + 2))
+    == [833133118, 713438838, 625067730, 406332077, 271576184, 966645073, 752186932, 537655043]
 }
