@@ -14,6 +14,17 @@ pub fn number_in(text: Str) -> F64 {
   number.replace(",", "").to_float() else panic("{text} doesn't begin with a number")
 }
 
+// How far apart the sheet says that the finished feet are.
+pub fn feet_apart(tab: BrowserTab) -> F64 {
+  (_, rest) = tab.texts(css("#pieces"))[0].cut_text("The finished feet are ")
+  number_in(rest else panic("the sheet doesn't give the feet"))
+}
+
+// How far the page says that the pipe is from the sketch.
+pub fn stray_shown(tab: BrowserTab) -> F64 {
+  number_in(tab.texts(css(".figure .note"))[2].replace("within ", ""))
+}
+
 // The numbers in one of the picture's paths, which are in millimeters.
 pub fn path_numbers(tab: BrowserTab, selector: Str) -> List<F64> {
   path = tab.attribute(css(selector), "d") else panic("{selector} isn't a path")

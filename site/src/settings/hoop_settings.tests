@@ -1,6 +1,7 @@
-import test_tabs { css, open_tab }
+import test_tabs { BrowserTab, css, open_tab }
 import ../helpers {
-  enter, figures, number_in, pull, size_shown, sketch_length, sketch_points, table_rows,
+  enter, feet_apart, figures, number_in, pull, size_shown, sketch_length, sketch_points,
+  stray_shown, table_rows,
 }
 
 with test_tabs
@@ -121,4 +122,43 @@ test "the distance from the sketch counts feet that land far outside it" {
   // Each foot is half the difference beyond the sketch's.
   expect tab.value("Width") == "3977" and tab.has_text(css("#pieces"), "feet are 6,842 mm apart")
   expect tab.texts(css(".figure .note"))[2] == "within 1,433 mm of your sketch"
+}
+
+// The marks, the radius and the turn of the sheet's only bend.
+fn only_bend(tab: BrowserTab) -> Text {
+  [cells] = table_rows(tab, "pieces").filter(row => row[0] == "Bend")
+    else panic("there isn't just one bend")
+  "{cells[2]} to {cells[3]} on {cells[5]}, {cells[6]}"
+}
+
+test "one bend puts the feet where they were sketched" {
+  tab = open_tab("/")
+  for radius in [300, 1500, 2200] { tab.click("Remove the {radius} mm form") }
+  tab.type("Most bends", "1")
+  expect tab.value("Width") == "4608" and feet_apart(tab).is_near(4608.0, 3.0)
+  expect only_bend(tab) == "2938 to 5062 on 1000, 121.7°"
+  expect stray_shown(tab).is_near(284.0, 2.0) and tab.has_text(css(".figures"), "can't follow")
+  expect figures(tab)[..2] == ["3", "12"]
+}
+
+test "one bend is made on the form that leaves the pipe nearest to the sketch" {
+  tab = open_tab("/")
+  tab.type("Most bends", "1")
+  expect only_bend(tab) == "2279 to 5721 on 1500, 131.5°"
+  expect feet_apart(tab).is_near(4608.0, 2.0) and stray_shown(tab).is_near(175.0, 2.0)
+
+  tab.click("Round")
+  expect only_bend(tab) == "1366 to 6634 on 2200, 137.2°"
+  expect feet_apart(tab).is_near(5094.0, 1.0) and figures(tab)[..2] == ["4", "16"]
+}
+
+test "a form that can't bring the feet in is passed over, or else bent a half turn" {
+  tab = open_tab("/")
+  tab.click("High wall")
+  tab.type("Most bends", "1")
+  expect tab.value("Width") == "3977" and feet_apart(tab).is_near(3977.0, 2.0)
+  expect only_bend(tab) == "2046 to 5954 on 1500, 149.3°"
+
+  for radius in [300, 600, 1000, 1500] { tab.click("Remove the {radius} mm form") }
+  expect only_bend(tab) == "545 to 7455 on 2200, 180.0°" and feet_apart(tab) == 4400.0
 }

@@ -1,6 +1,6 @@
 import test_tabs { BrowserTab, css, open_tab }
 import ../helpers {
-  enter, figures, number_in, path_numbers, pull, size_shown, sketch_points, table_rows,
+  enter, figures, number_in, path_numbers, pull, size_shown, sketch_points, stray_shown, table_rows,
 }
 import ../rules/cover { Covering }
 import ../rules/layout { Racking }
@@ -91,8 +91,7 @@ fn expect_a_true_stray(tab: BrowserTab, bent: Bent) {
   pipe = bent.points.chunks(10).map(chunk => chunk[0]) + [(bent.span(), 0.0)]
   from_sketch = pipe.map(point => distance_to_path(point, sketch))
   stray = (from_pipe + from_sketch).max() else panic("there's no sketch")
-  shown = number_in(tab.texts(css(".figure .note"))[2].replace("within ", ""))
-  expect stray - 0.6 <= shown <= stray + 1.1
+  expect stray - 0.6 <= stray_shown(tab) <= stray + 1.1
 }
 
 fn distance_to_path(point: (F64, F64), path: [(F64, F64)]) -> F64 {
