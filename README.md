@@ -14,11 +14,8 @@ been tried in Chromium.
 
 ## Questions for the owner
 
-- **Should one bend keep the feet where they were sketched?** Gothic on a 1,000 mm form, with one bend,
-  comes out 7.1 m wide for a 4.6 m sketch, with a warning. On a 600 mm form it's 4.8 m. So adding a form
-  can make the fit worse. A fit that kept the feet would change the marks of such saved designs.
 - **Which width should Fit more lettuce keep?** It keeps the sketch's. If the pipe was far from the
-  sketch, as above, its feet move back there. It also goes by tiers, so it can give up a rack.
+  sketch, its feet move back there. It also goes by tiers, so it can give up a rack.
 - **Should the page say how to measure?** Only this file says that a radius is to the middle of the
   pipe, after springback, and that places on the deck are from the middle of the left foot.
 - **Should a shoulder stop short, or the rest give way?** Today the rest does. With a shoulder close to
@@ -41,6 +38,16 @@ The dotted line is your sketch, and the solid one is the pipe. The racks, the co
 dimensions are all worked out from the pipe, as its rounded marks give it.
 
 ## The rules
+
+On a roof, the width is the one thing that a grower can't change. So:
+
+- **With Most bends at 1, the feet come first.** The bend is at most a half turn, and puts the feet at the
+  sketch's width, as nearly as whole-millimeter marks allow.
+  - A symmetric sketch has it exactly in the middle of the pipe. A lopsided one has it where the pipe
+    comes nearest to the sketch.
+  - Of the forms that can reach that width, the one with the least "within N mm" figure is used, and a
+    tie goes to the wider.
+  - If none can, the feet land as near as any form allows. So no form is too wide for one bend.
 
 **Proved,** for every design that the page can hold:
 
@@ -79,6 +86,9 @@ outline, since tracing it takes sines and cosines, and at the tables' rows, sinc
 - That the sketch keeps the pipe's length however it's pulled, and that the pipe follows each starting
   shape to within 50 mm, with the starting forms and five bends.
 - That there's a plan whenever a form's radius is under half the pipe's length, whatever **Most bends** is.
+- Where one bend puts the feet, and which form it uses. That's compared with every bend in the middle of
+  the pipe, for generated designs. Its place for a lopsided sketch is compared with others for Windward.
+- That designs with two bends or more keep their marks, by a checksum of 480 of them.
 - That no other row is better. That's compared with a slow search, which starts a row every 97 mm, under
   two fixed hoops and under generated ones that hold up to five racks.
 - That **Fit more lettuce** keeps the sketch's width, to about 15 mm, and passes over flat tops.
@@ -98,11 +108,11 @@ outline, since tracing it takes sines and cosines, and at the tables' rows, sinc
 - Racks are counted across one cross-section. The row with the most racks wins, then the one with the
   most tiers, and then the one with the fewest aisles. A rack's bottom corners keep the margin too.
 - An aisle lies between the feet, and needs its headroom over its middle 300 mm.
-- A bend is left out if it would hardly bring the pipe nearer to the sketch. If the forms are too wide
-  for a sketch, it's eased toward a shallow arch until they can make it. The page warns when any part
-  of the pipe is over 100 mm from the sketch, or the other way round.
+- With **Most bends** at 2 or more, a bend is left out if it would hardly bring the pipe nearer to the
+  sketch. If the forms are too wide for a sketch, it's eased toward a shallow arch until they can make it.
 - A fit that leaves an arc under 80 mm is tried again with fewer bends. If no eased shape gives a plan,
-  as with one bend on a tight form, the corners are pressed down as far as it takes to use just the pipe.
+  the corners are pressed down as far as it takes to use just the pipe.
+- The page warns when any part of the pipe is over 100 mm from the sketch, or the other way round.
 - The cover is measured over the outside of the pipe, between the open sides, plus two hems, and is
   rounded up.
 - A handle that can't move the way that it's pulled changes nothing, and isn't a step for Undo.
@@ -117,7 +127,7 @@ outline, since tracing it takes sines and cosines, and at the tables' rows, sinc
 |-|-|
 | `design`, `measures`, `shape` | Hold what the grower chose. A shape has proportions but no size |
 | `sketch`, `pulling` | Scale a shape to the pipe, and make it give way to a handle |
-| `bend`, `fitting`, `marking`, `plan` | Choose the bends, and round them to marks |
+| `bend`, `fitting`, `one_bend`, `marking`, `plan` | Choose the bends, and round them to marks |
 | `hoop`, `outline` | Trace those marks, and decide exactly what clears them |
 | `packing`, `layout`, `cover` | Fit the racks, the aisles and the film |
 | `shelter`, `improving` | Put all of that together, and look for a better shape |

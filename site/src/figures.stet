@@ -23,7 +23,7 @@ pub view Figures() {
 }
 
 view Answers(shelter: Shelter) {
-  live stray = shelter.stray_from(workshop.sketch).ceil().to_int_clamped()
+  live stray = shelter.hoop.within_mm_of(workshop.sketch)
   live aisles = shelter.layout.aisles.size
 
   <dl>

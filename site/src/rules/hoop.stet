@@ -3,6 +3,7 @@
 import ./geometry { Point, Pose, bisect, direction }
 import ./outline { Outline, Spot, per_mm, spot_at_mm }
 import ./plan { Piece, Plan }
+import ./sketch { Sketch }
 
 // A piece of the pipe, and where it starts once the hoop is standing.
 pub data Stretch { piece: Piece, start: Pose }
@@ -130,6 +131,19 @@ pub fn Hoop.outline(self) -> Outline {
 
 fn in_micrometers(mm: F64) -> Int {
   (mm * F64(per_mm)).round().to_int() else panic("a point of the hoop isn't a number")
+}
+
+// The farthest that any part of the pipe is from the sketch, or any part of the sketch from the
+// pipe. Neither has a dent, so that's never in the middle of a straight.
+pub fn Hoop.stray_from(self, sketch: Sketch) -> F64 {
+  distances = @points().map(point => sketch.distance_to(point))
+    + sketch.poses.map(pose => @distance_to(pose.at))
+  distances.max() else panic("a sketch is never empty")
+}
+
+// The figure in "within N mm of your sketch".
+pub fn Hoop.within_mm_of(self, sketch: Sketch) -> Int {
+  @stray_from(sketch).ceil().to_int_clamped()
 }
 
 // How far a point is from the nearest part of the pipe's middle.

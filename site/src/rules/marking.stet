@@ -2,6 +2,7 @@
 import ./bend { Bend, setback }
 import ./fitting { choose_bends }
 import ./geometry { Point, bisect }
+import ./one_bend { plan_one_bend }
 import ./plan { PipeLength, Plan, Radius, Run, mark_pipe }
 import ./shape { Shape }
 import ./sketch { Sketch }
@@ -17,11 +18,13 @@ data Lifts { low: F64, high: F64 }
 const usual_lifts = Lifts { low: 0.5, high: 2.0 }
 const flattening_lifts = Lifts { low: 0.0, high: 0.5 }
 
-// Returns none if the forms can't make the shape, nor any gentler one.
+// Returns none if the forms can't make the shape, nor any gentler one. One bend can use any form.
 pub fn plan_for(shape: Shape, pipe: PipeLength, forms: [Radius], most_bends: Size) -> Plan? {
   claim if result is some(plan) {
     plan.pipe_length == pipe and plan.forms == forms and plan.most_bends == most_bends
   }
+
+  if most_bends == 1 { return plan_one_bend(Sketch(shape, pipe), pipe, forms) }
 
   // A farm with only wide forms gets the nearest hoop that those can make.
   for lifts in [usual_lifts, flattening_lifts] {

@@ -100,7 +100,7 @@ test "the gentlest arch can be made on any form under half the pipe, with any nu
 test "one bend on a tight form makes two straight legs, with the feet near the sketch's" {
   plan = planned(Preset.gothic.shape(), 8000, [600], 1)
   expect plan.pieces.map(piece => piece.form) == [none, some(600), none]
-  expect Hoop(plan).span.is_near(Sketch(Preset.gothic.shape(), 8000).span, 200.0)
+  expect Hoop(plan).span.is_near(Sketch(Preset.gothic.shape(), 8000).span, 5.0)
 }
 
 test "a fit whose lift would leave arcs of 57 mm gives way to one that the forms can grip" {

@@ -1,9 +1,8 @@
-import math { pi }
 import ./design { Design, Forms }
-import ./plan { PipeLength, Radius }
+import ./pulling { with_span }
 import ./samples { Dials, farm_design }
+import ./shape { Preset }
 import ./shelter { work_out }
-import ./sketch { Sketch }
 
 // The distance between the feet, by a formula that shares nothing with the tracing.
 fn feet_by_formula(pipe: PipeLength, form: Radius, from: F64, to: F64) -> F64 {
@@ -30,7 +29,7 @@ fn least_miss(pipe: PipeLength, form: Radius, width: F64) -> F64 {
 
 fn figure_for(design: Design) -> F64 {
   shelter = work_out(design) else panic("there's no plan")
-  shelter.stray_from(Sketch(design.shape, design.pipe_length)).ceil()
+  shelter.hoop.stray_from(Sketch(design.shape, design.pipe_length)).ceil()
 }
 
 fn expect_the_best_bend(design: Design) {
@@ -78,4 +77,40 @@ test "one bend lands the feet as near as it can, on the form that best follows t
 test "so it does for each of many farms" {
   set_time_limit(120s)
   expect_the_best_bend(Design { ..farm_design(each(0..200)), most_bends: 1 })
+}
+
+fn forms_used(design: Design) -> List<Radius>? {
+  work_out(design)?.plan.pieces.filter_map(piece => piece.form)
+}
+
+test "of two forms that give the same figure, the wider is used, though it's a hair farther" {
+  design = Design { most_bends: 1 }
+  expect figure_for(Design { ..design, forms: [1901] })
+    == figure_for(Design { ..design, forms: [1903] })
+  expect forms_used(Design { ..design, forms: [1901, 1903] }) == some([1903])
+}
+
+test "a form whose half turn is just the sketch's width can reach it" {
+  for (width, form) in [(4400.0, 2200), (4399.0, 300)] {
+    shape = with_span(Preset.high_wall.shape(), 8000, width)
+    expect forms_used(Design { shape, forms: [300, 2200], most_bends: 1 }) == some([form])
+  }
+}
+
+test "a lopsided sketch has its bend where the pipe is nearest to it" {
+  (sketch, form) = (Sketch(Preset.windward.shape(), 8000), each(600, 1500, 2200))
+  design = Design {
+    shape: Preset.windward.shape(),
+    is_mirrored: false,
+    forms: [form],
+    most_bends: 1,
+  }
+
+  figure = figure_for(design)
+  for from in 0..4000 by 50 {
+    ends = List.filled_by(min(8000 - from, form * 314 / 100), i => from + i)
+    to = ends.first_where(end => feet_by_formula(8000, form, F64(from), F64(end)) <= sketch.span)
+      else continue
+    expect figure <= Arc { form, from, to }.hoop(8000).stray_from(sketch) + 2.0
+  }
 }

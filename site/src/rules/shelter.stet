@@ -6,7 +6,6 @@ import ./layout { Diameter, Layout, Racking, Space }
 import ./marking { plan_for }
 import ./packing { pack }
 import ./plan { Plan }
-import ./sketch { Sketch }
 
 pub type Shelter {
   pub readonly plan: Plan,
@@ -48,14 +47,6 @@ pub fn work_out(design: Design) -> Shelter? {
 
   plan = try plan_for(design.shape, design.pipe_length, design.forms, design.most_bends)
   Shelter(plan, design.pipe_diameter, design.racking, design.covering)
-}
-
-// The farthest that any part of the pipe is from the sketch, or any part of the sketch from the
-// pipe. Neither has a dent, so that's never in the middle of a straight.
-pub fn Shelter.stray_from(self, sketch: Sketch) -> F64 {
-  distances = @hoop.points().map(point => sketch.distance_to(point))
-    + sketch.poses.map(pose => @hoop.distance_to(pose.at))
-  distances.max() else panic("a sketch is never empty")
 }
 
 // The square meters of growing bed in each meter of the shelter's length.

@@ -1,6 +1,7 @@
 import ./geometry { Point }
 import ./layout { Diameter, Racking }
 import ./samples { Dials, farm_design }
+import ./sketch { Sketch }
 
 // This measures to the true arcs, in floats, and so shares nothing with the outline's check.
 test "every counted rack is under the bent pipe, with its margin" (
@@ -51,6 +52,6 @@ test "neither the pipe nor the sketch is anywhere farther from the other than th
 
   longest = List.filled_by(768, i => (drawn[i + 1] - drawn[i]).length()).max() else 0.0
   farthest = max(worst_gap(pipe, drawn), worst_gap(drawn, pipe))
-  stray = shelter.stray_from(sketch)
+  stray = shelter.hoop.stray_from(sketch)
   expect stray <= farthest + 0.25 and farthest <= stray + longest / 2.0
 }

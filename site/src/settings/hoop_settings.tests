@@ -118,10 +118,13 @@ test "the distance from the sketch counts feet that land far outside it" {
   tab = open_tab("/")
   tab.click("High wall")
   tab.type("Most bends", "1")
+  for radius in [300, 600, 1000, 1500, 2200] { tab.click("Remove the {radius} mm form") }
+  enter(tab, "New form's radius", "4000")
 
-  // Each foot is half the difference beyond the sketch's.
-  expect tab.value("Width") == "3977" and tab.has_text(css("#pieces"), "feet are 6,842 mm apart")
-  expect tab.texts(css(".figure .note"))[2] == "within 1,433 mm of your sketch"
+  // The whole pipe turns two radians, so its feet are 8,000 × sin 1 apart. Each is half the
+  // difference beyond the sketch's.
+  expect tab.value("Width") == "3977" and tab.has_text(css("#pieces"), "feet are 6,732 mm apart")
+  expect tab.texts(css(".figure .note"))[2] == "within 1,378 mm of your sketch"
 }
 
 // The marks, the radius and the turn of the sheet's only bend.

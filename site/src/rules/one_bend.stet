@@ -1,0 +1,87 @@
+// A hoop with a single bend. That's too few to follow a sketch, so the feet come first: the bend
+// turns as far as it takes to put them at the sketch's width.
+import math { pi }
+import ./geometry { Point, Pose }
+import ./hoop { Hoop }
+import ./plan { PipeLength, Plan, Radius, Run, mark_pipe, shortest_arc }
+import ./sketch { Sketch }
+
+// How much of the straight pipe is in the left leg, in 1,024ths.
+type Share = Int where 0 <= it <= 1024
+const even_share = 512
+
+data Arc { form: Radius, from: Int, to: Int }
+
+// Returns none if there are no forms.
+pub fn plan_one_bend(sketch: Sketch, pipe: PipeLength, forms: [Radius]) -> Plan? {
+  able = forms.filter(form => can_reach(sketch, pipe, form, even_share))
+  best = if able.is_empty() {
+    forms
+      .map(form => arc_for(sketch, pipe, form, even_share))
+      .min_by(arc => (arc.span(pipe), -arc.form))
+  } else {
+    able
+      .map(form => arc_for(sketch, pipe, form, best_share(sketch, pipe, form)))
+      .min_by(arc => (arc.hoop(pipe).within_mm_of(sketch), -arc.form))
+  }
+
+  mark_pipe(pipe, forms, 1, (try best).runs())
+}
+
+// Whether a half turn, or else the whole pipe, brings the feet in far enough, to the millimeter.
+fn can_reach(sketch: Sketch, pipe: PipeLength, form: Radius, share: Share) -> Bool {
+  length = min(pi * F64(form), F64(pipe))
+  from = (F64(pipe) - length) * F64(share) / 1024.0
+  span_of(pipe, form, from, from + length) <= sketch.span + 0.5
+}
+
+// Slides the bend along the pipe, by smaller and smaller steps, toward a lopsided sketch.
+fn best_share(sketch: Sketch, pipe: PipeLength, form: Radius) -> Share {
+  if sketch.is_symmetric { return even_share }
+  var best: Share = even_share
+  for step in [256, 128, 64, 32, 16, 8, 4, 2, 1] {
+    best = [best, best - step, best + step]
+        .filter(share => can_reach(sketch, pipe, form, share))
+        .min_by(share => arc_for(sketch, pipe, form, share).hoop(pipe).stray_from(sketch))
+      else panic("the form reaches from where it is")
+  }
+
+  best
+}
+
+// The arc of at most a half turn that puts the feet nearest to the sketch's.
+fn arc_for(sketch: Sketch, pipe: PipeLength, form: Radius, share: Share) -> Arc {
+  // The feet spread as more of the pipe is left straight. Equal legs need an even length of it.
+  unit = if sketch.is_symmetric { 2 } else { 1 }
+  half_turn = form * 314_159_265 / 100_000_000
+  var fewer = max(0, pipe - half_turn).ceil_div(unit), more = (pipe - shortest_arc) / unit
+  while more - fewer > 1 {
+    middle = (fewer + more) / 2
+    if Arc(pipe, form, share, middle * unit).span(pipe) <= sketch.span {
+      fewer = middle
+    } else {
+      more = middle
+    }
+  }
+
+  (narrow, wide) = (Arc(pipe, form, share, fewer * unit), Arc(pipe, form, share, more * unit))
+  if sketch.span - narrow.span(pipe) <= wide.span(pipe) - sketch.span { narrow } else { wide }
+}
+
+fn Arc.new(pipe: PipeLength, form: Radius, share: Share, straight: Int) -> Arc {
+  from = straight * share / 1024
+  Arc { form, from, to: from + pipe - straight }
+}
+
+fn Arc.runs(self) -> List<Run> { [Run { to: @from }, Run { to: @to, form: @form }] }
+
+fn Arc.hoop(self, pipe: PipeLength) -> Hoop {
+  Hoop(mark_pipe(pipe, [@form], 1, @runs()) else panic("the arc is long enough to grip"))
+}
+
+fn Arc.span(self, pipe: PipeLength) -> F64 { span_of(pipe, @form, F64(@from), F64(@to)) }
+
+fn span_of(pipe: PipeLength, form: Radius, from: F64, to: F64) -> F64 {
+  start = Pose { at: Point { x: from }, heading: 0.0 }
+  start.advance(to - from, F64(form)).advance(F64(pipe) - to, none).at.length()
+}
