@@ -1,5 +1,5 @@
 import test_tabs { css, open_tab, wait }
-import ./helpers { enter, figures, number_in, sketch_points }
+import ./helpers { enter, feet_apart, figures, number_in, sketch_points }
 
 with test_tabs
 
@@ -38,4 +38,19 @@ test "a change in the middle of a search stops it, and isn't lost" {
   enter(tab, "Pipe length", "9000")
   wait(2s)
   expect tab.has_text(css(".total"), "up to 9,000 mm") and tab.count(css(".toast")) == 0
+}
+
+test "the finished feet stay where they are, though they're wider than the sketch" {
+  set_time_limit(120s)
+  tab = open_tab("/")
+  enter(tab, "Pipe length", "12000")
+  for radius in [300, 600, 1000, 1500, 2200] { tab.click("Remove the {radius} mm form") }
+  enter(tab, "New form's radius", "3300")
+  tab.type("Most bends", "2")
+  expect feet_apart(tab) == 7143.0 and figures(tab)[1] == "32"
+
+  tab.click("Fit more lettuce")
+  wait(2s)
+  expect tab.has_text(css(".toast"), "at this width")
+  expect 7128.0 <= feet_apart(tab) <= 7158.0 and number_in(figures(tab)[1]) >= 32.0
 }
