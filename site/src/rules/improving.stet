@@ -32,12 +32,17 @@ pub fn shapes_to_try() -> List<Shape> {
 }
 
 // The best design so far, with how many tiers it holds.
-pub type Search { pub readonly best: Design, pub readonly tiers: Int, span: F64 }
+pub type Search { pub readonly best: Design, pub readonly tiers: Int, start: Design, span: F64 }
   claim @tiers == (work_out(@best)?.layout.tier_count() else 0)
+  // However many shapes it has taken, the finished feet are within 15 mm of where they began.
+  claim identical(@best, @start)
+    or (work_out(@start) is some(before)
+      and work_out(@best) is some(after)
+      and (after.hoop.span - before.hoop.span).abs() <= 15.0)
 
 pub fn Search.new(design: Design) -> Search {
   tiers = work_out(design)?.layout.tier_count() else 0
-  Search { best: design, tiers, span: Sketch(design.shape, design.pipe_length).span }
+  Search { best: design, tiers, start: design, span: Sketch(design.shape, design.pipe_length).span }
 }
 
 // Takes the shape, at the same span, if it holds more tiers than the best so far and sheds rain.

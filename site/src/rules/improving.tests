@@ -1,4 +1,5 @@
 import ./layout { Racking }
+import ./samples { farm_design }
 
 fn searched(design: Design) -> Search {
   var search = Search(design)
@@ -19,4 +20,18 @@ test "a design that can't be bettered is left alone" {
   design =
     each(Design { forms: [] }, Design { racking: Racking { fewest_tiers: 8, most_tiers: 8 } })
   expect searched(design).best == design
+}
+
+// A radius of nearly half the sketch's width often puts the feet outside it.
+test "no farm's finished feet are moved by more than 15 mm" {
+  set_time_limit(120s)
+  seed = each(0..32)
+  farm = farm_design(seed)
+  form = (Sketch(farm.shape, farm.pipe_length).span * 0.45).to_int_clamped()
+  design = Design { ..farm, forms: [form] }
+  before = work_out(design) else panic("there's no plan")
+  var search = Search(design)
+  for shapes in shapes_to_try().chunks(12) { search.consider(shapes[seed % 12]) }
+  after = work_out(search.best) else panic("there's no plan")
+  expect (after.hoop.span.round() - before.hoop.span.round()).abs() <= 15.0
 }
