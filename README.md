@@ -14,8 +14,6 @@ been tried in Chromium.
 
 ## Questions for the owner
 
-- **Which width should Fit more lettuce keep?** It keeps the sketch's. If the pipe was far from the
-  sketch, its feet move back there. It also goes by tiers, so it can give up a rack.
 - **Should the page say how to measure?** Only this file says that a radius is to the middle of the
   pipe, after springback, and that places on the deck are from the middle of the left foot.
 - **Should a shoulder stop short, or the rest give way?** Today the rest does. With a shoulder close to
@@ -28,7 +26,7 @@ been tried in Chromium.
    feet in, and a fuller shoulder lowers the peak. Arrow keys move a handle by 10 mm, or by 100 with
    Shift, and Escape cancels a drag. You can also type a width or a height.
 3. Under **Racks and cover**, set the racks, the aisles, the margin and the open sides.
-4. **Fit more lettuce** tries 192 symmetric shapes at your sketch's width, and keeps one if it holds
+4. **Fit more lettuce** tries 192 symmetric shapes at the bent pipe's width, and keeps one if it holds
    more tiers. **Watch it bend** plays the bends in order.
 5. **Print sheet**, or **Copy link**. The design is saved in your browser, and Undo takes back a change.
 6. A link opens in place of your design, which is kept under **Designs set aside** until you discard
@@ -48,6 +46,9 @@ On a roof, the width is the one thing that a grower can't change. So:
   - Of the forms that can reach that width, the one with the least "within N mm" figure is used, and a
     tie goes to the wider.
   - If none can, the feet land as near as any form allows. So no form is too wide for one bend.
+- **Fit more lettuce keeps the finished feet,** as the sheet gives them, to within 15 mm. The sketch's
+  width may change to suit, and each shape is tried at up to four. If none holds more, nothing changes.
+  Tiers decide, even at the cost of a rack.
 
 **Proved,** for every design that the page can hold:
 
@@ -65,7 +66,8 @@ On a roof, the width is the one thing that a grower can't change. So:
 - Every rack has the size and the number of tiers that you allowed, stands beside an aisle, and
   overlaps no aisle and no other rack. Every aisle has the width that you asked for. Its floor, and the
   headroom over its middle 300 mm, are inside the outline by half the pipe's diameter.
-- Each step of **Fit more lettuce** changes nothing but the shape, and only for more tiers.
+- Each step of **Fit more lettuce** changes nothing but the shape, and only for more tiers. All the steps
+  of one search change the distance between the finished feet by no more than 15 mm.
 - Setting a design aside keeps it, unless it's the starting one, and keeps all the others. Discarding
   one removes no other.
 
@@ -91,7 +93,7 @@ outline, since tracing it takes sines and cosines, and at the tables' rows, sinc
 - That designs with two bends or more keep their marks, by a checksum of 480 of them.
 - That no other row is better. That's compared with a slow search, which starts a row every 97 mm, under
   two fixed hoops and under generated ones that hold up to five racks.
-- That **Fit more lettuce** keeps the sketch's width, to about 15 mm, and passes over flat tops.
+- That **Fit more lettuce** finds a better shape, and passes over flat tops.
 - How far the pipe is said to be from the sketch.
 - That a link sets your design aside, and that it's still there after a reload and in other tabs.
 - All that the page draws and prints. Tests read the printed marks, bend a pipe by them in the same way,
