@@ -1,6 +1,6 @@
 import test_tabs { css, open_tab }
 import ../helpers {
-  number_in, point_to, pull, size_shown, sketch_length, sketch_points, take_hold_of,
+  enter, number_in, point_to, pull, size_shown, sketch_length, sketch_points, take_hold_of,
 }
 
 with test_tabs
@@ -96,4 +96,29 @@ test "a handle can be dragged straight after typing in a field, with no Enter be
   pull(tab, "Peak", 0.0, 2400.0)
   expect sketch_points(tab)[48].1.is_near(2400.0, 10.0)
   expect tab.has_text(css(".total"), "of 40 mm pipe")
+}
+
+test "a shoulder that's pushed out lowers the peak, and then stops short of moving the feet" {
+  tab = open_tab("/")
+  enter(tab, "Width", "6500")
+
+  // The lowest that the peak can go is 0.22 of the width.
+  for peak in ["1917", "1759", "1532", "1430", "1430", "1430", "1430", "1430"] {
+    tab.press_in("Left shoulder", "shift+left")
+    expect tab.value("Width") == "6500" and tab.value("Height") == peak
+  }
+}
+
+test "a shoulder that's pushed in under the highest peak doesn't spread the feet" {
+  tab = open_tab("/")
+  enter(tab, "Width", "3200")
+  expect tab.value("Width") == "3212"
+  for _ in 0..4 { tab.press_in("Left shoulder", "shift+right") }
+  expect tab.value("Width") == "3212"
+  pull(tab, "Right shoulder", 600.0, 1500.0)
+  expect tab.value("Width") == "3212"
+
+  // Nothing moved, so the last step is still the width that was typed.
+  tab.click("Undo")
+  expect tab.value("Width") == "4608"
 }
