@@ -1,3 +1,4 @@
+import ./geometry { direction }
 import ./samples { Dials }
 import ./shape { Preset }
 import ./sketch { length_of }
@@ -72,4 +73,26 @@ test "no pull, however wild, changes the length or breaks the mirror" (
   after = pulled(shape, 6000, Pull { handle, to: Point { x: F64(x), y: F64(y) }, is_mirrored })
   expect length_of(Sketch(after, 6000).poses).is_near(6000.0, 1e-6)
   expect after.is_symmetric() or not is_mirrored
+}
+
+// Steps of each size, from an arrow key's to one that's far off the picture, in eight directions.
+fn steps_of_every_kind() -> List<Point> {
+  [10.0, 100.0, 1000.0, 30_000.0].flat_map(
+    size => List.filled_by(8, i => direction(F64(45 * i).to_radians()) * size)
+  )
+}
+
+test "no pull of a shoulder changes the sketch's width" (
+  dials: Dials,
+  pipe: PipeLength,
+  is_left: Bool,
+  is_mirrored: Bool,
+) {
+  shape = if is_mirrored { dials.shape().mirrored() } else { dials.shape() }
+  handle = if is_left { Handle.left_shoulder } else { Handle.right_shoulder }
+  before = Sketch(shape, pipe)
+  for step in steps_of_every_kind() {
+    after = pulled(shape, pipe, Pull { handle, to: before.place_of(handle) + step, is_mirrored })
+    expect Sketch(after, pipe).span.is_near(before.span, 0.001)
+  }
 }
