@@ -16,8 +16,6 @@ been tried in Chromium.
 
 - **Should the page say how to measure?** Only this file says that a radius is to the middle of the
   pipe, after springback, and that places on the deck are from the middle of the left foot.
-- **Should a shoulder stop short, or the rest give way?** Today the rest does. With a shoulder close to
-  the peak, one arrow key can raise the peak by 400 mm. At the lowest and highest rise, the feet move.
 
 ## Using it
 
@@ -49,6 +47,8 @@ On a roof, the width is the one thing that a grower can't change. So:
 - **Fit more lettuce keeps the finished feet,** as the sheet gives them, to within 15 mm. The sketch's
   width may change to suit, and each shape is tried at up to four. If none holds more, nothing changes.
   Tiers decide, even at the cost of a rack.
+- **A shoulder never moves the sketch's feet.** The peak gives way, even if it moves much farther than the
+  shoulder. When the height is 0.22 or 1.1 times the width it can go no further, and the shoulder stops short.
 
 **Proved,** for every design that the page can hold:
 
@@ -68,6 +68,8 @@ On a roof, the width is the one thing that a grower can't change. So:
   headroom over its middle 300 mm, are inside the outline by half the pipe's diameter.
 - Each step of **Fit more lettuce** changes nothing but the shape, and only for more tiers. All the steps
   of one search change the distance between the finished feet by no more than 15 mm.
+- Pulling a shoulder leaves the sketch's width the same in whole millimeters, and within a micrometer.
+  That's checked on every pull, and one that failed the check would change nothing.
 - Setting a design aside keeps it, unless it's the starting one, and keeps all the others. Discarding
   one removes no other.
 
@@ -87,6 +89,7 @@ outline, since tracing it takes sines and cosines, and at the tables' rows, sinc
   a pipe by the sheet's rows a millimeter at a time, for generated designs in which every choice varies.
 - That the sketch keeps the pipe's length however it's pulled, and that the pipe follows each starting
   shape to within 50 mm, with the starting forms and five bends.
+- That a shoulder follows the pointer or the keys, as far as the peak lets it.
 - That there's a plan whenever a form's radius is under half the pipe's length, whatever **Most bends** is.
 - Where one bend puts the feet, and which form it uses. That's compared with every bend in the middle of
   the pipe, for generated designs. Its place for a lopsided sketch is compared with others for Windward.

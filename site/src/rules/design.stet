@@ -4,9 +4,9 @@ import ./cover { Covering }
 import ./geometry { Point }
 import ./layout { Diameter, Racking, Tiers }
 import ./plan { PipeLength, Radius }
-import ./pulling { Pull, pulled }
+import ./pulling { Pull, is_as_wide, pulled }
 import ./shape { Preset, Shape }
-import ./sketch { Handle, Sketch }
+import ./sketch { Handle }
 
 pub const most_forms = 8
 
@@ -43,12 +43,11 @@ pub fn Design.set_tiers(edit self, fewest: Tiers, most: Tiers) {
 }
 
 pub fn Design.pull(edit self, handle: Handle, to: Point) {
-  // A shoulder leaves the Width as it reads, and the feet where they are to within a micrometer.
   claim if handle is :left_shoulder | :right_shoulder {
-    spec before = Sketch(old @shape, old @pipe_length).span
-    spec after = Sketch(@shape, @pipe_length).span
-    identical(after, before) or (after.round() == before.round() and (after - before).abs() <= 0.001)
+    is_as_wide(@shape, old @shape, @pipe_length)
   }
+
+  claim @pipe_length == old @pipe_length
 
   @shape = pulled(@shape, @pipe_length, Pull { handle, to, is_mirrored: @is_mirrored })
 }

@@ -10,14 +10,25 @@ pub data Pull { handle: Handle, to: Point, is_mirrored: Bool }
 // The search for a rise is inexact, so a handle that moves less than this, in millimeters, hasn't.
 const least_move = 0.01
 
+// The Width reads the same, and the feet are as far apart to within a micrometer.
+pub spec fn is_as_wide(shape: Shape, other: Shape, pipe: PipeLength) -> Bool {
+  (span, other_span) = (Sketch(shape, pipe).span, Sketch(other, pipe).span)
+  identical(shape, other)
+    or (span.round() == other_span.round() and (span - other_span).abs() <= 0.001)
+}
+
 // A pull that doesn't move its handle gives back the very same shape, and so isn't a step for Undo.
 pub fn pulled(shape: Shape, pipe: PipeLength, pull: Pull) -> Shape {
+  claim if pull.handle is :left_shoulder | :right_shoulder { is_as_wide(result, shape, pipe) }
+
   after = giving_way(shape, pipe, pull)
   moved = Sketch(after, pipe).place_of(pull.handle) - Sketch(shape, pipe).place_of(pull.handle)
   if moved.length() < least_move { shape } else { after }
 }
 
 fn giving_way(shape: Shape, pipe: PipeLength, pull: Pull) -> Shape {
+  claim if pull.handle is :left_shoulder | :right_shoulder { is_as_wide(result, shape, pipe) }
+
   match pull.handle {
     :left_foot => with_span(shape, pipe, -2.0 * pull.to.x)
     :right_foot => with_span(shape, pipe, 2.0 * pull.to.x)
@@ -59,12 +70,38 @@ fn with_peak_at(shape: Shape, pipe: PipeLength, target: Point) -> Shape {
   moved
 }
 
-// The feet stay where they are, and the peak pays for a fuller shoulder.
+// The feet stay where they are, and the peak pays for a fuller shoulder for as long as it can.
 fn with_shoulder_pulled(shape: Shape, pipe: PipeLength, pull: Pull) -> Shape {
+  claim is_as_wide(result, shape, pipe)
+
   span = Sketch(shape, pipe).span
   rise =
     first_rise_where(rise => Sketch(place_shoulder(shape, span, rise, pull), pipe).span <= span)
-  place_shoulder(shape, span, rise, pull)
+  all_the_way = place_shoulder(shape, span, rise, pull)
+  if has_span(all_the_way, pipe, span) { return all_the_way }
+  part_way = stopping_short(shape, pipe, rise, pull)
+  if has_span(part_way, pipe, span) { part_way } else { shape }
+}
+
+// The searches are inexact, but mustn't be so by enough to change the Width that's shown.
+fn has_span(shape: Shape, pipe: PipeLength, span: F64) -> Bool {
+  found = Sketch(shape, pipe).span
+  found.is_near(span, 0.001) and found.round() == span.round()
+}
+
+// With the rise at one of its limits, the shoulder goes toward the target until that uses just the
+// pipe. Going on would draw the feet in under the lowest peak, and spread them under the highest.
+fn stopping_short(shape: Shape, pipe: PipeLength, limit: Rise, pull: Pull) -> Shape {
+  sketch = Sketch(shape, pipe)
+  from = sketch.place_of(pull.handle)
+  is_lowest = limit - lowest_rise < highest_rise - limit
+  (wide, narrow) = if is_lowest { (from, pull.to) } else { (pull.to, from) }
+  share = bisect(0.0, 1.0, tried => {
+    short = Pull { ..pull, to: wide + (narrow - wide) * tried }
+    Sketch(place_shoulder(shape, sketch.span, limit, short), pipe).span <= sketch.span
+  })
+
+  place_shoulder(shape, sketch.span, limit, Pull { ..pull, to: wide + (narrow - wide) * share })
 }
 
 fn place_shoulder(shape: Shape, span: F64, rise: Rise, pull: Pull) -> Shape {

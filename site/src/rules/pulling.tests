@@ -1,5 +1,5 @@
 import ./geometry { direction }
-import ./samples { Dials }
+import ./samples { Dials, farm_design }
 import ./shape { Preset }
 import ./sketch { length_of }
 
@@ -94,5 +94,40 @@ test "no pull of a shoulder changes the sketch's width" (
   for step in steps_of_every_kind() {
     after = pulled(shape, pipe, Pull { handle, to: before.place_of(handle) + step, is_mirrored })
     expect Sketch(after, pipe).span.is_near(before.span, 0.001)
+  }
+}
+
+test "a shoulder that's pulled too far goes toward the pointer until the peak is at its limit" (
+  is_left: Bool,
+  is_mirrored: Bool,
+) {
+  (rise, outward, limit) = each((0.23, 1000.0, lowest_rise), (1.09, -1000.0, highest_rise))
+  shape = Shape { ..Preset.round.shape(), rise }
+  handle = if is_left { Handle.left_shoulder } else { Handle.right_shoulder }
+  from = Sketch(shape, 8000).place_of(handle)
+  step = Point { x: if is_left { -outward } else { outward } }
+  after = pulled(shape, 8000, Pull { handle, to: from + step, is_mirrored })
+  moved = Sketch(after, 8000).place_of(handle) - from
+  expect after.rise.is_near(limit, 1e-6)
+  expect 0.01 < moved.x / step.x < 0.99 and moved.y.is_near(0.0, 0.01)
+
+  // Pulling on isn't a step for Undo.
+  expect pulled(after, 8000, Pull { handle, to: from + step, is_mirrored }) == after
+}
+
+// Each move of a drag starts again from the first shape, so giving up would be a jump back to it.
+test "a dragged shoulder that has moved doesn't jump back as the pointer goes on" {
+  set_time_limit(120s)
+  farm = farm_design(each(0..100))
+  from = Sketch(farm.shape, farm.pipe_length).place_of(:left_shoulder)
+  for degrees in 0..360 by 30 {
+    var moved = 0.0
+    for distance in [30.0, 100.0, 300.0, 600.0, 1000.0, 2000.0, 4000.0, 8000.0] {
+      to = from + direction(F64(degrees).to_radians()) * distance
+      pull = Pull { handle: :left_shoulder, to, is_mirrored: farm.is_mirrored }
+      after = pulled(farm.shape, farm.pipe_length, pull)
+      expect moved < 1.0 or after != farm.shape
+      moved = (Sketch(after, farm.pipe_length).place_of(:left_shoulder) - from).length()
+    }
   }
 }
