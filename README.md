@@ -12,11 +12,6 @@ been tried in Chromium.
     stet prove          # proves the claims
     stet release        # writes the site to site/dist
 
-## Questions for the owner
-
-- **Should the page say how to measure?** Only this file says that a radius is to the middle of the
-  pipe, after springback, and that places on the deck are from the middle of the left foot.
-
 ## Using it
 
 1. Enter your pipe's length and the radius of each of your forms.
@@ -49,6 +44,9 @@ On a roof, the width is the one thing that a grower can't change. So:
   Tiers decide, even at the cost of a rack.
 - **A shoulder never moves the sketch's feet.** The peak gives way, even if it moves much farther than the
   shoulder. When the height is 0.22 or 1.1 times the width it can go no further, and the shoulder stops short.
+- **The page says how to measure,** beside the forms and on the sheet. A radius is to the middle of the
+  pipe, after springback, and is best taken from a test bend. Chords and the finished feet are measured
+  at the middle of the pipe, and racks and aisles are placed from the middle of the left foot.
 
 **Proved,** for every design that the page can hold:
 
@@ -107,9 +105,7 @@ outline, since tracing it takes sines and cosines, and at the tables' rows, sinc
 
 ## What the brief left open
 
-- Lengths and radii are along the middle of the pipe. A form's radius is the one that it leaves in
-  the pipe after springback, so measure a test bend. The whole pipe is above the deck.
-- Places on the deck are measured from the middle of the left foot.
+- Lengths are along the middle of the pipe. The whole pipe is above the deck.
 - Racks are counted across one cross-section. The row with the most racks wins, then the one with the
   most tiers, and then the one with the fewest aisles. A rack's bottom corners keep the margin too.
 - An aisle lies between the feet, and needs its headroom over its middle 300 mm.

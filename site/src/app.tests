@@ -1,4 +1,5 @@
 import test_tabs { css, open_tab, wait }
+import ./helpers { table_rows }
 
 with test_tabs
 
@@ -17,6 +18,30 @@ test "a printout has the finished hoop, the marks and the cover, and none of the
     and tab.is_visible(css("#cover"))
     and tab.count(css(".rack")) == 4
   expect not tab.is_visible(css("button")) and not tab.is_visible(css("input"))
+}
+
+test "the forms say how to measure a radius, even when there are none yet" {
+  tab = open_tab("/")
+  help =
+    "A radius is to the middle of the pipe, after springback. It's best taken from a test bend."
+  expect tab.is_visible(help)
+  for radius in [300, 600, 1000, 1500, 2200] { tab.click("Remove the {radius} mm form") }
+  expect tab.is_visible(help)
+}
+
+test "the sheet says how to measure, on screen and on paper" {
+  tab = open_tab("/")
+  tab.set_printing(each(false, true))
+  bends = table_rows(tab, "pieces").filter(cells => cells[0] == "Bend")
+  expect bends.map(cells => "{cells[2]} {cells[3]}").join(" ")
+    == "310 1213 1808 2670 3611 4389 5330 6192 6787 7690"
+  for sentence in [
+    "Radii are to the middle of the pipe, after springback, and are best taken from a test bend.",
+    "Chords and the finished feet are measured at the middle of the pipe.",
+    "Racks and aisles are placed from the middle of the left foot.",
+  ] {
+    expect tab.screen().contains(sentence)
+  }
 }
 
 test "there's nothing to print without a plan" {

@@ -17,6 +17,9 @@ pub view PipeSettings() {
   </fieldset>
   <fieldset>
     <legend>"Bending forms, by radius"</legend>
+    <small id="radius-help" class="whole-row muted">
+      "A radius is to the middle of the pipe, after springback. It's best taken from a test bend."
+    </small>
     <Forms forms={@design.forms}/>
     <NewForm forms={@design.forms}/>
     <Slider
@@ -65,6 +68,7 @@ view NewForm(forms: [Radius]) {
       <span class="input">
         <input
           aria-label="New form's radius"
+          aria-describedby="radius-help"
           placeholder="Another radius"
           inputmode="numeric"
           value={edit @typed}

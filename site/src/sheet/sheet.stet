@@ -30,13 +30,16 @@ pub view Sheet(shelter: Shelter, design: Design) {
         <p class="muted">
           "To check a bend, hold a tape straight between its marks: that's its chord. The finished feet are {millimeters(shelter.hoop.span.round().to_int_clamped())} apart."
         </p>
+        <p class="muted">
+          "Radii are to the middle of the pipe, after springback, and are best taken from a test bend. Chords and the finished feet are measured at the middle of the pipe."
+        </p>
       </div>
       <div>
         <div id="deck">
           <h3>"Racks and aisles, from the left foot"</h3>
           <DeckPlan rows={deck_rows(shelter)}/>
           <p class="muted">
-            "Clearance is from a rack's nearer top corner to the pipe's wall. Your margin is {millimeters(design.racking.margin)}."
+            "Racks and aisles are placed from the middle of the left foot. Clearance is from a rack's nearer top corner to the pipe's wall. Your margin is {millimeters(design.racking.margin)}."
           </p>
         </div>
         <div id="cover">
