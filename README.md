@@ -34,8 +34,8 @@ On a roof, the width is the one thing that a grower can't change. So:
 
 - **With Most bends at 1, the feet come first.** The bend is at most a half turn, and puts the feet at the
   sketch's width, as nearly as whole-millimeter marks allow.
-  - A symmetric sketch has it exactly in the middle of the pipe. A lopsided one has it where the pipe
-    comes nearest to the sketch.
+  - A symmetric sketch has it exactly in the middle of the pipe. A lopsided one has it about where the
+    pipe comes nearest to the sketch, with neither leg leaning out past its foot.
   - Of the forms that can reach that width, the one with the least "within N mm" figure is used, and a
     tie goes to the wider.
   - If none can, the feet land as near as any form allows. So no form is too wide for one bend.

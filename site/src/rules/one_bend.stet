@@ -38,15 +38,31 @@ fn can_reach(sketch: Sketch, pipe: PipeLength, form: Radius, share: Share) -> Bo
 // Slides the bend along the pipe, by smaller and smaller steps, toward a lopsided sketch.
 fn best_share(sketch: Sketch, pipe: PipeLength, form: Radius) -> Share {
   if sketch.is_symmetric { return even_share }
-  var best: Share = even_share
+  var best: Share = even_share, least = misfit(sketch, pipe, form, even_share)
   for step in [256, 128, 64, 32, 16, 8, 4, 2, 1] {
-    best = [best, best - step, best + step]
-        .filter(share => can_reach(sketch, pipe, form, share))
-        .min_by(share => arc_for(sketch, pipe, form, share).hoop(pipe).stray_from(sketch))
-      else panic("the form reaches from where it is")
+    for share in [best - step, best + step] {
+      if not can_reach(sketch, pipe, form, share) { continue }
+      found = misfit(sketch, pipe, form, share)
+      if found < least { (best, least) = (share, found) }
+    }
   }
 
   best
+}
+
+// How far a leg leans out past its foot, and then how far the pipe strays from the sketch. This
+// runs many times for each move of a drag, so it measures from fewer places than `stray_from`.
+fn misfit(sketch: Sketch, pipe: PipeLength, form: Radius, share: Share) -> (F64, F64) {
+  arc = arc_for(sketch, pipe, form, share)
+  hoop = arc.hoop(pipe)
+  steepest = max(hoop.pose_at(0.0).heading, -hoop.pose_at(F64(pipe)).heading)
+  var stray = 0.0
+  for i in 0..sketch.poses.size by 3 { stray = max(stray, hoop.distance_to(sketch.poses[i].at)) }
+  for mark in arc.from..=arc.to by (arc.to - arc.from) / 10 {
+    stray = max(stray, sketch.distance_to(hoop.pose_at(F64(mark)).at))
+  }
+
+  (max(0.0, steepest - pi / 2.0), stray)
 }
 
 // The arc of at most a half turn that puts the feet nearest to the sketch's.

@@ -44,6 +44,9 @@ fn expect_the_best_bend(design: Design) {
   (form, from, to) = (bend.form else panic("it's straight"), F64(bend.from), F64(bend.to))
   expect to - from <= pi * F64(form)
 
+  // Neither leg leans out over the roof's edge, apart from the rounding of the marks and the foot.
+  expect shelter.hoop.points().all(point => point.x.abs() <= shelter.hoop.span / 2.0 + 2.0)
+
   feet = feet_by_formula(pipe, form, from, to)
   miss = (feet - width).abs()
   if design.shape.is_symmetric() {
@@ -111,6 +114,8 @@ test "a lopsided sketch has its bend where the pipe is nearest to it" {
     ends = List.filled_by(min(8000 - from, form * 314 / 100), i => from + i)
     to = ends.first_where(end => feet_by_formula(8000, form, F64(from), F64(end)) <= sketch.span)
       else continue
-    expect figure <= Arc { form, from, to }.hoop(8000).stray_from(sketch) + 2.0
+    rival = Arc { form, from, to }.hoop(8000)
+    leans_out = rival.pose_at(8000.0).heading < -pi / 2.0
+    expect leans_out or figure <= rival.stray_from(sketch) + 2.0
   }
 }
