@@ -33,7 +33,8 @@ dimensions are all worked out from the pipe, as its rounded marks give it.
 On a roof, the width is the one thing that a grower can't change. So:
 
 - **With Most bends at 1, the feet come first.** The bend is at most a half turn, and puts the feet at the
-  sketch's width, as nearly as whole-millimeter marks allow.
+  sketch's width, as nearly as whole-millimeter marks allow. That's usually a few millimeters, but
+  can be 45 with the longest pipe on the tightest form.
   - A symmetric sketch has it exactly in the middle of the pipe. A lopsided one has it about where the
     pipe comes nearest to the sketch, with neither leg leaning out past its foot.
   - Of the forms that can reach that width, the one with the least "within N mm" figure is used, and a
@@ -65,7 +66,8 @@ On a roof, the width is the one thing that a grower can't change. So:
   overlaps no aisle and no other rack. Every aisle has the width that you asked for. Its floor, and the
   headroom over its middle 300 mm, are inside the outline by half the pipe's diameter.
 - Each step of **Fit more lettuce** changes nothing but the shape, and only for more tiers. All the steps
-  of one search change the distance between the finished feet by no more than 15 mm.
+  of one search change the distance between the finished feet by no more than 15 mm, which is checked
+  for each shape.
 - Pulling a shoulder leaves the sketch's width the same in whole millimeters, and within a micrometer.
   That's checked on every pull, and one that failed the check would change nothing.
 - Setting a design aside keeps it, unless it's the starting one, and keeps all the others. Discarding

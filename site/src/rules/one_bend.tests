@@ -59,8 +59,12 @@ fn expect_the_best_bend(design: Design) {
     return
   }
 
-  // The feet are out by no more than a millimeter of bend would move them.
-  expect able.has(form) and miss <= feet_by_formula(pipe, form, from + 0.5, to - 0.5) - feet + 0.5
+  // A lopsided hoop's feet are out by no more than a millimeter of bend would move them.
+  if not design.shape.is_symmetric() {
+    expect miss <= feet_by_formula(pipe, form, from + 0.5, to - 0.5) - feet + 0.5
+  }
+
+  expect able.has(form)
   figure = figure_for(design)
   for other in able {
     expect (figure, -form) <= (figure_for(Design { ..design, forms: [other] }), -other)
@@ -80,6 +84,19 @@ test "one bend lands the feet as near as it can, on the form that best follows t
 test "so it does for each of many farms" {
   set_time_limit(120s)
   expect_the_best_bend(Design { ..farm_design(each(0..200)), most_bends: 1 })
+}
+
+test "an odd pipe's bend stays in the middle, though that's nearly 2 mm short of its half turn" {
+  dials = Dials { rise: 171, peak: none, left: (225, 251), right: (147, 251), roundness: (0, 97) }
+  design = Design {
+    shape: dials.shape().mirrored(),
+    pipe_length: 2821,
+    forms: [600],
+    most_bends: 1,
+  }
+
+  expect_the_best_bend(design)
+  expect work_out(design)?.plan.pieces.map(piece => piece.length()) == some([469, 1883, 469])
 }
 
 fn forms_used(design: Design) -> List<Radius>? {
