@@ -45,9 +45,27 @@ On a roof, the width is the one thing that a grower can't change. So:
   Tiers decide, even at the cost of a rack.
 - **A shoulder never moves the sketch's feet.** The peak gives way, even if it moves much farther than the
   shoulder. When the height is 0.22 or 1.1 times the width it can go no further, and the shoulder stops short.
+- **The roundness sliders and Keep both sides the same keep the Width too.** Where the peak can give
+  way no further, they still take effect, and the Width changes by what's left over.
 - **The page says how to measure,** beside the forms and on the sheet. A radius is to the middle of the
   pipe, after springback, and is best taken from a test bend. Chords and the finished feet are measured
   at the middle of the pipe, and racks and aisles are placed from the middle of the left foot.
+
+With a **Bought length**, each hoop is built from sections. While it's blank, the hoop is one piece.
+
+- **A section is from 500 mm up to the bought length.** Sections butt over an inner sleeve. A joint is at a
+  whole millimeter, with half a sleeve of straight pipe on each side, rounded up.
+- **The one-piece marks stay if they can be joined,** in the fewest sections. The joints then go where all
+  the hoops take the fewest lengths: the true fewest for up to three sections, and the best found for more.
+- **Otherwise the bends are changed,** and the page says so. The new ones keep to your forms and Most bends,
+  put the finished feet within 15 mm of the one-piece hoop's, and are the nearest to the sketch that were
+  found. If removing your widest forms, one after another, gives such a hoop, then one is found.
+- **If no way is found,** the picture and the figures show the one-piece hoop, and a warning replaces the
+  marks and the order. Fit more lettuce never picks such a shape.
+- **Each section's marks are from its end nearer the left foot,** and so are the cover's clips. A clip at
+  a joint belongs to the earlier section.
+- **The order** gives the lengths and sleeves to buy, and how to cut each length. Lengths that are cut
+  alike share a line. A length may serve several hoops, and a cut wastes nothing.
 
 **Proved,** for every design that the page can hold:
 
