@@ -55,3 +55,18 @@ test "neither the pipe nor the sketch is anywhere farther from the other than th
   stray = shelter.hoop.stray_from(sketch)
   expect stray <= farthest + 0.25 and farthest <= stray + longest / 2.0
 }
+
+// The number was taken before hoops had joints.
+test "a design with no bought length keeps its marks, its racks and its cover" {
+  set_time_limit(120s)
+  var sum = 0
+  for seed in 0..200 {
+    shelter = work_out(farm_design(seed)) else panic("there's no plan")
+    numbers = shelter.plan.pieces.flat_map(piece => [piece.to, piece.form else 0])
+      + shelter.layout.racks.flat_map(rack => [rack.left, rack.top])
+      + [shelter.cover?.from else 0, shelter.cover?.to else 0, shelter.cover?.width else 0]
+    for number in numbers { sum = (sum * 20_011 + number).floor_mod(1_000_000_007) }
+  }
+
+  expect sum == 837073080
+}
