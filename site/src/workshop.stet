@@ -51,10 +51,11 @@ pub fn set_aside(design: Design) { @shelf.change(it => it.keep(design)) }
 
 pub fn discard(design: Design) { @shelf.change(it => it.discard(design)) }
 
-// Shows where a slider has got to, before it's let go.
+// Shows where a slider has got to, before it's let go. Like a drag, it starts again from the saved
+// design at each move.
 pub fn preview(make_change: fn(edit Design)) {
   if @gesture != Gesture.sliding { begin(:sliding) }
-  var changed = copy @design
+  var changed = copy @saved.value
   make_change(edit changed)
   show_draft(changed)
 }

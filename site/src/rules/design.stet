@@ -4,9 +4,9 @@ import ./cover { Covering }
 import ./geometry { Point }
 import ./layout { Diameter, Racking, Tiers }
 import ./plan { PipeLength, Radius }
-import ./pulling { Pull, is_as_wide, pulled }
-import ./shape { Preset, Shape }
-import ./sketch { Handle }
+import ./pulling { Pull, is_as_wide, pulled, with_span }
+import ./shape { Preset, Roundness, Shape }
+import ./sketch { Handle, Sketch }
 
 pub const most_forms = 8
 
@@ -64,6 +64,20 @@ pub fn Design.start_from(edit self, preset: Preset) {
 }
 
 pub fn Design.set_mirrored(edit self, is_mirrored: Bool) {
-  if is_mirrored { @shape = @shape.mirrored() }
+  if is_mirrored { @reshape_between_feet(@shape.mirrored()) }
   @is_mirrored = is_mirrored
+}
+
+pub fn Design.round_shoulders(edit self, roundness: Roundness) {
+  @reshape_between_feet(Shape { ..@shape, shoulder_roundness: roundness })
+}
+
+pub fn Design.round_peak(edit self, roundness: Roundness) {
+  @reshape_between_feet(Shape { ..@shape, peak_roundness: roundness })
+}
+
+// The peak gives way, as far as it can, to keep the sketch's width.
+fn Design.reshape_between_feet(edit self, shape: Shape) {
+  if shape == @shape { return }
+  @shape = with_span(shape, @pipe_length, Sketch(@shape, @pipe_length).span)
 }

@@ -1,3 +1,6 @@
+import ./samples { Dials }
+import ./shape { highest_rise, lowest_rise }
+
 test "forms are kept in order, once each, and up to a limit" {
   var design = Design { forms: [] }
   design.add_form(900)
@@ -23,4 +26,35 @@ test "a design reads back as it was saved, and one that breaks a limit doesn't r
   expect json.try_decode<Design>(`{"pipe_length":0}`) is none
   expect json.try_decode<Design>(`{"forms":[600,600]}`) is none
   expect json.try_decode<Design>(`{"racking":{"fewest_tiers":6,"most_tiers":5}}`) is none
+}
+
+type Adjustment = shoulders(Roundness) | peak(Roundness) | mirror
+
+test "roundness and the mirror keep the width, unless the peak can give way no further" (
+  dials: Dials,
+  pipe_length: PipeLength,
+  adjustment: Adjustment,
+) {
+  var design = Design { shape: dials.shape(), is_mirrored: false, pipe_length }
+  var asked = copy design.shape
+  width = Sketch(design.shape, pipe_length).span
+  match adjustment {
+    :shoulders(roundness) => {
+      design.round_shoulders(roundness)
+      asked.shoulder_roundness = roundness
+    }
+    :peak(roundness) => {
+      design.round_peak(roundness)
+      asked.peak_roundness = roundness
+    }
+    :mirror => {
+      design.set_mirrored(true)
+      asked = asked.mirrored()
+    }
+  }
+
+  expect design.shape == Shape { ..asked, rise: design.shape.rise }
+  wider = Sketch(design.shape, pipe_length).span - width
+  limit = if wider > 0.0 { highest_rise } else { lowest_rise }
+  expect wider.abs() <= 0.001 or design.shape.rise.is_near(limit, 1e-6)
 }

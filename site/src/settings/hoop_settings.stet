@@ -94,8 +94,8 @@ pub view ShapeSettings() {
       low={0}
       high={100}
       step={5}
-      on.input={preview(it => it.shape.shoulder_roundness = value)}
-      on.change={change(it => it.shape.shoulder_roundness = value)}
+      on.input={preview(it => it.round_shoulders(value))}
+      on.change={change(it => it.round_shoulders(value))}
     />
     <Slider
       label="Round peak"
@@ -104,8 +104,8 @@ pub view ShapeSettings() {
       low={0}
       high={100}
       step={5}
-      on.input={preview(it => it.shape.peak_roundness = value)}
-      on.change={change(it => it.shape.peak_roundness = value)}
+      on.input={preview(it => it.round_peak(value))}
+      on.change={change(it => it.round_peak(value))}
     />
     <label class="whole-row">
       <input

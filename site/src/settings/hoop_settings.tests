@@ -165,3 +165,32 @@ test "a form that can't bring the feet in is passed over, or else bent a half tu
   for radius in [300, 600, 1000, 1500] { tab.click("Remove the {radius} mm form") }
   expect only_bend(tab) == "545 to 7455 on 2200, 180.0°" and feet_apart(tab) == 4400.0
 }
+
+test "the roundness sliders and the mirror keep the Width" {
+  tab = open_tab("/")
+  tab.click("High wall")
+  enter(tab, "Width", "4000")
+  for slider in ["Round shoulders", "Round peak"] {
+    tab.type(slider, "0")
+    expect tab.value(slider) == "0" and tab.value("Width") == "4000"
+  }
+
+  tab.click("Windward")
+  enter(tab, "Width", "4500")
+  tab.click("Keep both sides the same")
+  expect tab.is_checked("Keep both sides the same") and tab.value("Width") == "4500"
+}
+
+test "a slider that goes past the peak's limit and comes back loses nothing" {
+  tab = open_tab("/")
+  enter(tab, "Width", "100")
+  (width, before) = (tab.value("Width"), sketch_points(tab))
+  slider = tab.bounding_box("Round shoulders")
+  tab.point_at("Round shoulders", slider.width - 2.0, slider.height / 2.0)
+  tab.pointer_down()
+  tab.point_at("Round shoulders", 2.0, slider.height / 2.0)
+  expect tab.value("Round shoulders") == "0" and tab.value("Width") != width
+  tab.point_at("Round shoulders", slider.width - 2.0, slider.height / 2.0)
+  tab.pointer_up()
+  expect sketch_points(tab) == before
+}
