@@ -3,7 +3,9 @@ import random
 import ./cover { Covering }
 import ./design { Design }
 import ./layout { Racking }
+import ./marking { plan_for }
 import ./plan { Plan, Run, mark_pipe }
+import ./sections { Stock }
 import ./shape { Roundness, Shape, Shoulder, highest_rise, lowest_rise, shoulder_near }
 
 pub fn plan_of(runs: [Run]) -> Plan {
@@ -87,4 +89,19 @@ pub fn farm_design(seed: Int) -> Design {
 
   for _ in 0..rng.between(1, 5) { design.add_form(rng.between(150, design.pipe_length / 2)) }
   design
+}
+
+// Half of these have lengths of under 4 m, which take many sections.
+pub fn farm_stock(seed: Int) -> Stock {
+  var rng = random.new(seed + 1_000_000)
+  Stock {
+    bought_length: rng.between(2000, if rng.chance(0.5) { 4000 } else { 9000 }),
+    sleeve: rng.between(50, 500),
+    hoops: rng.between(1, if rng.chance(0.5) { 12 } else { 100 }),
+  }
+}
+
+pub fn farm_plan(seed: Int) -> Plan {
+  farm = farm_design(seed)
+  plan_for(farm.shape, farm.pipe_length, farm.forms, farm.most_bends) else panic("there's no plan")
 }
