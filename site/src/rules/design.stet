@@ -5,6 +5,7 @@ import ./geometry { Point }
 import ./layout { Diameter, Racking, Tiers }
 import ./plan { PipeLength, Radius }
 import ./pulling { Pull, is_as_wide, pulled, with_span }
+import ./sections { BoughtLength, HoopCount, Sleeve, Stock }
 import ./shape { Preset, Roundness, Shape }
 import ./sketch { Handle, Sketch }
 
@@ -24,11 +25,19 @@ pub data Design is Json {
   is_mirrored: Bool = true,
   pipe_length: PipeLength = 8000,
   pipe_diameter: Diameter = 32,
+  bought_length: BoughtLength? = none,
+  sleeve: Sleeve = 200,
+  hoops: HoopCount = 10,
   forms: Forms = [300, 600, 1000, 1500, 2200],
   most_bends: BendLimit = 5,
   racking: Racking = Racking {},
   covering: Covering = Covering {},
 } where shape.is_symmetric() or not is_mirrored
+
+// Returns none if each hoop is one piece of pipe.
+pub fn Design.stock(self) -> Stock? {
+  Stock { bought_length: try @bought_length, sleeve: @sleeve, hoops: @hoops }
+}
 
 // Does nothing if the form is already there, or if the list is full.
 pub fn Design.add_form(edit self, radius: Radius) {

@@ -2,17 +2,27 @@
 import ./cover { Cover, Covering, cover_for }
 import ./design { Design }
 import ./hoop { Hoop }
+import ./jointing { order_for }
 import ./layout { Diameter, Layout, Racking, Space }
 import ./marking { plan_for }
+import ./order { Order }
 import ./packing { pack }
 import ./plan { Plan }
+import ./sections { Stock }
+import ./zones { can_join }
+
+// How each hoop is put together. One that can't be joined is shown as if it were one piece.
+pub type Build = one_piece | joined(Order) | unjoinable(Stock)
 
 pub type Shelter {
   pub readonly plan: Plan,
   pub readonly hoop: Hoop,
   pub readonly layout: Layout,
   pub readonly cover: Cover?,
+  pub readonly build: Build,
 }
+  // The sections and the order are for these very marks.
+  claim if @build.order() is some(order) { order.split.plan == @plan }
   // The hoop is traced from this plan's marks, and it's that hoop's outline that the racks clear.
   claim identical(@hoop, Hoop(@plan))
   claim @layout.space.outline == @hoop.outline()
@@ -21,16 +31,23 @@ pub type Shelter {
   claim @layout.space.outline.spots[0].x == @hoop.left_foot * 1000
   claim @layout.space.outline.spots[0].y == 0
 
+pub fn Build.order(self) -> Order? {
+  if self is :joined(order) { order } else { none }
+}
+
 pub fn Shelter.new(
   take plan: Plan,
   diameter: Diameter,
   racking: Racking,
   covering: Covering,
+  take build: Build = :one_piece,
 ) -> Shelter {
+  proved require if build.order() is some(order) { order.split.plan == plan }
+
   hoop = Hoop(plan)
   layout = pack(Space { outline: hoop.outline(), diameter }, racking)
   cover = cover_for(hoop, diameter, covering)
-  Shelter { plan, hoop, layout, cover }
+  Shelter { plan, hoop, layout, cover, build }
 }
 
 // Returns none if the farm's forms can't make a hoop of this pipe.
@@ -45,8 +62,29 @@ pub fn work_out(design: Design) -> Shelter? {
       and shelter.cover == cover_for(shelter.hoop, design.pipe_diameter, design.covering)
   }
 
+  spec whole = plan_for(design.shape, design.pipe_length, design.forms, design.most_bends)
+  claim (result is none) == (whole is none)
+  claim if result is some(shelter) and whole is some(marks) { is_built_for(shelter, design, marks) }
+
   plan = try plan_for(design.shape, design.pipe_length, design.forms, design.most_bends)
-  Shelter(plan, design.pipe_diameter, design.racking, design.covering)
+  build = build_for(design, plan)
+  Shelter(plan, design.pipe_diameter, design.racking, design.covering, build: build)
+}
+
+// `whole` has the marks of the one-piece hoop.
+spec fn is_built_for(shelter: Shelter, design: Design, whole: Plan) -> Bool {
+  match shelter.build {
+    :one_piece => design.bought_length is none and shelter.plan == whole
+    :joined(order) => design.stock() == order.split.stock and shelter.plan == whole
+    :unjoinable(stock) => {
+      design.stock() == stock and shelter.plan == whole and not can_join(whole.pieces, stock)
+    }
+  }
+}
+
+fn build_for(design: Design, whole: Plan) -> Build {
+  stock = design.stock() else return :one_piece
+  :joined(order_for(whole, stock) else return :unjoinable(stock))
 }
 
 // The square meters of growing bed in each meter of the shelter's length.

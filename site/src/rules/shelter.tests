@@ -70,3 +70,10 @@ test "a design with no bought length keeps its marks, its racks and its cover" {
 
   expect sum == 837073080
 }
+
+test "marks that can be joined stay as they are, with their racks and their cover" {
+  whole = work_out(Design {}) else panic("there's no plan")
+  joined = work_out(Design { bought_length: 6000 }) else panic("there's no plan")
+  expect joined.plan == whole.plan and joined.layout == whole.layout and joined.cover == whole.cover
+  expect whole.build is :one_piece and joined.build.order()?.length_count() == 15
+}
