@@ -9,24 +9,30 @@ pub view LengthField(measure: Measure) {
     workshop.change(design => measure.write(edit design, mm))
   }
 
+  <NumberField label={measure.label} number={measure.read(workshop.design)} on.enter={enter(value)}/>
+}
+
+// `blank` says what it means to have no number.
+pub view NumberField(label: Str, number: Int?, unit: Str = "mm", blank: Str? = none, on.enter: Text) {
   <label>
-    {measure.label}
+    {label}
     <span class="input">
       <input
-        aria-label={measure.label}
+        aria-label={label}
         inputmode="numeric"
-        value="{measure.read(workshop.design)}"
-        on.change={enter(value)}
+        placeholder={blank}
+        value={number.map(it => "{it}") else ""}
+        on.change={on.enter(value)}
       />
-      <span class="muted">"mm"</span>
+      <span class="muted">{unit}</span>
     </span>
   </label>
 }
 
-// Reads a length, or else tells the person what would do.
-pub fn accept(typed: Str, label: Str, low: Int, high: Int) -> Int? {
+// Reads a number, or else tells the person what would do.
+pub fn accept(typed: Str, label: Str, low: Int, high: Int, kind: Str = "whole millimeters") -> Int? {
   if whole_millimeters(typed) is some(mm) and low <= mm <= high { return mm }
-  toasts.show("{label}: enter whole millimeters, from {low.with_commas()} to {high.with_commas()}.")
+  toasts.show("{label}: enter {kind}, from {low.with_commas()} to {high.with_commas()}.")
   none
 }
 

@@ -3,9 +3,10 @@ import icons { Icon }
 import widgets/toasts
 import ../rules/design { most_forms }
 import ../rules/plan { Radius, tightest_radius, widest_radius }
+import ../rules/sections { BoughtLength }
 import ../words { color_number }
 import ../workshop { change, preview }
-import ./controls { LengthField, Slider, accept }
+import ./controls { LengthField, NumberField, Slider, accept }
 
 pub view PipeSettings() {
   live design = workshop.design
@@ -14,6 +15,7 @@ pub view PipeSettings() {
     <legend>"Pipe"</legend>
     <LengthField measure={:pipe_length}/>
     <LengthField measure={:pipe_diameter}/>
+    <StockFields/>
   </fieldset>
   <fieldset>
     <legend>"Bending forms, by radius"</legend>
@@ -32,6 +34,33 @@ pub view PipeSettings() {
       on.change={change(it => it.most_bends = value)}
     />
   </fieldset>
+}
+
+view StockFields() {
+  fn enter_length(typed: Str) {
+    mm = if typed.is_blank() {
+      none
+    } else {
+      some(BoughtLength(accept(typed, "Bought length", 2000, 15_000) else return))
+    }
+
+    change(it => it.bought_length = mm)
+  }
+
+  fn enter_hoops(typed: Str) {
+    hoops = accept(typed, "Hoops", 1, 100, kind: "a whole number") else return
+    change(it => it.hoops = hoops)
+  }
+
+  <NumberField
+    label="Bought length"
+    number={workshop.design.bought_length}
+    blank="One piece"
+    on.enter={enter_length(value)}
+  />
+  <LengthField measure={:sleeve}/>
+  <NumberField label="Hoops" number={workshop.design.hoops} unit="" on.enter={enter_hoops(value)}/>
+  <small class="beside muted">"With a bought length, the sheet has joints and an order."</small>
 }
 
 view Forms(forms: [Radius]) {
