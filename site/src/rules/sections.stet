@@ -62,3 +62,17 @@ fn is_in_the_way(piece: Piece, joint: Int, stock: Stock) -> Bool {
 }
 
 pub fn Split.joints(self) -> List<Int> { @sections[1..].map(section => section.from) }
+
+// A place on one section, from its end nearer the left foot. The sections are numbered from 1.
+pub data SectionMark { number: Int, mark: Int }
+
+// A place that's at a joint belongs to the earlier section.
+pub fn Split.locate(self, along: Int) -> SectionMark {
+  require 0 <= along <= @plan.pipe_length
+  claim 1 <= result.number <= @sections.size
+  claim @sections[result.number - 1].from + result.mark == along
+  claim along <= @sections[result.number - 1].to and (result.mark > 0 or along == 0)
+
+  i = @sections.find_where(section => along <= section.to) else panic("the last ends with the pipe")
+  SectionMark { number: i + 1, mark: along - @sections[i].from }
+}

@@ -20,3 +20,10 @@ test "a section is from 500 mm up to the bought length" {
   expect lengths_with([1000, 6404], 6000, 200) is none
   expect lengths_with([5000, 1000], 6000, 200) is none
 }
+
+test "a place at a joint belongs to the earlier section" {
+  split = split_at(lopsided(), Stock { bought_length: 6000, sleeve: 200, hoops: 1 }, [2000])
+    else panic("it can't be split there")
+  expect [0, 2000, 2001, 6903].map(along => split.locate(along)).map(it => (it.number, it.mark))
+    == [(1, 0), (1, 2000), (2, 1), (2, 4903)]
+}

@@ -1,8 +1,9 @@
-// What goes on each line of the bending sheet's two tables.
+// What goes on each line of the bending sheet's tables.
 import fields { Fields }
 import ../rules/hoop { Stretch }
 import ../rules/layout { Rack }
 import ../rules/outline { Spot, are_apart, keeps_its_distance }
+import ../rules/sections { Section }
 import ../rules/shelter { Shelter }
 import ../words { color_number, rack_letter }
 
@@ -67,6 +68,34 @@ fn as_bend(row: PieceRow, bend: Int, stretch: Stretch) -> PieceRow {
     turn: "{stretch.turn().to_degrees().to_fixed(1)}°",
     chord: stretch.chord().round().to_int(),
   }
+}
+
+// The rows for one section, measured from its end nearer the left foot. A straight is cut at a joint.
+pub fn section_rows(shelter: Shelter, section: Section) -> List<PieceRow> {
+  require shelter.build.order() is some(order) and order.split.sections.has(section)
+  claim result.sum(row => row.length) == section.to - section.from
+  claim every row in result {
+    0 <= row.from and row.length == row.to - row.from and row.to <= section.to - section.from
+  }
+
+  // The harm: a bend that's printed in part, or at marks that aren't its own.
+  claim every row in result {
+    row.form is none
+      or any piece in shelter.plan.pieces {
+        piece.form == row.form
+          and piece.from == section.from + row.from
+          and piece.to == section.from + row.to
+      }
+  }
+
+  var rows = List<PieceRow>()
+  for row in piece_rows(shelter) {
+    from = max(row.from, section.from) - section.from
+    to = min(row.to, section.to) - section.from
+    if from < to { rows.push(PieceRow { ..row, from, to, length: to - from }) }
+  }
+
+  rows
 }
 
 // A rack or an aisle, measured from the middle of the left foot. The last three are blank for an

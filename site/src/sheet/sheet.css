@@ -1,5 +1,5 @@
 .sheet { display: grid; grid-template-columns: minmax(0, 1fr); gap: 1rem; margin-block-start: 2rem; }
-h2, h3, p { margin: 0; }
+h2, h3, h4, p { margin: 0; }
 h2 { font-size: 1.45em; }
 h3 { font-size: 1.1em; }
 hgroup p { margin-block-start: 0.25rem; color: var(--muted-foreground); }
@@ -7,6 +7,8 @@ hgroup p { margin-block-start: 0.25rem; color: var(--muted-foreground); }
 .tables { display: grid; grid-template-columns: minmax(0, 7fr) minmax(0, 6fr); gap: 1.5rem 2rem; }
 #pieces, #deck, #cover { display: grid; grid-template-columns: minmax(0, 1fr); align-content: start; gap: 0.5rem; }
 #cover { margin-block-start: 1.5rem; }
+.section { display: grid; grid-template-columns: minmax(0, 1fr); gap: 0.25rem; break-inside: avoid; }
+h4 { font-size: 1em; }
 .total { font-weight: 600; }
 
 .piece-name { display: inline-flex; align-items: center; gap: 0.5em; color: var(--muted-foreground); }

@@ -1,9 +1,11 @@
 // The bending sheet, which is what the grower prints and takes to the bench.
 import extra/data_table { Query, column }
+import ../rules/cover { Cover }
 import ../rules/design { Design }
-import ../rules/shelter { Shelter }
+import ../rules/sections { Split }
+import ../rules/shelter { Build, Shelter }
 import ../words { millimeters }
-import ./rows { DeckRow, PieceRow, deck_rows, piece_rows }
+import ./rows { DeckRow, PieceRow, deck_rows, piece_rows, section_rows }
 import ./strip { Strip }
 
 // A table shows one page of rows, so that has to hold the most that the longest pipe can have.
@@ -11,22 +13,32 @@ const every_row = Query { page_size: 100 }
 
 pub view Sheet(shelter: Shelter, design: Design) {
   live pieces = piece_rows(shelter)
+  live order = shelter.build.order()
 
   <section class="sheet" aria-labelledby="sheet-title">
     <hgroup>
       <h2 id="sheet-title">"Where to bend"</h2>
       <p>
-        "Make every mark from the left foot's end, while the pipe is straight. Then bend each part on the form of that radius, keeping the whole hoop flat. All lengths are in millimeters."
+        if @order is none {
+          "Make every mark from the left foot's end, while the pipe is straight."
+        } else {
+          "Mark each section from its end nearer the left foot, while it's straight."
+        }
+        " Then bend each part on the form of that radius, keeping the whole hoop flat. All lengths are in millimeters."
       </p>
     </hgroup>
     <Strip rows={@pieces} pipe_length={shelter.plan.pipe_length}/>
     <div class="tables">
       <div id="pieces">
         <h3>"Pipe marks"</h3>
-        <Pieces rows={@pieces}/>
-        <p class="total">
-          "The {@pieces.size.with_noun("piece adds", "pieces add")} up to {millimeters(@pieces.sum(row => row.length))} of {design.pipe_diameter} mm pipe."
-        </p>
+        if @order is some(order) {
+          <Sections shelter={shelter} split={order.split} diameter={design.pipe_diameter}/>
+        } else {
+          <Pieces rows={@pieces} label="Pipe marks"/>
+          <p class="total">
+            "The {@pieces.size.with_noun("piece adds", "pieces add")} up to {millimeters(@pieces.sum(row => row.length))} of {design.pipe_diameter} mm pipe."
+          </p>
+        }
         <p class="muted">
           "To check a bend, hold a tape straight between its marks: that's its chord. The finished feet are {millimeters(shelter.hoop.span.round().to_int_clamped())} apart."
         </p>
@@ -58,14 +70,31 @@ fn plain_columns(labels: [(Str, Str)]) -> List<data_table.Column> {
   )
 }
 
-view Pieces(rows: List<PieceRow>) {
+view Sections(shelter: Shelter, split: Split, diameter: Int) {
+  for i, section in split.sections key i {
+    <div class="section">
+      <h4>"Section {i + 1}: {millimeters(section.length())} long"</h4>
+      <Pieces rows={section_rows(shelter, section)} label="Marks on section {i + 1}"/>
+    </div>
+  }
+  <p class="total">
+    "The {split.sections.size.with_noun("section adds", "sections add")} up to {millimeters(split.sections.sum(section => section.length()))} of {diameter} mm pipe."
+  </p>
+  if split.sections.size > 1 {
+    <p class="muted">
+      "Butt each section against the next, over a {split.stock.sleeve} mm sleeve that's half inside each."
+    </p>
+  }
+}
+
+view Pieces(rows: List<PieceRow>, label: Str) {
   live columns = plain_columns([
     ("name", "Piece"), ("from", "From"), ("to", "To"), ("length", "Length"),
     ("form", "Radius"), ("turn", "Turn"), ("chord", "Chord"),
   ])
   live table = data_table.table(rows, row => "{row.from}", @columns, every_row)
 
-  <data_table.Table table={@table} label="Pipe marks" cards={false} class="pin-first">
+  <data_table.Table table={@table} label={label} cards={false} class="pin-first">
     view cell(row, field) {
       if field == "name" {
         <span class="piece-name form-{row.color}" class.is-bend={row.bend > 0}>{row.name}</span>
@@ -96,9 +125,15 @@ view Cutting(shelter: Shelter, hem: Int) {
   if shelter.cover is some(cover) {
     <p>
       "Cut the film " <strong>{millimeters(cover.width)}</strong>
-      " wide, and clip it on at the {cover.from} and {cover.to} marks. That goes over the outside of the hoop, with a hem of {millimeters(hem)} at each edge."
+      " wide{where_to_clip(cover, shelter.build)}. That goes over the outside of the hoop, with a hem of {millimeters(hem)} at each edge."
     </p>
   } else {
     <p>"The open sides are as high as the hoop, so there's nothing to cover."</p>
   }
+}
+
+fn where_to_clip(cover: Cover, build: Build) -> Text {
+  order = build.order() else return ", and clip it on at the {cover.from} and {cover.to} marks"
+  (left, right) = (order.split.locate(cover.from), order.split.locate(cover.to))
+  ", and clip it on at {left.mark} on section {left.number} and {right.mark} on section {right.number}"
 }
