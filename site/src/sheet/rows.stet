@@ -2,8 +2,9 @@
 import fields { Fields }
 import ../rules/hoop { Stretch }
 import ../rules/layout { Rack }
+import ../rules/order { Order }
 import ../rules/outline { Spot, are_apart, keeps_its_distance }
-import ../rules/sections { Section }
+import ../rules/sections { Section, Split }
 import ../rules/shelter { Shelter }
 import ../words { color_number, rack_letter }
 
@@ -96,6 +97,35 @@ pub fn section_rows(shelter: Shelter, section: Section) -> List<PieceRow> {
   }
 
   rows
+}
+
+// Some bought lengths that are cut alike. `offcut` is what's left of each.
+pub data CutRow { count: Int, cuts: Text, offcut: Int }
+
+pub CutRow is Fields
+
+pub fn cut_rows(order: Order) -> List<CutRow> {
+  claim result.size == order.batches.size
+  claim every i, row in result {
+    row.count == order.batches[i].count
+      and row.offcut >= 0
+      and order.batches[i].cuts.sum() + row.offcut == order.split.stock.bought_length
+  }
+
+  order.batches.map(batch => CutRow {
+    count: batch.count,
+    cuts: describe_cuts(batch.cuts, order.split),
+    offcut: order.split.stock.bought_length - batch.cuts.sum(),
+  })
+}
+
+// A line for each size, such as "2 × 1400 (section 1 or 3)".
+fn describe_cuts(cuts: [Int], split: Split) -> Text {
+  Set.of(cuts).keys().map(size => {
+    numbers = List.filled_by(split.sections.size, i => i + 1)
+      .filter(number => split.sections[number - 1].length() == size)
+    "{cuts.count(cut => cut == size)} × {size} (section {numbers.map(it => "{it}").join(" or ")})"
+  }).join("\n")
 }
 
 // A rack or an aisle, measured from the middle of the left foot. The last three are blank for an

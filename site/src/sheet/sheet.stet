@@ -2,10 +2,11 @@
 import extra/data_table { Query, column }
 import ../rules/cover { Cover }
 import ../rules/design { Design }
+import ../rules/order { Order }
 import ../rules/sections { Split }
 import ../rules/shelter { Build, Shelter }
 import ../words { millimeters }
-import ./rows { DeckRow, PieceRow, deck_rows, piece_rows, section_rows }
+import ./rows { DeckRow, PieceRow, cut_rows, deck_rows, piece_rows, section_rows }
 import ./strip { Strip }
 
 // A table shows one page of rows, so that has to hold the most that the longest pipe can have.
@@ -47,6 +48,7 @@ pub view Sheet(shelter: Shelter, design: Design) {
         </p>
       </div>
       <div>
+        if @order is some(order) { <Purchase order={order}/> }
         <div id="deck">
           <h3>"Racks and aisles, from the left foot"</h3>
           <DeckPlan rows={deck_rows(shelter)}/>
@@ -103,6 +105,32 @@ view Pieces(rows: List<PieceRow>, label: Str) {
       }
     }
   </data_table.Table>
+}
+
+view Purchase(order: Order) {
+  live stock = order.split.stock
+  live columns = [
+    column("count", "Lengths", sortable: false, numeric: true),
+    column("cuts", "Cut from each", sortable: false),
+    column("offcut", "Offcut", sortable: false, numeric: true),
+  ]
+  live table = data_table.table(cut_rows(order), row => row.cuts, @columns, every_row)
+
+  <div id="order">
+    <h3>"Order"</h3>
+    <p>
+      "For {@stock.hoops.with_noun("hoop", "hoops")}, buy "
+      <strong>{order.length_count().with_noun("length", "lengths")}</strong>
+      " of {millimeters(@stock.bought_length)} and "
+      if order.sleeve_count() == 0 {
+        <strong>"no sleeves"</strong> "."
+      } else {
+        <strong>{order.sleeve_count().with_noun("sleeve", "sleeves")}</strong>
+        " of {millimeters(@stock.sleeve)}."
+      }
+    </p>
+    <data_table.Table table={@table} label="How to cut each length" cards={false}/>
+  </div>
 }
 
 view DeckPlan(rows: List<DeckRow>) {
