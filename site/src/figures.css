@@ -15,4 +15,5 @@ dt, .note { color: var(--muted-foreground); font-size: 0.8125rem; }
 @media print {
   .figures { padding: 0.5rem 0; border-block-end: 1px solid var(--border); }
   .value { font-size: 1.125rem; }
+  .on-sheet-too { display: none; }
 }

@@ -1,6 +1,6 @@
 // The answers, under the picture, and a word of advice when there's something wrong with them.
 import ./rules/shelter { Shelter }
-import ./words { millimeters }
+import ./words { millimeters, why_no_joints }
 import ./workshop
 
 // A pipe that's farther than this from the sketch is worth a warning.
@@ -49,6 +49,9 @@ view Answers(shelter: Shelter) {
     }
   </dl>
   <div role="status">
+    if shelter.build is :unjoinable(stock) {
+      <p class="alert warning on-sheet-too">{why_no_joints(shelter.plan, stock)}</p>
+    }
     if shelter.layout.racks.is_empty() { <p class="alert warning">{why_no_racks(shelter)}</p> }
     if shelter.may_pool_rain() {
       <p class="alert warning">

@@ -1,6 +1,7 @@
 // Shows the straight pipe becoming the hoop, a bend at a time, in the order of the bending sheet.
 import icons { Icon }
 import ./rules/plan { Piece }
+import ./rules/shelter { Build }
 import ./workshop
 
 const milliseconds_a_bend = 1100.0
@@ -26,18 +27,26 @@ action play() {
   restart if running
 
   workshop.keep_draft()
-  pieces = copy (workshop.shelter else return).plan.pieces
+  shelter = copy (workshop.shelter else return)
   @progress = Progress { mark: 0, caption: "Mark the pipe while it's straight." }
   await sleep(1200ms)
-  for i, piece in pieces.filter(it => it.form is not none) {
+  for i, piece in shelter.plan.pieces.filter(it => it.form is not none) {
     await bend(
       piece,
-      "Bend {i + 1}: from {piece.from} to {piece.to}, on the {piece.form else 0} mm form",
+      "Bend {i + 1}: {marks_of(piece, shelter.build)}on the {piece.form else 0} mm form",
     )
     await sleep(400ms)
   }
 
   @progress = none
+}
+
+// The marks that the sheet gives, if it gives any.
+fn marks_of(piece: Piece, build: Build) -> Text {
+  if build is :unjoinable(_) { return "" }
+  order = build.order() else return "from {piece.from} to {piece.to}, "
+  end = order.split.locate(piece.to)
+  "from {end.mark - piece.length()} to {end.mark} on section {end.number}, "
 }
 
 fn bend(piece: Piece, caption: Str) {

@@ -75,3 +75,19 @@ pub fn overlap(zones: [Zone], others: [Zone]) -> List<Zone> {
 
   shared
 }
+
+// The shortest bought length from which these marks could be joined, with this sleeve.
+pub fn shortest_that_joins(pieces: [Piece], stock: Stock) -> Int {
+  // A length that's as long as the pipe always can, and no pipe is over 15 m.
+  var too_short = 1999, enough = 15_000
+  while enough - too_short > 1 {
+    middle = (too_short + enough) / 2
+    if can_join(pieces, Stock { ..stock, bought_length: middle }) {
+      enough = middle
+    } else {
+      too_short = middle
+    }
+  }
+
+  enough
+}

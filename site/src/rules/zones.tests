@@ -10,6 +10,8 @@ test "a joint can be on either side of a bend, as far as the bought length allow
 test "a bend has to fit in a length, with half a sleeve at each end" {
   expect can_join(tunnel().pieces, Stock { bought_length: 5525, sleeve: 200, hoops: 1 })
   expect not can_join(tunnel().pieces, Stock { bought_length: 5524, sleeve: 200, hoops: 1 })
+  expect shortest_that_joins(tunnel().pieces, Stock { bought_length: 3000, sleeve: 200, hoops: 1 })
+    == 5525
 }
 
 test "a leg that would leave under 500 mm can't have a joint" {

@@ -1,4 +1,4 @@
-import test_tabs { BrowserTab, css, open_tab }
+import test_tabs { BrowserTab, css, open_tab, wait }
 import ../helpers { enter, figures, table_rows }
 
 with test_tabs
@@ -107,4 +107,42 @@ test "a length may give several whole hoops" {
     "2 2 × 7500 (section 1) 0",
     "1 1 × 7500 (section 1) 7500",
   ]
+}
+
+fn open_unjoinable() -> BrowserTab {
+  tab = open_tab("/")
+  tab.click("Round")
+  for radius in [300, 600, 1000, 1500] { tab.click("Remove the {radius} mm form") }
+  tab.type("Most bends", "1")
+  enter(tab, "Bought length", "3000")
+  tab
+}
+
+test "with no way to join the hoop, a warning replaces the marks and the order" {
+  tab = open_unjoinable()
+  is_printing = each(false, true)
+  tab.set_printing(is_printing)
+  warning = "No way was found to join this hoop from lengths of 3,000 mm, so there are no marks and no order. The picture and the figures show it in one piece. Buy lengths of 5,468 mm or more, or try a tighter form, more bends or a shorter sleeve."
+  expect tab.texts(css(".sheet .alert")) == [warning]
+  expect tab.texts(css(".figures .alert")).has(warning) == not is_printing
+  expect figures(tab)[..2] == ["4", "16"] and tab.count(css(".rack")) == 4
+  expect tab.count(css("#pieces table, .strip, #order")) == 0
+  expect not tab.has_text(css("#cover"), "clip") and tab.has_text(css("#cover"), figures(tab)[3])
+}
+
+test "the length that the warning asks for does join the hoop" {
+  tab = open_unjoinable()
+  enter(tab, "Bought length", "5468")
+  expect sections_shown(tab).size == 3 and not tab.screen().contains("No way was found")
+}
+
+test "Watch it bend gives the sheet's marks, or none" {
+  tab = open_unjoinable()
+  tab.click("Watch it bend")
+  wait(1500ms)
+  expect tab.is_visible("Bend 1: on the 2200 mm form")
+  enter(tab, "Bought length", "5468")
+  tab.click("Watch it bend")
+  wait(1500ms)
+  expect tab.is_visible("Bend 1: from 100 to 5368 on section 2, on the 2200 mm form")
 }

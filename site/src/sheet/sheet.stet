@@ -5,7 +5,7 @@ import ../rules/design { Design }
 import ../rules/order { Order }
 import ../rules/sections { Split }
 import ../rules/shelter { Build, Shelter }
-import ../words { millimeters }
+import ../words { millimeters, why_no_joints }
 import ./rows { DeckRow, PieceRow, cut_rows, deck_rows, piece_rows, section_rows }
 import ./strip { Strip }
 
@@ -13,42 +13,33 @@ import ./strip { Strip }
 const every_row = Query { page_size: 100 }
 
 pub view Sheet(shelter: Shelter, design: Design) {
-  live pieces = piece_rows(shelter)
-  live order = shelter.build.order()
+  live has_marks = shelter.build is not :unjoinable(_)
 
   <section class="sheet" aria-labelledby="sheet-title">
     <hgroup>
       <h2 id="sheet-title">"Where to bend"</h2>
-      <p>
-        if @order is none {
-          "Make every mark from the left foot's end, while the pipe is straight."
-        } else {
-          "Mark each section from its end nearer the left foot, while it's straight."
-        }
-        " Then bend each part on the form of that radius, keeping the whole hoop flat. All lengths are in millimeters."
-      </p>
+      if @has_marks {
+        <p>
+          if shelter.build is :one_piece {
+            "Make every mark from the left foot's end, while the pipe is straight."
+          } else {
+            "Mark each section from its end nearer the left foot, while it's straight."
+          }
+          " Then bend each part on the form of that radius, keeping the whole hoop flat. All lengths are in millimeters."
+        </p>
+      }
     </hgroup>
-    <Strip rows={@pieces} pipe_length={shelter.plan.pipe_length}/>
+    if @has_marks { <Strip rows={piece_rows(shelter)} pipe_length={shelter.plan.pipe_length}/> }
     <div class="tables">
       <div id="pieces">
-        <h3>"Pipe marks"</h3>
-        if @order is some(order) {
-          <Sections shelter={shelter} split={order.split} diameter={design.pipe_diameter}/>
+        if shelter.build is :unjoinable(stock) {
+          <p class="alert warning">{why_no_joints(shelter.plan, stock)}</p>
         } else {
-          <Pieces rows={@pieces} label="Pipe marks"/>
-          <p class="total">
-            "The {@pieces.size.with_noun("piece adds", "pieces add")} up to {millimeters(@pieces.sum(row => row.length))} of {design.pipe_diameter} mm pipe."
-          </p>
+          <Marks shelter={shelter} diameter={design.pipe_diameter}/>
         }
-        <p class="muted">
-          "To check a bend, hold a tape straight between its marks: that's its chord. The finished feet are {millimeters(shelter.hoop.span.round().to_int_clamped())} apart."
-        </p>
-        <p class="muted">
-          "Radii are to the middle of the pipe, after springback, and are best taken from a test bend. Chords and the finished feet are measured at the middle of the pipe."
-        </p>
       </div>
       <div>
-        if @order is some(order) { <Purchase order={order}/> }
+        if shelter.build.order() is some(order) { <Purchase order={order}/> }
         <div id="deck">
           <h3>"Racks and aisles, from the left foot"</h3>
           <DeckPlan rows={deck_rows(shelter)}/>
@@ -63,6 +54,25 @@ pub view Sheet(shelter: Shelter, design: Design) {
       </div>
     </div>
   </section>
+}
+
+view Marks(shelter: Shelter, diameter: Int) {
+  <h3>"Pipe marks"</h3>
+  if shelter.build.order() is some(order) {
+    <Sections shelter={shelter} split={order.split} diameter={diameter}/>
+  } else {
+    pieces = piece_rows(shelter)
+    <Pieces rows={pieces} label="Pipe marks"/>
+    <p class="total">
+      "The {pieces.size.with_noun("piece adds", "pieces add")} up to {millimeters(pieces.sum(row => row.length))} of {diameter} mm pipe."
+    </p>
+  }
+  <p class="muted">
+    "To check a bend, hold a tape straight between its marks: that's its chord. The finished feet are {millimeters(shelter.hoop.span.round().to_int_clamped())} apart."
+  </p>
+  <p class="muted">
+    "Radii are to the middle of the pipe, after springback, and are best taken from a test bend. Chords and the finished feet are measured at the middle of the pipe."
+  </p>
 }
 
 fn plain_columns(labels: [(Str, Str)]) -> List<data_table.Column> {
@@ -161,6 +171,7 @@ view Cutting(shelter: Shelter, hem: Int) {
 }
 
 fn where_to_clip(cover: Cover, build: Build) -> Text {
+  if build is :unjoinable(_) { return "" }
   order = build.order() else return ", and clip it on at the {cover.from} and {cover.to} marks"
   (left, right) = (order.split.locate(cover.from), order.split.locate(cover.to))
   ", and clip it on at {left.mark} on section {left.number} and {right.mark} on section {right.number}"
