@@ -19,7 +19,8 @@ pub fn fewest_sections(plan: Plan, stock: Stock) -> Int? {
     })
 
     if is_reached[pipe] { return count }
-    ends = List.filled_by(pipe, i => i).filter(it => is_reached[it] and takes_a_sleeve(plan, stock, it))
+    ends =
+      List.filled_by(pipe, i => i).filter(it => is_reached[it] and takes_a_sleeve(plan, stock, it))
   }
 
   none

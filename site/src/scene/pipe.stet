@@ -3,6 +3,7 @@ import ../rules/cover { Cover }
 import ../rules/hoop { Hoop, Stretch }
 import ../rules/layout { Layout }
 import ../rules/plan { Radius }
+import ../rules/sections { Split }
 import ../words { color_number }
 import ./camera { Camera, path_through }
 
@@ -41,6 +42,19 @@ pub view Pipe(hoop: Hoop, forms: [Radius], camera: Camera) {
       class="mark"
       d={path_through([stretch.start.inward(reach), stretch.start.inward(-reach)])}
     />
+  }
+}
+
+// Each sleeve is drawn at its true length, with a line across it where the two sections meet.
+pub view Joints(hoop: Hoop, split: Split, camera: Camera) {
+  for i, joint in split.joints() key i {
+    (pose, half, reach) =
+      (hoop.pose_at(F64(joint)), F64(split.stock.sleeve) / 2.0, 18.0 / camera.scale)
+    <path
+      class="sleeve"
+      d={path_through([pose.advance(-half, none).at, pose.advance(half, none).at])}
+    />
+    <path class="joint" d={path_through([pose.inward(reach), pose.inward(-reach)])}/>
   }
 }
 

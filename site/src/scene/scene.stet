@@ -6,7 +6,7 @@ import ../workshop
 import ./camera { Camera, height, path_through, width }
 import ./handles { Handles }
 import ./labels { BendNumbers, Dimensions, RackLetters }
-import ./pipe { Film, Interior, Pipe }
+import ./pipe { Film, Interior, Joints, Pipe }
 import ./racks { Racks }
 import ./rooftop { Backdrop, Deck }
 
@@ -19,6 +19,9 @@ pub view Scene() {
       <Picture>
         <g transform={@camera.in_millimeters()}>
           <Pipe hoop={hoop} forms={shelter.plan.forms} camera={@camera}/>
+          if shelter.build.order() is some(order) {
+            <Joints hoop={hoop} split={order.split} camera={@camera}/>
+          }
         </g>
         <BendNumbers hoop={hoop} forms={shelter.plan.forms} camera={@camera}/>
       </Picture>
@@ -59,6 +62,9 @@ view Built(shelter: Shelter, camera: Camera) {
       <Film hoop={shelter.hoop} cover={cover} camera={camera}/>
     }
     <Pipe hoop={shelter.hoop} forms={shelter.plan.forms} camera={camera}/>
+    if shelter.build.order() is some(order) {
+      <Joints hoop={shelter.hoop} split={order.split} camera={camera}/>
+    }
   </g>
   <Dimensions hoop={shelter.hoop} camera={camera}/>
   <RackLetters layout={shelter.layout} camera={camera}/>

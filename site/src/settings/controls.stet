@@ -9,11 +9,21 @@ pub view LengthField(measure: Measure) {
     workshop.change(design => measure.write(edit design, mm))
   }
 
-  <NumberField label={measure.label} number={measure.read(workshop.design)} on.enter={enter(value)}/>
+  <NumberField
+    label={measure.label}
+    number={measure.read(workshop.design)}
+    on.enter={enter(value)}
+  />
 }
 
 // `blank` says what it means to have no number.
-pub view NumberField(label: Str, number: Int?, unit: Str = "mm", blank: Str? = none, on.enter: Text) {
+pub view NumberField(
+  label: Str,
+  number: Int?,
+  unit: Str = "mm",
+  blank: Str? = none,
+  on.enter: Text,
+) {
   <label>
     {label}
     <span class="input">
@@ -30,7 +40,13 @@ pub view NumberField(label: Str, number: Int?, unit: Str = "mm", blank: Str? = n
 }
 
 // Reads a number, or else tells the person what would do.
-pub fn accept(typed: Str, label: Str, low: Int, high: Int, kind: Str = "whole millimeters") -> Int? {
+pub fn accept(
+  typed: Str,
+  label: Str,
+  low: Int,
+  high: Int,
+  kind: Str = "whole millimeters",
+) -> Int? {
   if whole_millimeters(typed) is some(mm) and low <= mm <= high { return mm }
   toasts.show("{label}: enter {kind}, from {low.with_commas()} to {high.with_commas()}.")
   none

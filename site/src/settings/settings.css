@@ -31,3 +31,10 @@
 .pipe-key::before { height: 5px; background: linear-gradient(90deg, #7b898f 45%, #2462c4 0); }
 .margin-key::before { height: 12px; background: var(--margin-color); }
 .aisle-key::before { height: 12px; background: var(--aisle-color); }
+
+.joint-key::before {
+  height: 14px;
+  background:
+    linear-gradient(var(--foreground) 0 0) center / 100% 6px no-repeat,
+    linear-gradient(var(--foreground) 0 0) center / 2.5px 100% no-repeat;
+}

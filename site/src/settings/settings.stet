@@ -1,5 +1,6 @@
 // The panel of settings beside the picture.
 import widgets/tabs
+import ../workshop
 import ./growing_settings { CoverSettings, RackSettings }
 import ./hoop_settings { PipeSettings, ShapeSettings }
 
@@ -43,5 +44,6 @@ view Key() {
     <li class="pipe-key">"The bent pipe"</li>
     <li class="margin-key">"Margin"</li>
     <li class="aisle-key">"Aisle"</li>
+    if workshop.design.bought_length is not none { <li class="joint-key">"Joint and sleeve"</li> }
   </ul>
 }

@@ -1,5 +1,5 @@
 import test_tabs { BrowserTab, css, open_tab, wait }
-import ../helpers { enter, figures, table_rows }
+import ../helpers { enter, figures, path_numbers, table_rows }
 
 with test_tabs
 
@@ -145,4 +145,38 @@ test "Watch it bend gives the sheet's marks, or none" {
   tab.click("Watch it bend")
   wait(1500ms)
   expect tab.is_visible("Bend 1: from 100 to 5368 on section 2, on the 2200 mm form")
+}
+
+test "the picture and the strip show the joints" {
+  tab = open_tab("/")
+  expect tab.count(css(".joint, .sleeve")) == 0
+  enter(tab, "Bought length", "6000")
+  expect tab.count(css("#scene .joint")) == 1 and tab.count(css(".strip .joint")) == 1
+  expect tab.texts(css(".strip .section-name")) == ["Section 1", "Section 2"]
+  expect tab.texts(css(".strip .mark")).join(" ")
+    == "0 310 1213 1808 2670 2770 841 1619 2560 3422 4017 4920 5230"
+  expect path_numbers(tab, ".strip .joint")[0].is_near(20.0 + 960.0 * 2770.0 / 8000.0, 0.01)
+
+  // The sleeve starts where the straight after bend 2 does, and the joint is halfway along it.
+  sleeve = path_numbers(tab, "#scene .sleeve")
+  straight = path_numbers(tab, ".piece:nth-child(5 of .piece)")
+  joint = path_numbers(tab, "#scene .joint")
+  expect (sleeve[2] - sleeve[0]).hypot(sleeve[3] - sleeve[1]).is_near(200.0, 0.2)
+  for axis in [0, 1] {
+    expect sleeve[axis].is_near(straight[axis], 0.2)
+    expect (joint[axis] + joint[axis + 2]).is_near(sleeve[axis] + sleeve[axis + 2], 0.3)
+  }
+}
+
+test "the sections and the order fit a phone, and are printed" {
+  tab = open_tab("/")
+  enter(tab, "Pipe length", "15000")
+  enter(tab, "Bought length", "2500")
+  enter(tab, "Hoops", "100")
+  tab.resize(360, 740)
+  expect not tab.overflows_horizontally(css("html"))
+  expect tab.bounding_boxes(css(".sheet table")).all(box => box.x + box.width <= 360.0)
+  shown = sections_shown(tab) + order_shown(tab)
+  tab.set_printing(true)
+  expect shown.size > 8 and sections_shown(tab) + order_shown(tab) == shown
 }

@@ -71,7 +71,8 @@ fn as_bend(row: PieceRow, bend: Int, stretch: Stretch) -> PieceRow {
   }
 }
 
-// The rows for one section, measured from its end nearer the left foot. A straight is cut at a joint.
+// The rows for one section, measured from its end nearer the left foot. A straight is cut at a
+// joint.
 pub fn section_rows(shelter: Shelter, section: Section) -> List<PieceRow> {
   require shelter.build.order() is some(order) and order.split.sections.has(section)
   claim result.sum(row => row.length) == section.to - section.from
@@ -81,12 +82,11 @@ pub fn section_rows(shelter: Shelter, section: Section) -> List<PieceRow> {
 
   // The harm: a bend that's printed in part, or at marks that aren't its own.
   claim every row in result {
-    row.form is none
-      or any piece in shelter.plan.pieces {
-        piece.form == row.form
-          and piece.from == section.from + row.from
-          and piece.to == section.from + row.to
-      }
+    row.form is none or any piece in shelter.plan.pieces {
+      piece.form == row.form
+        and piece.from == section.from + row.from
+        and piece.to == section.from + row.to
+    }
   }
 
   var rows = List<PieceRow>()
@@ -121,11 +121,15 @@ pub fn cut_rows(order: Order) -> List<CutRow> {
 
 // A line for each size, such as "2 × 1400 (section 1 or 3)".
 fn describe_cuts(cuts: [Int], split: Split) -> Text {
-  Set.of(cuts).keys().map(size => {
-    numbers = List.filled_by(split.sections.size, i => i + 1)
-      .filter(number => split.sections[number - 1].length() == size)
-    "{cuts.count(cut => cut == size)} × {size} (section {numbers.map(it => "{it}").join(" or ")})"
-  }).join("\n")
+  Set.of(cuts)
+    .keys()
+    .map(size => {
+      numbers = List
+        .filled_by(split.sections.size, i => i + 1)
+        .filter(number => split.sections[number - 1].length() == size)
+      "{cuts.count(cut => cut == size)} × {size} (section {numbers.map(it => "{it}").join(" or ")})"
+    })
+    .join("\n")
 }
 
 // A rack or an aisle, measured from the middle of the left foot. The last three are blank for an

@@ -7,9 +7,10 @@ hgroup p { margin-block-start: 0.25rem; color: var(--muted-foreground); }
 .tables { display: grid; grid-template-columns: minmax(0, 7fr) minmax(0, 6fr); gap: 1.5rem 2rem; }
 #pieces, #order, #deck, #cover { display: grid; grid-template-columns: minmax(0, 1fr); align-content: start; gap: 0.5rem; }
 #order { margin-block-end: 1.5rem; }
-#order :global(td) { white-space: pre-line; }
+#order :global(:is(td, th):nth-child(2)) { padding-inline-start: 1.5em; white-space: pre-line; }
 #cover { margin-block-start: 1.5rem; }
 .section { display: grid; grid-template-columns: minmax(0, 1fr); gap: 0.25rem; break-inside: avoid; }
+.section + .section { margin-block-start: 0.75em; }
 h4 { font-size: 1em; }
 .total { font-weight: 600; }
 

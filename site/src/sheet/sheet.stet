@@ -29,7 +29,13 @@ pub view Sheet(shelter: Shelter, design: Design) {
         </p>
       }
     </hgroup>
-    if @has_marks { <Strip rows={piece_rows(shelter)} pipe_length={shelter.plan.pipe_length}/> }
+    if @has_marks {
+      <Strip
+        rows={piece_rows(shelter)}
+        pipe_length={shelter.plan.pipe_length}
+        split={shelter.build.order()?.split}
+      />
+    }
     <div class="tables">
       <div id="pieces">
         if shelter.build is :unjoinable(stock) {

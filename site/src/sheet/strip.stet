@@ -1,4 +1,5 @@
 // The pipe as it lies on the bench before it's bent, with its marks.
+import ../rules/sections { Split }
 import ./rows { PieceRow }
 
 const left = 20.0
@@ -7,13 +8,18 @@ const width = 960.0
 // Marks that are nearer together than this, in the picture, would have their numbers overlap.
 const label_width = 36.0
 
-pub view Strip(rows: [PieceRow], pipe_length: Int) {
+// The room that the sections' names take, above the pipe.
+const heading_height = 22
+
+// With a split, each mark is numbered from the start of its own section.
+pub view Strip(rows: [PieceRow], pipe_length: Int, split: Split?) {
   live scale = width / F64(pipe_length)
-  live marks = [0] + rows.map(row => row.to)
+  live marks = ([0] + rows.map(row => row.to) + (split?.joints() else [])).sorted()
+  live top = if split is none { 0 } else { heading_height }
   live baselines = stagger(@marks.map(mark => F64(mark) * @scale)).map(line => 60 + 15 * line)
 
   <div class="strip" tabindex="0" role="group" aria-label="The straight pipe, with its marks">
-    <svg viewBox="0 0 1000 {12 + (@baselines.max() else 0)}" role="presentation">
+    <svg viewBox="0 {-@top} 1000 {@top + 12 + (@baselines.max() else 0)}" role="presentation">
       for i, row in rows key i {
         <g class="form-{row.color}">
           <rect
@@ -29,15 +35,33 @@ pub view Strip(rows: [PieceRow], pipe_length: Int) {
           }
         </g>
       }
+      if split is some(known) { <SectionNames split={known} scale={@scale}/> }
       // The lines all come first, so that none is drawn through a neighbor's number.
       for i, mark in @marks key i {
         <path d="M {left + F64(mark) * @scale} 24 V {@baselines[i] - 8}"/>
       }
       for i, mark in @marks key i {
-        <text class="mark" x={left + F64(mark) * @scale} y={@baselines[i]}>"{mark}"</text>
+        <text class="mark" x={left + F64(mark) * @scale} y={@baselines[i]}>
+          "{split?.locate(mark).mark else mark}"
+        </text>
       }
     </svg>
   </div>
+}
+
+view SectionNames(split: Split, scale: F64) {
+  for i, section in split.sections key i {
+    (from, to) = (left + F64(section.from) * scale, left + F64(section.to) * scale)
+    <path d="M {from + 2.0} 0 v -6 H {to - 2.0} v 6"/>
+    <text class="section-name" x={(from + to) / 2.0} y="-14">
+      if to - from < 2.0 * label_width { "S{i + 1}" } else { "Section {i + 1}" }
+    </text>
+    if i > 0 {
+      sleeve = F64(split.stock.sleeve) * scale
+      <path class="sleeve" d="M {from - sleeve / 2.0} 34 h {sleeve}"/>
+      <path class="joint" d="M {from} 18 V 50"/>
+    }
+  }
 }
 
 // Gives each label the first line on which it's clear of the one before.
