@@ -52,6 +52,11 @@ view Answers(shelter: Shelter) {
     if shelter.build is :unjoinable(stock) {
       <p class="alert warning on-sheet-too">{why_no_joints(shelter.plan, stock)}</p>
     }
+    if shelter.build is :rebent(_) {
+      <p class="alert">
+        "The bends were changed for the joints, since the one-piece hoop has no room for them."
+      </p>
+    }
     if shelter.layout.racks.is_empty() { <p class="alert warning">{why_no_racks(shelter)}</p> }
     if shelter.may_pool_rain() {
       <p class="alert warning">

@@ -81,3 +81,10 @@ spec fn can_bend(runs: [Run], pipe_length: Int, forms: [Radius]) -> Bool {
 }
 
 pub fn Plan.bend_count(self) -> Int { @pieces.count(piece => piece.form is not none) }
+
+// The same marks, for a farm that has these forms and more.
+pub fn Plan.among(self, forms: [Radius]) -> Plan {
+  require @forms.all(form => forms.has(form))
+
+  Plan { ..self, forms }
+}

@@ -6,7 +6,7 @@ import ./layout { Racking }
 import ./marking { plan_for }
 import ./plan { Plan, Run, mark_pipe }
 import ./sections { Stock }
-import ./shape { Roundness, Shape, Shoulder, highest_rise, lowest_rise, shoulder_near }
+import ./shape { Preset, Roundness, Shape, Shoulder, highest_rise, lowest_rise, shoulder_near }
 
 pub fn plan_of(runs: [Run]) -> Plan {
   last = runs.last() else panic("there are no runs")
@@ -104,4 +104,14 @@ pub fn farm_stock(seed: Int) -> Stock {
 pub fn farm_plan(seed: Int) -> Plan {
   farm = farm_design(seed)
   plan_for(farm.shape, farm.pipe_length, farm.forms, farm.most_bends) else panic("there's no plan")
+}
+
+// A farm that buys lengths. Smooth shapes and a good range of forms leave the fewest straights, so
+// many of these have them.
+pub fn sectioned_design(seed: Int) -> Design {
+  var rng = random.new(seed + 2_000_000), design = farm_design(seed)
+  if rng.chance(0.5) { design.start_from(Preset.all[rng.below(Preset.all.size)]) }
+  for _ in 0..rng.between(0, 5) { design.add_form(rng.between(150, design.pipe_length / 3)) }
+  stock = farm_stock(seed)
+  Design { ..design, bought_length: stock.bought_length, sleeve: stock.sleeve, hoops: stock.hoops }
 }

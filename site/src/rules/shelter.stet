@@ -8,11 +8,12 @@ import ./marking { plan_for }
 import ./order { Order }
 import ./packing { pack }
 import ./plan { Plan }
+import ./rebending { bend_for_joints, tighter_forms_would_do }
 import ./sections { Stock }
 import ./zones { can_join }
 
-// How each hoop is put together. One that can't be joined is shown as if it were one piece.
-pub type Build = one_piece | joined(Order) | unjoinable(Stock)
+// How each hoop is put together. A rebent one had its bends changed to make room for the joints. One that can't be joined is shown as if it were one piece.
+pub type Build = one_piece | joined(Order) | rebent(Order) | unjoinable(Stock)
 
 pub type Shelter {
   pub readonly plan: Plan,
@@ -32,7 +33,7 @@ pub type Shelter {
   claim @layout.space.outline.spots[0].y == 0
 
 pub fn Build.order(self) -> Order? {
-  if self is :joined(order) { order } else { none }
+  if self is :joined(order) | :rebent(order) { order } else { none }
 }
 
 pub fn Shelter.new(
@@ -66,8 +67,9 @@ pub fn work_out(design: Design) -> Shelter? {
   claim (result is none) == (whole is none)
   claim if result is some(shelter) and whole is some(marks) { is_built_for(shelter, design, marks) }
 
-  plan = try plan_for(design.shape, design.pipe_length, design.forms, design.most_bends)
-  build = build_for(design, plan)
+  marks = try plan_for(design.shape, design.pipe_length, design.forms, design.most_bends)
+  build = build_for(design, marks)
+  plan = build.order()?.split.plan else marks
   Shelter(plan, design.pipe_diameter, design.racking, design.covering, build: build)
 }
 
@@ -76,15 +78,25 @@ spec fn is_built_for(shelter: Shelter, design: Design, whole: Plan) -> Bool {
   match shelter.build {
     :one_piece => design.bought_length is none and shelter.plan == whole
     :joined(order) => design.stock() == order.split.stock and shelter.plan == whole
+    :rebent(order) => {
+      design.stock() == order.split.stock
+        and not can_join(whole.pieces, order.split.stock)
+        and (shelter.hoop.span - Hoop(whole).span).abs() <= 15.0
+    }
     :unjoinable(stock) => {
-      design.stock() == stock and shelter.plan == whole and not can_join(whole.pieces, stock)
+      design.stock() == stock
+        and shelter.plan == whole
+        and not can_join(whole.pieces, stock)
+        and not tighter_forms_would_do(design.shape, whole, stock)
     }
   }
 }
 
 fn build_for(design: Design, whole: Plan) -> Build {
   stock = design.stock() else return :one_piece
-  :joined(order_for(whole, stock) else return :unjoinable(stock))
+  if order_for(whole, stock) is some(order) { return :joined(order) }
+  plan = bend_for_joints(design.shape, whole, stock) else return :unjoinable(stock)
+  :rebent(order_for(plan, stock) else panic("it was bent so that it could be joined"))
 }
 
 // The square meters of growing bed in each meter of the shelter's length.

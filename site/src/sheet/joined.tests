@@ -1,5 +1,5 @@
 import test_tabs { BrowserTab, css, open_tab, wait }
-import ../helpers { enter, figures, path_numbers, table_rows }
+import ../helpers { enter, feet_apart, figures, number_in, path_numbers, stray_shown, table_rows }
 
 with test_tabs
 
@@ -107,6 +107,35 @@ test "a length may give several whole hoops" {
     "2 2 × 7500 (section 1) 0",
     "1 1 × 7500 (section 1) 7500",
   ]
+}
+
+const changed_bends =
+  "The bends were changed for the joints, since the one-piece hoop has no room for them."
+
+test "straights that are too short for a sleeve get other bends, with the feet where they were" {
+  tab = open_tab("/")
+  tab.click("High wall")
+  expect not tab.is_visible(changed_bends)
+  enter(tab, "Bought length", "3000")
+  tab.set_printing(each(false, true))
+  expect tab.texts(css(".alert")) == [changed_bends]
+  lengths = sections_shown(tab).map(title => number_in(title.words().list()[2]))
+  expect lengths.sum() == 8000.0 and lengths.all(length => length <= 3000.0)
+  expect 3961.0 <= feet_apart(tab) <= 3991.0 and stray_shown(tab) <= 20.0
+}
+
+test "one bend that's longer than a length moves to a tighter form" {
+  tab = open_tab("/")
+  tab.type("Most bends", "1")
+  enter(tab, "Bought length", "3000")
+  expect tab.is_visible(changed_bends)
+  expect sections_shown(tab)
+    == ["Section 1: 2,162 mm long", "Section 2: 3,000 mm long", "Section 3: 2,838 mm long"]
+
+  // Along the whole hoop, that's from 2938 to 5062.
+  expect bends_shown(tab) == ["1: 776 to 2900 on 1000"]
+  expect 4593.0 <= feet_apart(tab) <= 4623.0 and figures(tab)[..2] == ["3", "12"]
+  expect order_shown(tab)[0] == "For 10 hoops, buy 30 lengths of 3,000 mm and 20 sleeves of 200 mm."
 }
 
 fn open_unjoinable() -> BrowserTab {
