@@ -32,6 +32,8 @@ pub fn Pose.inward(self, distance: F64) -> Point {
   @at + Point { x: @heading.sin(), y: -@heading.cos() } * distance
 }
 
+pub fn Pose.is_behind(self, point: Point) -> Bool { direction(@heading).dot(point - @at) > 0.0 }
+
 // Goes on for `distance`, turning right on a circle of this radius, or straight if there's none.
 pub fn Pose.advance(self, distance: F64, radius: F64?) -> Pose {
   circle = radius else return Pose { ..self, at: @at + direction(@heading) * distance }

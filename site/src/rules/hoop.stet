@@ -136,9 +136,26 @@ fn in_micrometers(mm: F64) -> Int {
 // The farthest that any part of the pipe is from the sketch, or any part of the sketch from the
 // pipe. Neither has a dent, so that's never in the middle of a straight.
 pub fn Hoop.stray_from(self, sketch: Sketch) -> F64 {
-  distances = @points().map(point => sketch.distance_to(point))
-    + sketch.poses.map(pose => @distance_to(pose.at))
-  distances.max() else panic("a sketch is never empty")
+  // Both run from foot to foot, so what was near the last point is likely to be near the next. If
+  // that's nearer than the farthest so far, there's no need to look at the rest.
+  var farthest = 0.0, near = 0
+  for point in @points() {
+    while near + 2 < sketch.poses.size and sketch.poses[near + 1].is_behind(point) { near += 1 }
+    if point.distance_to_line(sketch.poses[near].at, sketch.poses[near + 1].at) <= farthest {
+      continue
+    }
+
+    farthest = max(farthest, sketch.distance_to(point))
+  }
+
+  near = 0
+  for pose in sketch.poses {
+    while near + 1 < @stretches.size and @stretches[near + 1].start.is_behind(pose.at) { near += 1 }
+    if @stretches[near].distance_to(pose.at) <= farthest { continue }
+    farthest = max(farthest, @distance_to(pose.at))
+  }
+
+  farthest
 }
 
 // The figure in "within N mm of your sketch".
@@ -155,8 +172,9 @@ pub fn Hoop.distance_to(self, point: Point) -> F64 {
 fn Stretch.distance_to(self, point: Point) -> F64 {
   along = if @piece.form is some(radius) {
     // This goes by the angle from the arc's middle, since the arc may be more than half a circle.
-    center = @middle().inward(F64(radius))
-    (spoke, ray) = (@middle().at - center, point - center)
+    middle = @middle()
+    center = middle.inward(F64(radius))
+    (spoke, ray) = (middle.at - center, point - center)
     F64(@piece.length()) / 2.0 + ray.cross(spoke).atan2(ray.dot(spoke)) * F64(radius)
   } else {
     (point - @start.at).dot(direction(@start.heading))

@@ -88,3 +88,8 @@ pub fn Plan.among(self, forms: [Radius]) -> Plan {
 
   Plan { ..self, forms }
 }
+
+// Whether the two are for the same pipe, the same forms and the same limit on bends.
+pub spec fn Plan.is_like(self, other: Plan) -> Bool {
+  @pipe_length == other.pipe_length and @forms == other.forms and @most_bends == other.most_bends
+}

@@ -1,34 +1,60 @@
-// Another way to bend a hoop whose one-piece marks can't be joined.
+// Another way to bend a hoop whose one-piece marks can't be joined. It fits the sketch again with
+// fewer and fewer of the widest forms, since tighter bends leave longer straights. Each fit is
+// tried as it is, and with its marks slid to make room.
 import ./hoop { Hoop }
 import ./marking { plan_for }
 import ./plan { Plan }
+import ./refitting { Aim, refit }
 import ./sections { Stock }
 import ./shape { Shape }
 import ./sketch { Sketch }
 import ./zones { can_join }
 
-// How far, in millimeters, the finished feet may be from the one-piece hoop's.
-const span_tolerance = 15.0
+// `stray` is the figure in "within N mm of your sketch".
+data Found { plan: Plan, stray: Int }
 
 // `whole` has the one-piece marks. Returns none if no way is found.
 pub fn bend_for_joints(shape: Shape, whole: Plan, stock: Stock) -> Plan? {
-  claim if result is some(plan) {
-    plan.pipe_length == whole.pipe_length
-      and plan.forms == whole.forms
-      and plan.most_bends == whole.most_bends
-      and will_do(plan, whole, stock)
-  }
-
+  claim if result is some(plan) { plan.is_like(whole) and will_do(plan, whole, stock) }
   claim if result is none { not tighter_forms_would_do(shape, whole, stock) }
 
-  var found = List<Plan>()
+  aim = Aim { whole, span: Hoop(whole).span, sketch: Sketch(shape, whole.pipe_length), stock }
+  var best: Found? = none, last = copy whole
+  keep_if_nearer(edit best, refit(whole.pieces, aim), aim)
   for count in reverse 0..whole.forms.size {
-    plan = with_tightest(count, shape, whole) else continue
-    if will_do(plan, whole, stock) { found.push(plan) }
+    // This runs at each move of a drag. So once there's an answer, it passes over a form that
+    // wasn't being used, and stops when the fits have become poor. One bend's only ever get worse.
+    if best is not none and not last.pieces.any(it => it.form == whole.forms[count]) { continue }
+    fit = plan_for(shape, whole.pipe_length, whole.forms[..count], whole.most_bends) else continue
+    if fit.pieces != last.pieces { keep_if_nearer(edit best, refit(fit.pieces, aim), aim) }
+    last = fit.among(whole.forms)
+    keep_if_nearer(edit best, copy last, aim)
+    patience = if whole.most_bends == 1 { 1 } else { 2 }
+    if best is some(found) and Hoop(last).within_mm_of(aim.sketch) >= patience * found.stray {
+      break
+    }
   }
 
-  sketch = Sketch(shape, whole.pipe_length)
-  found.min_by(plan => Hoop(plan).within_mm_of(sketch))
+  // Fewer bends leave longer straights too.
+  for most_bends in reverse 1..last.bend_count() {
+    if best is not none { break }
+    fit = plan_for(shape, whole.pipe_length, whole.forms[..1], most_bends) else continue
+    keep_if_nearer(edit best, refit(fit.pieces, aim), aim)
+  }
+
+  best?.plan
+}
+
+fn keep_if_nearer(edit best: Found?, proposed: Plan?, aim: Aim) {
+  plan = proposed else return
+  if not aim.is_met_by(plan) { return }
+  stray = Hoop(plan).within_mm_of(aim.sketch)
+  if best is some(found) and found.stray <= stray { return }
+  best = Found { plan, stray }
+}
+
+spec fn will_do(plan: Plan, whole: Plan, stock: Stock) -> Bool {
+  can_join(plan.pieces, stock) and (Hoop(plan).span - Hoop(whole).span).abs() <= 15.0
 }
 
 // Whether removing the widest forms, one after another, ever gives a hoop that will do.
@@ -37,12 +63,4 @@ pub spec fn tighter_forms_would_do(shape: Shape, whole: Plan, stock: Stock) -> B
     plan_for(shape, whole.pipe_length, whole.forms[..count], whole.most_bends) is some(plan)
       and will_do(plan.among(whole.forms), whole, stock)
   }
-}
-
-fn with_tightest(count: Size, shape: Shape, whole: Plan) -> Plan? {
-  plan_for(shape, whole.pipe_length, whole.forms[..count], whole.most_bends)?.among(whole.forms)
-}
-
-fn will_do(plan: Plan, whole: Plan, stock: Stock) -> Bool {
-  can_join(plan.pieces, stock) and Hoop(plan).span.is_near(Hoop(whole).span, span_tolerance)
 }

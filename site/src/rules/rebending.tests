@@ -1,5 +1,6 @@
 import ./design { Design }
 import ./samples { sectioned_design }
+import ./shape { Preset }
 import ./slow_joints { fewest_sections }
 
 fn planned(design: Design) -> Plan? {
@@ -18,6 +19,15 @@ fn best_by_hand(design: Design, whole: Plan, stock: Stock) -> Int? {
   }
 
   figures.min()
+}
+
+// Two arcs that meet in the middle of an odd length can't be equal, so a mark may be 1 mm out.
+fn expect_the_same_from_either_end(plan: Plan) {
+  bends = plan.pieces.filter(piece => piece.form is not none)
+  for i, bend in bends {
+    twin = bends[bends.size - 1 - i]
+    expect bend.form == twin.form and (bend.from + twin.to - plan.pipe_length).abs() <= 1
+  }
 }
 
 test "new bends can be joined, keep the feet, and are no worse than removing the widest forms" {
@@ -39,6 +49,7 @@ test "new bends can be joined, keep the feet, and are no worse than removing the
     expect plan.forms == design.forms and plan.bend_count() <= design.most_bends
     expect hoop.points().all(point => point.y > -0.001)
     expect hoop.stretches.sum(stretch => stretch.turn()).to_degrees() < 182.0
+    if design.shape.is_symmetric() { expect_the_same_from_either_end(plan) }
     if by_hand is some(figure) {
       expect hoop.within_mm_of(Sketch(design.shape, design.pipe_length)) <= figure
     }
@@ -47,4 +58,39 @@ test "new bends can be joined, keep the feet, and are no worse than removing the
   }
 
   expect rebent >= 50
+}
+
+// The one-piece marks, which can't be joined, and the new ones.
+fn before_and_after(design: Design) -> (Plan, Plan) {
+  whole = planned(design) else panic("there's no plan")
+  stock = design.stock() else panic("it has no bought length")
+  expect not can_join(whole.pieces, stock)
+  (whole, bend_for_joints(design.shape, whole, stock) else panic("no way was found"))
+}
+
+test "straights that are a little short are lengthened, at little cost" {
+  design = Design { shape: Preset.high_wall.shape(), bought_length: 3000 }
+  (whole, plan) = before_and_after(design)
+  sketch = Sketch(design.shape, 8000)
+  expect Hoop(plan).within_mm_of(sketch) <= Hoop(whole).within_mm_of(sketch) + 2
+}
+
+test "with only one form, a bend that's longer than a length is made in parts" {
+  design = Design {
+    shape: Preset.high_wall.shape(),
+    pipe_length: 12_000,
+    forms: [2200],
+    most_bends: 9,
+    bought_length: 2000,
+  }
+
+  (whole, plan) = before_and_after(design)
+  expect whole.pieces.count(piece => piece.form is not none and piece.length() > 2000) == 2
+  expect plan.bend_count() == whole.bend_count() + 2
+  expect Hoop(plan).within_mm_of(Sketch(design.shape, 12_000)) < 100
+}
+
+test "where the tightest form leaves no room, fewer bends may" {
+  (whole, plan) = before_and_after(sectioned_design(each(1522, 2137)))
+  expect plan.bend_count() < whole.bend_count()
 }

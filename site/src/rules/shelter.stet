@@ -12,7 +12,8 @@ import ./rebending { bend_for_joints, tighter_forms_would_do }
 import ./sections { Stock }
 import ./zones { can_join }
 
-// How each hoop is put together. A rebent one had its bends changed to make room for the joints. One that can't be joined is shown as if it were one piece.
+// How each hoop is put together. A rebent one had its bends changed to make room for the joints.
+// One that can't be joined is shown as if it were one piece.
 pub type Build = one_piece | joined(Order) | rebent(Order) | unjoinable(Stock)
 
 pub type Shelter {

@@ -35,8 +35,12 @@ pub fn Sketch.place_of(self, handle: Handle) -> Point { @poses[Int(handle) * ste
 
 // How far a point is from the nearest part of the sketch.
 pub fn Sketch.distance_to(self, point: Point) -> F64 {
-  List.filled_by(@poses.size - 1, i => point.distance_to_line(@poses[i].at, @poses[i + 1].at)).min()
-    else panic("a sketch is never empty")
+  var nearest = F64.infinity()
+  for i in 1..@poses.size {
+    nearest = min(nearest, point.distance_to_line(@poses[i - 1].at, @poses[i].at))
+  }
+
+  nearest
 }
 
 pub fn length_of(poses: [Pose]) -> F64 {
