@@ -45,6 +45,9 @@ pub type Search { pub readonly best: Design, pub readonly tiers: Int, start: Des
     or (work_out(@start) is some(before)
       and work_out(@best) is some(after)
       and (after.hoop.span - before.hoop.span).abs() <= 15.0)
+  // It never picks a shape that can't be joined.
+  claim identical(@best, @start)
+    or (work_out(@best) is some(after) and after.build is not :unjoinable(_))
 
 pub fn Search.new(design: Design) -> Search {
   claim identical(result.start, design) and identical(result.best, design)
@@ -54,7 +57,8 @@ pub fn Search.new(design: Design) -> Search {
   Search { best: design, tiers, start: design, span: shelter?.hoop.span }
 }
 
-// Takes the shape, at the same span, if it holds more tiers than the best so far and sheds rain.
+// Takes the shape, at the same span, if it holds more tiers than the best so far, sheds rain and
+// can be joined.
 pub fn Search.consider(edit self, shape: Shape) {
   // It never wins tiers by changing the pipe, the forms, the racks or the margin.
   claim identical(@best, Design { ..old @best, shape: @best.shape })
@@ -64,7 +68,7 @@ pub fn Search.consider(edit self, shape: Shape) {
   span = @span else return
   design = Design { ..@best, shape: with_finished_span(shape, @start, span) else return }
   shelter = work_out(design) else return
-  if shelter.may_pool_rain() { return }
+  if shelter.may_pool_rain() or shelter.build is :unjoinable(_) { return }
   if shelter.layout.tier_count() > @tiers and shelter.hoop.span.is_near(span, span_tolerance) {
     @best = design
     @tiers = shelter.layout.tier_count()

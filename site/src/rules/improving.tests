@@ -47,3 +47,19 @@ test "the sketch's width changes to suit, when that's what it takes to hold more
   expect before.layout.tier_count() == tiers - 1 and after.layout.tier_count() == tiers
   expect after.hoop.span.is_near(before.hoop.span, 15.0)
 }
+
+test "a search passes over the shapes that hold more but can't be joined" {
+  set_time_limit(120s)
+  whole = Design { forms: [2000], most_bends: 3 }
+  design = Design { ..whole, bought_length: 3000, sleeve: 500 }
+  expect searched(whole).tiers > Search(design).tiers and searched(design).best == design
+}
+
+test "a search takes a shape that can be joined, and keeps the finished feet" {
+  set_time_limit(120s)
+  design = Design { forms: [1500], most_bends: 3, bought_length: 2400, sleeve: 500 }
+  before = work_out(design) else panic("there's no plan")
+  after = work_out(searched(design).best) else panic("there's no plan")
+  expect before.layout.tier_count() == 14 and after.layout.tier_count() == 17
+  expect after.build.order() is not none and after.hoop.span.is_near(before.hoop.span, 15.0)
+}
