@@ -22,6 +22,11 @@ pub fn bend_for_joints(shape: Shape, whole: Plan, stock: Stock) -> Plan? {
   var best: Found? = none, last = copy whole
   keep_if_nearer(edit best, refit(whole.pieces, aim), aim)
   for count in reverse 0..whole.forms.size {
+    invariant if best is some(found) { found.plan.is_like(whole) and aim.is_met_by(found.plan) }
+    invariant if best is none {
+      every tried in count..whole.forms.size { not would_do_with(tried, shape, whole, stock) }
+    }
+
     // This runs at each move of a drag. So once there's an answer, it passes over a form that
     // wasn't being used, and stops when the fits have become poor. One bend's only ever get worse.
     if best is not none and not last.pieces.any(it => it.form == whole.forms[count]) { continue }
@@ -37,6 +42,9 @@ pub fn bend_for_joints(shape: Shape, whole: Plan, stock: Stock) -> Plan? {
 
   // Fewer bends leave longer straights too.
   for most_bends in reverse 1..last.bend_count() {
+    invariant if best is some(found) { found.plan.is_like(whole) and aim.is_met_by(found.plan) }
+    invariant if best is none { not tighter_forms_would_do(shape, whole, stock) }
+
     if best is not none { break }
     fit = plan_for(shape, whole.pipe_length, whole.forms[..1], most_bends) else continue
     keep_if_nearer(edit best, refit(fit.pieces, aim), aim)
@@ -46,6 +54,10 @@ pub fn bend_for_joints(shape: Shape, whole: Plan, stock: Stock) -> Plan? {
 }
 
 fn keep_if_nearer(edit best: Found?, proposed: Plan?, aim: Aim) {
+  claim best == old best
+    or (best is some(found) and proposed == found.plan and aim.is_met_by(found.plan))
+  claim if proposed is some(plan) and aim.is_met_by(plan) { best is not none }
+
   plan = proposed else return
   if not aim.is_met_by(plan) { return }
   stray = Hoop(plan).within_mm_of(aim.sketch)
@@ -59,8 +71,10 @@ spec fn will_do(plan: Plan, whole: Plan, stock: Stock) -> Bool {
 
 // Whether removing the widest forms, one after another, ever gives a hoop that will do.
 pub spec fn tighter_forms_would_do(shape: Shape, whole: Plan, stock: Stock) -> Bool {
-  any count in 0..whole.forms.size {
-    plan_for(shape, whole.pipe_length, whole.forms[..count], whole.most_bends) is some(plan)
-      and will_do(plan.among(whole.forms), whole, stock)
-  }
+  any count in 0..whole.forms.size { would_do_with(count, shape, whole, stock) }
+}
+
+spec fn would_do_with(count: Int, shape: Shape, whole: Plan, stock: Stock) -> Bool {
+  plan_for(shape, whole.pipe_length, whole.forms[..count], whole.most_bends) is some(plan)
+    and will_do(plan.among(whole.forms), whole, stock)
 }

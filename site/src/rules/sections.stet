@@ -30,6 +30,7 @@ pub type Split {
   claim @sections.size > 0 and @sections[0].from == 0
   claim @sections[@sections.size - 1].to == @plan.pipe_length
   claim every i in 1..@sections.size { @sections[i].from == @sections[i - 1].to }
+  claim every section in @sections { 0 <= section.from and section.to <= @plan.pipe_length }
   // No sleeve reaches into a bend.
   claim every i in 1..@sections.size { is_clear_of_bends(@sections[i].from, @plan, @stock) }
 

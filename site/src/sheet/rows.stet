@@ -90,7 +90,11 @@ pub fn section_rows(shelter: Shelter, section: Section) -> List<PieceRow> {
   }
 
   var rows = List<PieceRow>()
-  for row in piece_rows(shelter) {
+  for i, row in piece_rows(shelter) {
+    invariant rows.sum(it => it.length)
+      == (if i == 0 { 0 } else { shelter.plan.pieces[i - 1].to }).clamp(section.from, section.to)
+        - section.from
+
     from = max(row.from, section.from) - section.from
     to = min(row.to, section.to) - section.from
     if from < to { rows.push(PieceRow { ..row, from, to, length: to - from }) }
