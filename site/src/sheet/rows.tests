@@ -3,7 +3,8 @@ import ../rules/design { BendLimit, Design, Forms }
 import ../rules/geometry { Point }
 import ../rules/layout { Diameter, Racking }
 import ../rules/plan { PipeLength }
-import ../rules/samples { Dials, farm_design, tunnel }
+import ../rules/samples { Dials, farm_design, sectioned_design, tunnel }
+import ../rules/sections { BoughtLength, HoopCount, Sleeve }
 import ../rules/shelter { work_out }
 import ./by_hand {
   Place, Printed, bent_by_hand, expect_a_true_cover, expect_true_marks, expect_true_places,
@@ -61,7 +62,7 @@ fn racks_checked_by_hand(design: Design) -> Int {
     return 0
   }
 
-  bent = bent_by_hand(piece_rows(shelter).map(as_printed))
+  bent = bent_by_hand(pieces_end_to_end(shelter, design))
   expect_true_marks(bent, design)
   expect shelter.hoop.span.is_near(bent.span(), 0.005)
   expect shelter.hoop.peak().y.is_near(bent.height(), 0.005)
@@ -73,6 +74,53 @@ fn racks_checked_by_hand(design: Design) -> Int {
     design,
   )
   places.count(place => place.rack is not none)
+}
+
+// Lays the sections' rows end to end, and checks the joints and the order against them.
+fn pieces_end_to_end(shelter: Shelter, design: Design) -> List<Printed> {
+  order = shelter.build.order() else return piece_rows(shelter).map(as_printed)
+  tables = order.split.sections.map(section => section_rows(shelter, section))
+  var pieces = List<Printed>(), lengths = List<Int>()
+  for i, rows in tables {
+    (first, last) = (rows[0], rows[rows.size - 1])
+    expect i == 0 or (first.form is none and 2 * first.length >= design.sleeve)
+    expect i == tables.size - 1 or (last.form is none and 2 * last.length >= design.sleeve)
+    start = lengths.sum()
+    pieces += rows.map(row => as_printed(PieceRow {
+      ..row,
+      from: start + row.from,
+      to: start + row.to,
+    }))
+
+    lengths.push(last.to)
+  }
+
+  expect tables.flat_map(rows => rows.filter(row => row.bend > 0).map(row => row.bend))
+    == List.filled_by(shelter.plan.bend_count(), i => i + 1)
+  expect_a_true_order(cut_rows(order), lengths, design)
+  pieces
+}
+
+// Goes by the printed words, such as "2 × 1400 (section 1 or 3)".
+fn expect_a_true_order(rows: [CutRow], lengths: [Int], design: Design) {
+  var cut = List<Int>()
+  for row in rows {
+    var used = 0
+    for line in row.cuts.lines() {
+      numbers = line.replace(")", "").words().list().filter_map(word => word.to_int())
+      (times, size) = (numbers[0], numbers[1])
+      expect numbers[2..]
+        == List.filled_by(lengths.size, i => i + 1).filter(it => lengths[it - 1] == size)
+      cut.grow_by(row.count * times, size)
+      used += times * size
+    }
+
+    expect row.offcut >= 0 and used + row.offcut == design.bought_length
+  }
+
+  expect lengths.all(length => length >= 500)
+  expect cut.sorted() == lengths.flat_map(length => List.filled(design.hoops, length)).sorted()
+  expect Set.of(rows.map(row => row.cuts)).size == rows.size
 }
 
 fn as_printed(row: PieceRow) -> Printed {
@@ -99,12 +147,16 @@ test "a pipe that's bent by the rows of any design has the racks and the cover t
   most_bends: BendLimit,
   racking: Racking,
   covering: Covering,
+  bought: (BoughtLength?, Sleeve, HoopCount),
 ) {
   _ = racks_checked_by_hand(Design {
     shape: dials.shape(),
     is_mirrored: false,
     pipe_length,
     pipe_diameter,
+    bought_length: bought.0,
+    sleeve: bought.1,
+    hoops: bought.2,
     forms,
     most_bends,
     racking,
@@ -117,4 +169,10 @@ test "so has one for each of many farms, most of which have racks" {
   set_time_limit(120s)
   racks = List.filled_by(400, seed => racks_checked_by_hand(farm_design(seed)))
   expect racks.count(count => count > 0) > 200 and racks.sum() > 1000
+}
+
+test "so has one that's joined from its sections, and the order gives just those sections" {
+  set_time_limit(120s)
+  racks = List.filled_by(300, seed => racks_checked_by_hand(sectioned_design(seed)))
+  expect racks.count(count => count > 0) > 150
 }
