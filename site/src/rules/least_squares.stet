@@ -36,7 +36,8 @@ pub fn least_cost(count: Size, wishes: [Wish], limits: [Wish]) -> List<F64> {
   unknowns
 }
 
-// One for each unknown, saying that the cost is level along it. Each row ends with its goal.
+// One for each unknown, saying that the cost is level along it. Each row ends with its goal. The
+// cells would be the same on both sides of the diagonal, so those below it are left at 0.
 data Equations { count: Size, cells: List<F64> }
 
 fn Equations.new(count: Size) -> Equations {
@@ -46,7 +47,10 @@ fn Equations.new(count: Size) -> Equations {
 fn Equations.add(edit self, wish: Wish) {
   for term in wish.terms {
     (row, pull) = (term.index * (@count + 1), wish.weight * term.factor)
-    for other in wish.terms { @cells[row + other.index] += pull * other.factor }
+    for other in wish.terms {
+      if other.index >= term.index { @cells[row + other.index] += pull * other.factor }
+    }
+
     @cells[row + @count] += pull * wish.goal
   }
 }
@@ -56,9 +60,9 @@ fn Equations.solve(edit self) -> List<F64> {
   width = @count + 1
   for pivot in 0..@count {
     for row in pivot + 1..@count {
-      share = @cells[row * width + pivot] / @cells[pivot * width + pivot]
+      share = @cells[pivot * width + row] / @cells[pivot * width + pivot]
       if share == 0.0 { continue }
-      for column in pivot..width {
+      for column in row..width {
         @cells[row * width + column] -= share * @cells[pivot * width + column]
       }
     }

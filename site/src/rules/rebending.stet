@@ -27,17 +27,15 @@ pub fn bend_for_joints(shape: Shape, whole: Plan, stock: Stock) -> Plan? {
       every tried in count..whole.forms.size { not would_do_with(tried, shape, whole, stock) }
     }
 
-    // This runs at each move of a drag. So once there's an answer, it passes over a form that
-    // wasn't being used, and stops when the fits have become poor. One bend's only ever get worse.
-    if best is not none and not last.pieces.any(it => it.form == whole.forms[count]) { continue }
+    // One bend is always on the nearest of its forms, so it's no use to remove another form, or
+    // to go on once it can be joined.
+    is_unused = not last.pieces.any(it => it.form == whole.forms[count])
+    if best is not none and whole.most_bends == 1 and is_unused { continue }
     fit = plan_for(shape, whole.pipe_length, whole.forms[..count], whole.most_bends) else continue
     if fit.pieces != last.pieces { keep_if_nearer(edit best, refit(fit.pieces, aim), aim) }
     last = fit.among(whole.forms)
     keep_if_nearer(edit best, copy last, aim)
-    patience = if whole.most_bends == 1 { 1 } else { 2 }
-    if best is some(found) and Hoop(last).within_mm_of(aim.sketch) >= patience * found.stray {
-      break
-    }
+    if whole.most_bends == 1 and aim.is_met_by(last) { break }
   }
 
   // Fewer bends leave longer straights too.

@@ -33,7 +33,9 @@ fn expect_the_same_from_either_end(plan: Plan) {
 test "new bends can be joined, keep the feet, and are no worse than removing the widest forms" {
   set_time_limit(300s)
   var rebent = 0
-  for seed in 0..600 {
+
+  // In the last two, the fit gets much worse as forms are removed, and then better again.
+  for seed in List.filled_by(600, i => i) + [13_837, 29_582] {
     design = sectioned_design(seed)
     stock = design.stock() else panic("it has a bought length")
     whole = planned(design) else panic("there's no plan")

@@ -87,11 +87,11 @@ fn finished(draft: Draft, hoop: Hoop, aim: Aim) -> Plan? {
   none
 }
 
-// A leg may lean out by half a degree, for the rounding of the marks.
+// A leg may lean out by a tenth of a degree, for the rounding of the marks.
 fn accepted(draft: Draft, aim: Aim) -> Plan? {
   plan = try draft.plan(aim.whole)
   (left, right) = leans_of(Hoop(plan))
-  if max(left, right) <= (0.5).to_radians() and aim.is_met_by(plan) { plan } else { none }
+  if max(left, right) <= (0.1).to_radians() and aim.is_met_by(plan) { plan } else { none }
 }
 
 // A point of the sketch, and how far along the pipe it is.
