@@ -27,7 +27,13 @@ task search_shapes {
       kind: :success,
     )
   } else {
-    toasts.show("Tried {shapes.size} shapes at this width. None that sheds rain holds more.")
+    needs = if search.best.bought_length is none {
+      "sheds rain"
+    } else {
+      "sheds rain and can be joined"
+    }
+
+    toasts.show("Tried {shapes.size} shapes at this width. None that {needs} holds more.")
   }
 
   workshop.keep_draft()

@@ -54,3 +54,16 @@ test "the finished feet stay where they are, though they're wider than the sketc
   expect tab.has_text(css(".toast"), "at this width")
   expect 7128.0 <= feet_apart(tab) <= 7158.0 and number_in(figures(tab)[1]) >= 32.0
 }
+
+test "a search says so if it has kept to shapes that can be joined" {
+  set_time_limit(120s)
+  tab = open_tab("/")
+  for radius in [300, 600, 1000, 1500] { tab.click("Remove the {radius} mm form") }
+  enter(tab, "Bought length", "2000")
+  tab.type("Most bends", "1")
+  before = sketch_points(tab)
+  tab.click("Fit more lettuce")
+  wait(2s)
+  expect sketch_points(tab) == before
+  expect tab.has_text(css(".toast"), "None that sheds rain and can be joined holds more.")
+}

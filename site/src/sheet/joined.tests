@@ -1,5 +1,8 @@
 import test_tabs { BrowserTab, css, open_tab, wait }
-import ../helpers { enter, feet_apart, figures, number_in, path_numbers, stray_shown, table_rows }
+import ../helpers {
+  enter, feet_apart, figures, number_in, path_numbers, point_to, take_hold_of, stray_shown,
+  table_rows,
+}
 
 with test_tabs
 
@@ -94,6 +97,13 @@ test "with a bend in the middle of 12 m, the two ends share a length" {
     "10 1 × 6000 (section 2) 0",
     "10 1 × 4304 (section 3) 1 × 1696 (section 1) 0",
   ]
+}
+
+test "sections of one size share a line" {
+  tab = open_tab("/")
+  enter(tab, "Pipe length", "12000")
+  enter(tab, "Bought length", "3000")
+  expect order_shown(tab)[1] == "20 1 × 3000 (section 3 or 4) 0"
 }
 
 test "a length may give several whole hoops" {
@@ -208,4 +218,20 @@ test "the sections and the order fit a phone, and are printed" {
   shown = sections_shown(tab) + order_shown(tab)
   tab.set_printing(true)
   expect shown.size > 8 and sections_shown(tab) + order_shown(tab) == shown
+}
+
+test "the sections follow a drag, and are the same when the handle is let go" {
+  tab = open_tab("/")
+  tab.click("High wall")
+  enter(tab, "Bought length", "3000")
+  take_hold_of(tab, "Peak")
+  var seen = List<List<Text>>()
+  for height in 1700..3300 by 200 {
+    point_to(tab, 0.0, F64(height))
+    expect tab.has_text(css(".total"), "sections add up to 8,000 mm")
+    seen.push(bends_shown(tab) + order_shown(tab))
+  }
+
+  tab.pointer_up()
+  expect Set.of(seen).size == seen.size and seen.last() == bends_shown(tab) + order_shown(tab)
 }

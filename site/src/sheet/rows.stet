@@ -125,15 +125,20 @@ pub fn cut_rows(order: Order) -> List<CutRow> {
 
 // A line for each size, such as "2 × 1400 (section 1 or 3)".
 fn describe_cuts(cuts: [Int], split: Split) -> Text {
-  Set.of(cuts)
-    .keys()
-    .map(size => {
-      numbers = List
-        .filled_by(split.sections.size, i => i + 1)
-        .filter(number => split.sections[number - 1].length() == size)
-      "{cuts.count(cut => cut == size)} × {size} (section {numbers.map(it => "{it}").join(" or ")})"
-    })
+  sizes = Set.of(cuts).keys()
+  sizes
+    .map(size => "{cuts.count(cut => cut == size)} × {size} (section {numbers_of(size, split)})")
     .join("\n")
+}
+
+fn numbers_of(size: Int, split: Split) -> Text {
+  var numbers = List<Text>()
+  for i, section in split.sections {
+    if section.length() == size { numbers.push("{i + 1}") }
+  }
+
+  last = numbers.pop() else panic("an order only has the sizes of its sections")
+  if numbers.is_empty() { last } else { "{numbers.join(", ")} or {last}" }
 }
 
 // A rack or an aisle, measured from the middle of the left foot. The last three are blank for an

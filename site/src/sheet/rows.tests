@@ -107,7 +107,8 @@ fn expect_a_true_order(rows: [CutRow], lengths: [Int], design: Design) {
   for row in rows {
     var used = 0
     for line in row.cuts.lines() {
-      numbers = line.replace(")", "").words().list().filter_map(word => word.to_int())
+      numbers =
+        line.replace(")", "").replace(",", "").words().list().filter_map(word => word.to_int())
       (times, size) = (numbers[0], numbers[1])
       expect numbers[2..]
         == List.filled_by(lengths.size, i => i + 1).filter(it => lengths[it - 1] == size)
