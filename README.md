@@ -2,7 +2,8 @@
 
 Pull a rain shelter's hoop into shape while its pipe stays the same length. The page turns your
 sketch into straights and arcs that your bending forms can make, fits racks and aisles under the
-result, and prints the pipe's marks and the cover's width.
+result, and prints the pipe's marks and the cover's width. If your pipe comes in shorter lengths, it
+also places the joints and works out your order.
 
 It's a web page with no server, written in Stet. Stet's pages are experimental, and this one has only
 been tried in Chromium.
@@ -14,7 +15,8 @@ been tried in Chromium.
 
 ## Using it
 
-1. Enter your pipe's length and the radius of each of your forms.
+1. Enter the whole hoop's pipe length and the radius of each of your forms. To build it from sections,
+   enter the **Bought length**, the **Sleeve** and how many **Hoops** you need.
 2. Pick a shape, and drag its handles. Spreading the feet lowers the hoop, raising the peak draws the
    feet in, and a fuller shoulder lowers the peak. Arrow keys move a handle by 10 mm, or by 100 with
    Shift, and Escape cancels a drag. You can also type a width or a height.
@@ -74,6 +76,17 @@ With a **Bought length**, each hoop is built from sections. While it's blank, th
 - Every arc is bent on one of the forms that you listed, and is at least 80 mm long, so that a form can
   grip it. There are no more arcs than **Most bends**.
 - The rows of the sheet's table of marks are those pieces, with their marks, lengths and radii.
+- A hoop's sections add up to its pipe length, each is from 500 mm up to the bought length, and no
+  sleeve reaches into a bend.
+- A section's rows add up to its length, and each bend among them is a whole bend of the hoop, on its
+  form and at its marks. A place on the hoop, such as a clip, is given on the section that holds it, or
+  at a joint on the earlier one.
+- The order yields exactly the sections of all your hoops, and takes no more from a length than it has.
+  Each line's cuts and offcut add up to a bought length.
+- With Bought length blank, or when a way to join the one-piece marks is found, those are the marks.
+  Changed bends keep the finished feet within 15 mm of the one-piece hoop's, which is checked for each.
+- The page doesn't give up if removing your widest forms gives a hoop that keeps those 15 mm and is
+  found to be joinable. That a way to join some marks is found whenever there is one is only tested.
 - A rack is counted only if all of it, top corners included, is inside the hoop's outline, and no point
   on or beyond that outline is nearer to it than your margin plus half the pipe's diameter.
 - That outline is the one that's traced from the marks on the sheet. It starts at the left foot, and is
@@ -85,16 +98,18 @@ With a **Bought length**, each hoop is built from sections. While it's blank, th
   headroom over its middle 300 mm, are inside the outline by half the pipe's diameter.
 - Each step of **Fit more lettuce** changes nothing but the shape, and only for more tiers. All the steps
   of one search change the distance between the finished feet by no more than 15 mm, which is checked
-  for each shape.
+  for each shape. It never picks a shape that can't be joined.
 - Pulling a shoulder leaves the sketch's width the same in whole millimeters, and within a micrometer.
   That's checked on every pull, and one that failed the check would change nothing.
 - Setting a design aside keeps it, unless it's the starting one, and keeps all the others. Discarding
   one removes no other.
 
 The searches for bends and for racks only propose. Small functions, in `plan.stet` and `layout.stet`,
-check each proposal on every call, and are proved to accept just those that keep the rules. So the
-proofs don't say that anything will be found, or that no calculation can panic. They stop at the
-outline, since tracing it takes sines and cosines, and at the tables' rows, since no claim covers a view.
+check each proposal on every call, and are proved to accept just those that keep the rules. Joints and
+cuts are checked on every call too, in `sections.stet` and `order.stet`, which are proved to accept none
+that break them. So the proofs don't say that anything will be found, or that no calculation can panic.
+They stop at the outline, since tracing it takes sines and cosines, and at the tables' rows, since no
+claim covers a view.
 
 **Checked as the page runs:** the limits on each setting, whether it's typed, saved or in a link.
 
@@ -111,7 +126,14 @@ outline, since tracing it takes sines and cosines, and at the tables' rows, sinc
 - That there's a plan whenever a form's radius is under half the pipe's length, whatever **Most bends** is.
 - Where one bend puts the feet, and which form it uses. That's compared with every bend in the middle of
   the pipe, for generated designs. Its place for a lopsided sketch is compared with others for Windward.
-- That designs with two bends or more keep their marks, by a checksum of 480 of them.
+- That designs with two bends or more keep their marks, by a checksum of 480 of them, and that with
+  Bought length blank a design keeps its marks, racks and cover, by a checksum of 200.
+- That there are the fewest sections, and for up to three the fewest lengths. Those are compared with
+  slow searches of every millimeter and of every way to cut. Four sections are compared on a 100 mm grid.
+- That changed bends are at least as near the sketch as removing the widest forms would give, and
+  that a symmetric hoop stays so.
+- That every bend is on some section's table, and the words and counts in the order.
+- That the roundness sliders and **Keep both sides the same** keep the Width.
 - That no other row is better. That's compared with a slow search, which starts a row every 97 mm, under
   two fixed hoops and under generated ones that hold up to five racks.
 - That **Fit more lettuce** finds a better shape, and passes over flat tops.
@@ -136,6 +158,14 @@ outline, since tracing it takes sines and cosines, and at the tables' rows, sinc
 - The page warns when any part of the pipe is over 100 mm from the sketch, or the other way round.
 - The cover is measured over the outside of the pipe, between the open sides, plus two hems, and is
   rounded up.
+- Removing the widest forms only counts as a way to join a hoop if it keeps the feet within the 15 mm.
+- Among changed bends, the least "within N mm" figure wins, even if it takes more sections or lengths.
+  Marks that are slid for the joints leave no leg leaning out by more than a tenth of a degree.
+- Of joints that take equally few lengths, the most uneven sections win, since they use more lengths
+  whole and leave longer offcuts. So the joints may move when **Hoops** changes.
+- Sections of the same length are the same cut, so they share a line of the order, as "section 1 or 3".
+- A hoop that can't be joined has no strip and no clip marks either, and **Watch it bend** gives no marks.
+  The sheet keeps its racks and the film's width. The warning gives a bought length that would do.
 - A handle that can't move the way that it's pulled changes nothing, and isn't a step for Undo.
 - The page warns of pooling rain when over a meter of pipe is within 5° of level. That's a rule of
   thumb, and **Fit more lettuce** passes over such shapes.
@@ -149,6 +179,9 @@ outline, since tracing it takes sines and cosines, and at the tables' rows, sinc
 | `design`, `measures`, `shape` | Hold what the grower chose. A shape has proportions but no size |
 | `sketch`, `pulling` | Scale a shape to the pipe, and make it give way to a handle |
 | `bend`, `fitting`, `one_bend`, `marking`, `plan` | Choose the bends, and round them to marks |
+| `zones`, `jointing`, `sections` | Find where joints can go, and choose the best |
+| `cutting`, `order` | Cut the bought lengths into the sections of all the hoops |
+| `rebending`, `draft`, `refitting`, `least_squares` | Change the bends, when they leave no room for joints |
 | `hoop`, `outline` | Trace those marks, and decide exactly what clears them |
 | `packing`, `layout`, `cover` | Fit the racks, the aisles and the film |
 | `shelter`, `improving` | Put all of that together, and look for a better shape |
