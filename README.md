@@ -16,7 +16,7 @@ been tried in Chromium.
 ## Using it
 
 1. Enter the whole hoop's pipe length and the radius of each of your forms. To build it from sections,
-   enter the **Bought length**, the **Sleeve** and how many **Hoops** you need.
+   enter the **Bought length**, the **Sleeve**, how many **Hoops** you need and your **Saw cut**.
 2. Pick a shape, and drag its handles. Spreading the feet lowers the hoop, raising the peak draws the
    feet in, and a fuller shoulder lowers the peak. Arrow keys move a handle by 10 mm, or by 100 with
    Shift, and Escape cancels a drag. You can also type a width or a height.
@@ -67,7 +67,12 @@ With a **Bought length**, each hoop is built from sections. While it's blank, th
 - **Each section's marks are from its end nearer the left foot,** and so are the cover's clips. A clip at
   a joint belongs to the earlier section.
 - **The order** gives the lengths and sleeves to buy, and how to cut each length. Lengths that are cut
-  alike share a line. A length may serve several hoops, and a cut wastes nothing.
+  alike share a line. A length may serve several hoops.
+- **The saw takes Saw cut, from 0 to 10 mm, after each section.** After a length's last section it takes
+  only what's there, so a section may be a whole length. Each offcut is what's left after the saw.
+  Above 0, the order says how much it allowed. It's 0 in older designs and links.
+- **Saw cut never changes the bends, the racks or the cover's width.** But sections only share a length
+  if there's room for the saw between them, so it may move the joints, or take more lengths.
 
 **Proved,** for every design that the page can hold:
 
