@@ -1,6 +1,6 @@
 import ./geometry { Point }
 import ./layout { Diameter, Racking }
-import ./samples { Dials, farm_design }
+import ./samples { Dials, farm_design, sectioned_design }
 import ./sketch { Sketch }
 
 // This measures to the true arcs, in floats, and so shares nothing with the outline's check.
@@ -76,4 +76,21 @@ test "marks that can be joined stay as they are, with their racks and their cove
   joined = work_out(Design { bought_length: 6000 }) else panic("there's no plan")
   expect joined.plan == whole.plan and joined.layout == whole.layout and joined.cover == whole.cover
   expect whole.build is :one_piece and joined.build.order()?.length_count() == 15
+}
+
+// The number was taken before the order allowed for the saw.
+test "with no saw cut, a design keeps its marks, its joints and its order" {
+  set_time_limit(120s)
+  var sum = 0
+  for seed in 0..400 {
+    shelter = work_out(sectioned_design(seed)) else panic("there's no plan")
+    var numbers = shelter.plan.pieces.flat_map(piece => [piece.to, piece.form else 0])
+    if shelter.build.order() is some(order) {
+      numbers += order.split.joints() + order.batches.flat_map(batch => [batch.count] + batch.cuts)
+    }
+
+    for number in numbers { sum = (sum * 20_011 + number).floor_mod(1_000_000_007) }
+  }
+
+  expect sum == 82859541
 }
