@@ -112,6 +112,7 @@ test "a length may give several whole hoops" {
   enter(tab, "Bought length", "15000")
   enter(tab, "Hoops", "5")
   expect sections_shown(tab) == ["Section 1: 7,500 mm long"]
+  expect tab.texts(css(".total")) == ["The hoop is a single section, 7,500 mm of 32 mm pipe."]
   expect order_shown(tab) == [
     "For 5 hoops, buy 3 lengths of 15,000 mm and no sleeves.",
     "2 2 × 7500 (section 1) 0",

@@ -95,10 +95,11 @@ view Sections(shelter: Shelter, split: Split, diameter: Int) {
       <Pieces rows={section_rows(shelter, section)} label="Marks on section {i + 1}"/>
     </div>
   }
-  <p class="total">
-    "The {split.sections.size.with_noun("section adds", "sections add")} up to {millimeters(split.sections.sum(section => section.length()))} of {diameter} mm pipe."
-  </p>
-  if split.sections.size > 1 {
+  pipe = "{millimeters(split.sections.sum(section => section.length()))} of {diameter} mm pipe"
+  if split.sections.size == 1 {
+    <p class="total">"The hoop is a single section, {pipe}."</p>
+  } else {
+    <p class="total">"The {split.sections.size} sections add up to {pipe}."</p>
     <p class="muted">
       "Butt each section against the next, over a {split.stock.sleeve} mm sleeve that's half inside each."
     </p>
