@@ -4,29 +4,35 @@
 // left. Those are cut from the true fewest lengths. That makes the whole answer the best for a hoop
 // of three sections: the middle one can't share a length with another, or two would have done, so
 // the longest has at most one size to share with.
-import ./order { Batch }
+//
+// Each size here has one saw cut added to it. So has the `whole` of a bought length, since its last
+// section needs no room after it.
+import ./order { Batch, SawCut }
 import ./sections { Stock }
 
 data Need { size: Int, count: Int }
 
 // How many lengths it takes for all the hoops, if each has sections of these sizes.
-pub fn lengths_needed(sizes: [Int], stock: Stock) -> Int {
-  var needs = needs_of(sizes, stock), count = 0
-  while needs.size > 2 { count += cut_longest(edit needs, stock).count }
-  count + fewest_for(needs, stock)
+pub fn lengths_needed(sizes: [Int], stock: Stock, saw_cut: SawCut) -> Int {
+  whole = stock.bought_length + saw_cut
+  var needs = needs_of(sizes, stock, saw_cut), count = 0
+  while needs.size > 2 { count += cut_longest(edit needs, whole).count }
+  count + fewest_for(needs, whole)
 }
 
-pub fn batches_for(sizes: [Int], stock: Stock) -> List<Batch> {
-  var needs = needs_of(sizes, stock), batches = List<Batch>()
-  while needs.size > 2 { batches.push(cut_longest(edit needs, stock)) }
-  while needs.size > 0 { batches.push(cut_best(edit needs, stock)) }
-  batches
+pub fn batches_for(sizes: [Int], stock: Stock, saw_cut: SawCut) -> List<Batch> {
+  whole = stock.bought_length + saw_cut
+  var needs = needs_of(sizes, stock, saw_cut), batches = List<Batch>()
+  while needs.size > 2 { batches.push(cut_longest(edit needs, whole)) }
+  while needs.size > 0 { batches.push(cut_best(edit needs, whole)) }
+  batches.map(batch => Batch { ..batch, cuts: batch.cuts.map(size => size - saw_cut) })
 }
 
 // From the longest size down.
-fn needs_of(sizes: [Int], stock: Stock) -> List<Need> {
+fn needs_of(sizes: [Int], stock: Stock, saw_cut: SawCut) -> List<Need> {
   var needs = List<Need>()
-  for size in reverse sizes.sorted() {
+  for section in reverse sizes.sorted() {
+    size = section + saw_cut
     if needs.last()?.size != size { needs.push(Need { size, count: 0 }) }
     needs[needs.size - 1].count += stock.hoops
   }
@@ -55,8 +61,8 @@ fn most_repeats(needs: [Need], shares: [Int]) -> Int {
   most
 }
 
-fn cut_longest(edit needs: List<Need>, stock: Stock) -> Batch {
-  var shares = List<Int>(), room: Int = stock.bought_length
+fn cut_longest(edit needs: List<Need>, whole: Int) -> Batch {
+  var shares = List<Int>(), room = whole
   for need in needs {
     share = min(need.count, room / need.size)
     shares.push(share)
@@ -67,18 +73,18 @@ fn cut_longest(edit needs: List<Need>, stock: Stock) -> Batch {
 }
 
 // For one size or two, the largest batch that leaves the rest to be cut from the fewest lengths.
-fn cut_best(edit needs: List<Need>, stock: Stock) -> Batch {
-  [long, short] = copy needs else return cut_longest(edit needs, stock)
-  fewest = fewest_for(needs, stock)
+fn cut_best(edit needs: List<Need>, whole: Int) -> Batch {
+  [long, short] = copy needs else return cut_longest(edit needs, whole)
+  fewest = fewest_for(needs, whole)
   var best = List<Int>(), most = 0
-  for longs in reverse 0..=min(long.count, stock.bought_length / long.size) {
-    shorts = min(short.count, (stock.bought_length - longs * long.size) / short.size)
+  for longs in reverse 0..=min(long.count, whole / long.size) {
+    shorts = min(short.count, (whole - longs * long.size) / short.size)
     for count in most + 1..=most_repeats(needs, [longs, shorts]) {
       rest = [
         Need { ..long, count: long.count - count * longs },
         Need { ..short, count: short.count - count * shorts },
       ]
-      if count + fewest_for(rest, stock) > fewest { break }
+      if count + fewest_for(rest, whole) > fewest { break }
       (best, most) = ([longs, shorts], count)
     }
   }
@@ -93,8 +99,7 @@ fn cut_best(edit needs: List<Need>, stock: Stock) -> Batch {
 // The true fewest lengths for one size or two. If lengths could be bought by the fraction, it would
 // take just two ways of cutting them, one rich in each size. With only two sizes, rounding that
 // total up is always enough (McCormick, Smallwood and Spieksma, 2001).
-fn fewest_for(needs: [Need], stock: Stock) -> Int {
-  whole = stock.bought_length
+fn fewest_for(needs: [Need], whole: Int) -> Int {
   [long, short] = needs else return needs.sum(need => need.count.ceil_div(whole / need.size))
   most_longs = whole / long.size
   var fewest = long.count.ceil_div(most_longs) + short.count.ceil_div(whole / short.size)

@@ -16,8 +16,8 @@ pub fn order_for(plan: Plan, stock: Stock) -> Order? {
 
   job = Job { zones: try zones_for_joints(plan.pieces, stock), pipe: plan.pipe_length, stock }
   split = split_at(plan, stock, job.best_joints()) else panic("every joint is in its zone")
-  batches = batches_for(split.sections.map(section => section.length()), stock)
-  some(order_of(split, batches) else panic("the batches give just these sections"))
+  batches = batches_for(split.sections.map(section => section.length()), stock, 0)
+  some(order_of(split, 0, batches) else panic("the batches give just these sections"))
 }
 
 data Job { zones: List<List<Zone>>, pipe: Int, stock: Stock }
@@ -47,7 +47,7 @@ fn Job.cost_of(self, first_joints: [Int]) -> (Int, Int) {
   }
 
   sizes = sizes_up_to(joints + [@pipe])
-  (lengths_needed(sizes, @stock), -sizes.sum(size => size * size))
+  (lengths_needed(sizes, @stock, 0), -sizes.sum(size => size * size))
 }
 
 fn sizes_up_to(ends: [Int]) -> List<Int> {

@@ -9,7 +9,7 @@ fn fewest_on_a_grid(plan: Plan, stock: Stock, joints: [Int], count: Int, step: I
   if plan.pipe_length - last > (count + 1) * stock.bought_length { return none }
   if count == 0 {
     if plan.pipe_length - last < 500 { return none }
-    return lengths_needed(sizes_up_to(joints + [plan.pipe_length]), stock)
+    return lengths_needed(sizes_up_to(joints + [plan.pipe_length]), stock, 0)
   }
 
   var counts = List<Int>()
@@ -71,7 +71,9 @@ test "for up to three sections, no other way of cutting them takes fewer lengths
   stock = Stock { ..any_stock, hoops: 1 + seed % 13 }
   order = order_for(plan, stock) else return
   sizes = order.split.sections.map(section => section.length())
-  if sizes.size <= 3 { expect order.length_count() == fewest_lengths(sizes, stock) }
+  if sizes.size <= 3 {
+    expect order.length_count() == fewest_lengths(sizes, stock, 0)
+  }
 }
 
 // The middle section is a whole length, so the ends add up to 3,900 mm. If they're about equal,

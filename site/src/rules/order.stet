@@ -1,15 +1,25 @@
 // What to buy for all the hoops, and how to cut it.
 import ./sections { Split }
 
+// What the saw takes from a length at each cut. It's no part of a Stock, so that the bends, which
+// are chosen for a Stock, can't depend on it.
+pub type SawCut = Int where 0 <= it <= 10
+
 // Some bought lengths that are cut alike. `cuts` has the sections that each gives, longest first.
 pub data Batch { count: Int, cuts: List<Int> }
 
-pub type Order { pub readonly split: Split, pub readonly batches: List<Batch> }
+pub type Order {
+  pub readonly split: Split,
+  pub readonly saw_cut: SawCut,
+  pub readonly batches: List<Batch>,
+}
   // It yields exactly the sections of all the hoops: of any size, as many as they need, or none.
   claim every size: Int { yield_of(@batches, size) == need_for(@split, size) }
-  // Every length is used, and no more is taken from one than it has.
+  // Every length is used, and has room for its sections with a saw cut between each and the next.
   claim every batch in @batches {
-    batch.count > 0 and batch.cuts.size > 0 and batch.cuts.sum() <= @split.stock.bought_length
+    batch.count > 0
+      and batch.cuts.size > 0
+      and batch.cuts.sum() + (batch.cuts.size - 1) * @saw_cut <= @split.stock.bought_length
   }
 
 spec fn yield_of(batches: [Batch], size: Int) -> Int {
@@ -21,12 +31,15 @@ spec fn need_for(split: Split, size: Int) -> Int {
 }
 
 // Returns none if the batches don't give just these sections, or can't be cut.
-pub fn order_of(split: Split, batches: [Batch]) -> Order? {
-  claim if result is some(order) { order.split == split and order.batches == batches }
+pub fn order_of(split: Split, saw_cut: SawCut, batches: [Batch]) -> Order? {
+  claim if result is some(order) {
+    order.split == split and order.saw_cut == saw_cut and order.batches == batches
+  }
 
   for batch in batches {
     if batch.count <= 0 or batch.cuts.is_empty() { return none }
-    if batch.cuts.sum() > split.stock.bought_length { return none }
+    sawdust = (batch.cuts.size - 1) * saw_cut
+    if batch.cuts.sum() + sawdust > split.stock.bought_length { return none }
     if not batch.cuts.all(cut => split.sections.any(it => it.length() == cut)) { return none }
   }
 
@@ -39,7 +52,7 @@ pub fn order_of(split: Split, batches: [Batch]) -> Order? {
     }
   }
 
-  Order { split, batches }
+  Order { split, saw_cut, batches }
 }
 
 fn gives_exactly(batches: [Batch], split: Split, size: Int) -> Bool {

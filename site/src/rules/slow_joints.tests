@@ -26,21 +26,36 @@ pub fn fewest_sections(plan: Plan, stock: Stock) -> Int? {
   none
 }
 
-// Every way to fill one length, as how many it gives of each size.
-fn ways_to_fill(sizes: [Int], room: Int) -> List<List<Int>> {
-  size = sizes.first() else return [[]]
-  if sizes.size == 1 { return [[room / size]] }
-  var ways = List<List<Int>>()
-  for count in 0..=room / size {
-    for rest in ways_to_fill(sizes[1..], room - count * size) { ways.push([count] + rest) }
-  }
+// What's left of a piece of pipe once a section is sawn from it, or none if it's too short for that.
+fn after_sawing(pipe: Int, section: Int, saw_cut: Int) -> Int? {
+  if section > pipe { return none }
+  beyond = pipe - section
+  beyond - min(saw_cut, beyond)
+}
 
-  ways
+// Saws the sections off one after another. Returns none if one would come out short.
+pub fn offcut_by_hand(length: Int, sections: [Int], saw_cut: Int) -> Int? {
+  var left = length
+  for section in sections { left = try after_sawing(left, section, saw_cut) }
+  left
+}
+
+// Every way to fill one length, as how many it gives of each size.
+fn ways_to_fill(sizes: [Int], room: Int, saw_cut: Int) -> List<List<Int>> {
+  size = sizes.first() else return [[]]
+  var ways = List<List<Int>>(), count = 0, left = room
+  loop {
+    // Of the last size, it gives all that it can.
+    if sizes.size == 1 { ways.clear() }
+    for rest in ways_to_fill(sizes[1..], left, saw_cut) { ways.push([count] + rest) }
+    left = after_sawing(left, size, saw_cut) else return ways
+    count += 1
+  }
 }
 
 // Tries every way to cut one more length, until nothing is wanted.
-pub fn fewest_lengths(sizes: [Int], stock: Stock) -> Int {
-  ways = ways_to_fill(sizes, stock.bought_length)
+pub fn fewest_lengths(sizes: [Int], stock: Stock, saw_cut: Int) -> Int {
+  ways = ways_to_fill(sizes, stock.bought_length, saw_cut)
   var wanted: List<List<Int>> = [List.filled(sizes.size, Int(stock.hoops))], count = 0
   var seen = Set<List<Int>>()
   while not wanted.any(it => it.sum() == 0) {
