@@ -1,7 +1,7 @@
 // The search for the joints that take the fewest bought lengths. It places them from the left foot
 // on, and only proposes: sections.stet and order.stet check the answer.
 import ./cutting { batches_for, lengths_needed }
-import ./order { Order, order_of }
+import ./order { Order, SawCut, order_of }
 import ./plan { Plan }
 import ./sections { Stock, shortest_section, split_at }
 import ./zones { Zone, a_section_after, can_join, overlap, zones_for_joints }
@@ -10,17 +10,20 @@ import ./zones { Zone, a_section_after, can_join, overlap, zones_for_joints }
 const most_trials = 16
 
 // Returns none if these marks can't be joined.
-pub fn order_for(plan: Plan, stock: Stock) -> Order? {
+pub fn order_for(plan: Plan, stock: Stock, saw_cut: SawCut) -> Order? {
   claim (result is not none) == can_join(plan.pieces, stock)
-  claim if result is some(order) { order.split.plan == plan and order.split.stock == stock }
+  claim if result is some(order) {
+    order.split.plan == plan and order.split.stock == stock and order.saw_cut == saw_cut
+  }
 
-  job = Job { zones: try zones_for_joints(plan.pieces, stock), pipe: plan.pipe_length, stock }
+  zones = try zones_for_joints(plan.pieces, stock)
+  job = Job { zones, pipe: plan.pipe_length, stock, saw_cut }
   split = split_at(plan, stock, job.best_joints()) else panic("every joint is in its zone")
-  batches = batches_for(split.sections.map(section => section.length()), stock, 0)
-  some(order_of(split, 0, batches) else panic("the batches give just these sections"))
+  batches = batches_for(split.sections.map(section => section.length()), stock, saw_cut)
+  some(order_of(split, saw_cut, batches) else panic("the batches give just these sections"))
 }
 
-data Job { zones: List<List<Zone>>, pipe: Int, stock: Stock }
+data Job { zones: List<List<Zone>>, pipe: Int, stock: Stock, saw_cut: SawCut }
 
 fn Job.best_joints(self) -> List<Int> {
   var trials: List<List<Int>> = [[]]
@@ -47,7 +50,7 @@ fn Job.cost_of(self, first_joints: [Int]) -> (Int, Int) {
   }
 
   sizes = sizes_up_to(joints + [@pipe])
-  (lengths_needed(sizes, @stock, 0), -sizes.sum(size => size * size))
+  (lengths_needed(sizes, @stock, @saw_cut), -sizes.sum(size => size * size))
 }
 
 fn sizes_up_to(ends: [Int]) -> List<Int> {
@@ -67,10 +70,12 @@ fn Job.worth_trying_after(self, joints: [Int]) -> List<Int> {
 
   // A length may be filled with some of this section, beside some of an earlier one. Or it may be
   // beside some pairs of this one and a later one, when all the others that are to come are whole.
-  pair = @pipe - last - (@zones.size - joints.size - 1) * whole
-  for other in sizes_up_to(joints) + [max(pair, 2 * shortest_section)] {
-    for room in List.filled_by(whole / other + 1, count => whole - count * other) {
-      places += List.filled_by(room / shortest_section, i => last + room / (i + 1))
+  // As in cutting.stet, each section and the length have one saw cut added.
+  pair = max(@pipe - last - (@zones.size - joints.size - 1) * whole, 2 * shortest_section)
+  (full, least) = (whole + @saw_cut, shortest_section + @saw_cut)
+  for other in sizes_up_to(joints).map(size => size + @saw_cut) + [pair + 2 * @saw_cut] {
+    for room in List.filled_by(full / other + 1, count => full - count * other) {
+      places += List.filled_by(room / least, i => last + room / (i + 1) - @saw_cut)
     }
   }
 

@@ -95,9 +95,9 @@ spec fn is_built_for(shelter: Shelter, design: Design, whole: Plan) -> Bool {
 
 fn build_for(design: Design, whole: Plan) -> Build {
   stock = design.stock() else return :one_piece
-  if order_for(whole, stock) is some(order) { return :joined(order) }
+  if order_for(whole, stock, 0) is some(order) { return :joined(order) }
   plan = bend_for_joints(design.shape, whole, stock) else return :unjoinable(stock)
-  :rebent(order_for(plan, stock) else panic("it was bent so that it could be joined"))
+  :rebent(order_for(plan, stock, 0) else panic("it was bent so that it could be joined"))
 }
 
 // The square meters of growing bed in each meter of the shelter's length.
