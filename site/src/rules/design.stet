@@ -3,6 +3,7 @@ import json { Json }
 import ./cover { Covering }
 import ./geometry { Point }
 import ./layout { Diameter, Racking, Tiers }
+import ./order { SawCut }
 import ./plan { PipeLength, Radius }
 import ./pulling { Pull, is_as_wide, pulled, with_span }
 import ./sections { BoughtLength, HoopCount, Sleeve, Stock }
@@ -28,6 +29,7 @@ pub data Design is Json {
   bought_length: BoughtLength? = none,
   sleeve: Sleeve = 200,
   hoops: HoopCount = 10,
+  saw_cut: SawCut = 0,
   forms: Forms = [300, 600, 1000, 1500, 2200],
   most_bends: BendLimit = 5,
   racking: Racking = Racking {},

@@ -62,8 +62,15 @@ test "roundness and the mirror keep the width, unless the peak can give way no f
 test "an older design is one piece, and a saved one keeps to the limits on what's bought" {
   older = json.try_decode<Design>(`{"pipe_length":6400}`) else panic("it didn't read")
   expect older.bought_length is none and older.sleeve == 200 and older.hoops == 10
-  design = Design { bought_length: 5800, sleeve: 151, hoops: 37 }
+  expect older.saw_cut == 0
+  design = Design { bought_length: 5800, sleeve: 151, hoops: 37, saw_cut: 4 }
   expect json.try_decode<Design>(json.encode(design)) == design
-  broken = each(`{"bought_length":1999}`, `{"sleeve":501}`, `{"hoops":0}`)
+  broken = each(
+    `{"bought_length":1999}`,
+    `{"sleeve":501}`,
+    `{"hoops":0}`,
+    `{"saw_cut":-1}`,
+    `{"saw_cut":11}`,
+  )
   expect json.try_decode<Design>(broken) is none
 }

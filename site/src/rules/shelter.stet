@@ -5,7 +5,7 @@ import ./hoop { Hoop }
 import ./jointing { order_for }
 import ./layout { Diameter, Layout, Racking, Space }
 import ./marking { plan_for }
-import ./order { Order }
+import ./order { Order, SawCut }
 import ./packing { pack }
 import ./plan { Plan }
 import ./rebending { bend_for_joints, tighter_forms_would_do }
@@ -64,6 +64,8 @@ pub fn work_out(design: Design) -> Shelter? {
       and shelter.cover == cover_for(shelter.hoop, design.pipe_diameter, design.covering)
   }
 
+  claim if result?.build.order() is some(order) { order.saw_cut == design.saw_cut }
+
   spec whole = plan_for(design.shape, design.pipe_length, design.forms, design.most_bends)
   claim (result is none) == (whole is none)
   claim if result is some(shelter) and whole is some(marks) { is_built_for(shelter, design, marks) }
@@ -95,9 +97,21 @@ spec fn is_built_for(shelter: Shelter, design: Design, whole: Plan) -> Bool {
 
 fn build_for(design: Design, whole: Plan) -> Build {
   stock = design.stock() else return :one_piece
-  if order_for(whole, stock, 0) is some(order) { return :joined(order) }
+  if order_for(whole, stock, design.saw_cut) is some(order) { return :joined(order) }
   plan = bend_for_joints(design.shape, whole, stock) else return :unjoinable(stock)
-  :rebent(order_for(plan, stock, 0) else panic("it was bent so that it could be joined"))
+  :rebent(
+    order_for(plan, stock, design.saw_cut) else panic("it was bent so that it could be joined")
+  )
+}
+
+// The harm: a grower enters their saw's cut, and the hoops that they've bent no longer match.
+pub proof fn the_saw_changes_no_hoop(design: Design, saw_cut: SawCut) {
+  spec before = work_out(design)
+  spec after = work_out(Design { ..design, saw_cut })
+
+  claim after?.plan == before?.plan
+  claim after?.layout == before?.layout
+  claim after?.cover == before?.cover
 }
 
 // The square meters of growing bed in each meter of the shelter's length.

@@ -94,3 +94,13 @@ test "with no saw cut, a design keeps its marks, its joints and its order" {
 
   expect sum == 82859541
 }
+
+test "a saw cut changes no bend, rack or cover, and no number of sections" {
+  set_time_limit(120s)
+  seed = each(0..100)
+  design = sectioned_design(seed)
+  before = work_out(design) else panic("there's no plan")
+  after = work_out(Design { ..design, saw_cut: 1 + seed % 10 }) else panic("there's no plan")
+  expect after.plan == before.plan and after.layout == before.layout and after.cover == before.cover
+  expect after.build.order()?.sleeve_count() == before.build.order()?.sleeve_count()
+}

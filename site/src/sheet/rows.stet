@@ -2,7 +2,7 @@
 import fields { Fields }
 import ../rules/hoop { Stretch }
 import ../rules/layout { Rack }
-import ../rules/order { Order }
+import ../rules/order { Order, SawCut }
 import ../rules/outline { Spot, are_apart, keeps_its_distance }
 import ../rules/sections { Section, Split }
 import ../rules/shelter { Shelter }
@@ -103,24 +103,37 @@ pub fn section_rows(shelter: Shelter, section: Section) -> List<PieceRow> {
   rows
 }
 
-// Some bought lengths that are cut alike. `offcut` is what's left of each.
+// Some bought lengths that are cut alike. `offcut` is what's left of each, after the saw.
 pub data CutRow { count: Int, cuts: Text, offcut: Int }
 
 pub CutRow is Fields
 
 pub fn cut_rows(order: Order) -> List<CutRow> {
+  spec whole = order.split.stock.bought_length
   claim result.size == order.batches.size
   claim every i, row in result {
     row.count == order.batches[i].count
       and row.offcut >= 0
-      and order.batches[i].cuts.sum() + row.offcut == order.split.stock.bought_length
+      and row.offcut == left_after(order.batches[i].cuts, whole, order.saw_cut)
   }
 
   order.batches.map(batch => CutRow {
     count: batch.count,
     cuts: describe_cuts(batch.cuts, order.split),
-    offcut: order.split.stock.bought_length - batch.cuts.sum(),
+    offcut: offcut_after(batch.cuts, order.split.stock.bought_length, order.saw_cut),
   })
+}
+
+// The last cut may run off the end of the length.
+fn offcut_after(cuts: [Int], whole: Int, saw_cut: SawCut) -> Int {
+  max(0, whole - cuts.sum() - cuts.size * saw_cut)
+}
+
+// Saws the sections off one at a time. It's negative if any comes out short.
+spec fn left_after(cuts: [Int], whole: Int, saw_cut: Int) -> Int {
+  last = cuts.last() else return whole
+  beyond = left_after(cuts[..cuts.size - 1], whole, saw_cut) - last
+  if beyond < 0 { beyond } else { beyond - min(saw_cut, beyond) }
 }
 
 // A line for each size, such as "2 × 1400 (section 1 or 3)".

@@ -2,10 +2,12 @@ import ../rules/cover { Covering }
 import ../rules/design { BendLimit, Design, Forms }
 import ../rules/geometry { Point }
 import ../rules/layout { Diameter, Racking }
+import ../rules/order { SawCut }
 import ../rules/plan { PipeLength }
 import ../rules/samples { Dials, farm_design, sectioned_design, tunnel }
 import ../rules/sections { BoughtLength, HoopCount, Sleeve }
 import ../rules/shelter { work_out }
+import ../rules/slow_joints { offcut_by_hand }
 import ./by_hand {
   Place, Printed, bent_by_hand, expect_a_true_cover, expect_true_marks, expect_true_places,
 }
@@ -105,7 +107,7 @@ fn pieces_end_to_end(shelter: Shelter, design: Design) -> List<Printed> {
 fn expect_a_true_order(rows: [CutRow], lengths: [Int], design: Design) {
   var cut = List<Int>()
   for row in rows {
-    var used = 0
+    var sawn = List<Int>()
     for line in row.cuts.lines() {
       numbers =
         line.replace(")", "").replace(",", "").words().list().filter_map(word => word.to_int())
@@ -113,10 +115,11 @@ fn expect_a_true_order(rows: [CutRow], lengths: [Int], design: Design) {
       expect numbers[2..]
         == List.filled_by(lengths.size, i => i + 1).filter(it => lengths[it - 1] == size)
       cut.grow_by(row.count * times, size)
-      used += times * size
+      sawn.grow_by(times, size)
     }
 
-    expect row.offcut >= 0 and used + row.offcut == design.bought_length
+    bought = design.bought_length else panic("there's an order with no bought length")
+    expect row.offcut == offcut_by_hand(bought, sawn, design.saw_cut)
   }
 
   expect lengths.all(length => length >= 500)
@@ -148,7 +151,7 @@ test "a pipe that's bent by the rows of any design has the racks and the cover t
   most_bends: BendLimit,
   racking: Racking,
   covering: Covering,
-  bought: (BoughtLength?, Sleeve, HoopCount),
+  bought: (BoughtLength?, Sleeve, HoopCount, SawCut),
 ) {
   _ = racks_checked_by_hand(Design {
     shape: dials.shape(),
@@ -158,6 +161,7 @@ test "a pipe that's bent by the rows of any design has the racks and the cover t
     bought_length: bought.0,
     sleeve: bought.1,
     hoops: bought.2,
+    saw_cut: bought.3,
     forms,
     most_bends,
     racking,
@@ -174,6 +178,11 @@ test "so has one for each of many farms, most of which have racks" {
 
 test "so has one that's joined from its sections, and the order gives just those sections" {
   set_time_limit(120s)
-  racks = List.filled_by(300, seed => racks_checked_by_hand(sectioned_design(seed)))
+  has_saw = each(false, true)
+  racks = List.filled_by(300, seed => {
+    saw_cut = if has_saw { 1 + seed % 10 } else { 0 }
+    racks_checked_by_hand(Design { ..sectioned_design(seed), saw_cut })
+  })
+
   expect racks.count(count => count > 0) > 150
 }
