@@ -30,6 +30,17 @@ test "a change to a shared design outlasts a reload" {
   expect tab.value("Pipe length") == "7200"
 }
 
+// What a link held for 6 m lengths, before there was a saw cut.
+const older_design = `{"shape":{"rise":0.66,"peak_place":0.5,"left":{"out":0.72,"up":0.56},"right":{"out":0.72,"up":0.56},"shoulder_roundness":100,"peak_roundness":10},"is_mirrored":true,"pipe_length":8000,"pipe_diameter":32,"bought_length":6000,"sleeve":200,"hoops":10,"forms":[300,600,1000,1500,2200],"most_bends":5,"racking":{"rack_width":600,"leg_height":250,"tier_height":400,"fewest_tiers":2,"most_tiers":5,"aisle_width":600,"headroom":1800,"margin":100},"covering":{"opening":600,"hem":150}}`
+
+test "an older link opens with no saw cut, whatever yours was" {
+  tab = open_tab("/")
+  enter(tab, "Saw cut", "3")
+  tab.visit("/#{codec.base64(older_design)}")
+  expect tab.value("Saw cut") == "0"
+  expect table_rows(tab, "order").filter_map(cells => cells.last()) == ["770", "460"]
+}
+
 test "a link that was cut short changes nothing, and the page says so" {
   tab = open_tab("/#{fragment_for(Design { pipe_length: 7000 })[..200]}")
   expect tab.value("Pipe length") == "8000" and tab.has_text(css(".toasts"), "That link is damaged")

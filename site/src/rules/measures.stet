@@ -8,6 +8,7 @@ pub table Measure | label: Str             | low: Int | high: Int {
   pipe_length     | "Pipe length"          | 2000     | 15_000
   pipe_diameter   | "Pipe diameter"        | 10       | 80
   sleeve          | "Sleeve"               | 50       | 500
+  saw_cut         | "Saw cut"              | 0        | 10
   span            | "Width"                | 100      | 100_000
   height          | "Height"               | 100      | 100_000
   rack_width      | "Rack width"           | 300      | 2000
@@ -25,6 +26,7 @@ pub fn Measure.read(self, design: Design) -> Int {
     :pipe_length => design.pipe_length
     :pipe_diameter => design.pipe_diameter
     :sleeve => design.sleeve
+    :saw_cut => design.saw_cut
     :span => sketch_of(design).span.round().to_int_clamped()
     :height => sketch_of(design).height.round().to_int_clamped()
     :rack_width => design.racking.rack_width
@@ -45,6 +47,7 @@ pub fn Measure.write(self, edit design: Design, mm: Int) {
     :pipe_length => design.pipe_length = mm
     :pipe_diameter => design.pipe_diameter = mm
     :sleeve => design.sleeve = mm
+    :saw_cut => design.saw_cut = mm
     :span => design.pull(:right_foot, Point { x: F64(mm) / 2.0 })
     :height => design.pull(:peak, Point { ..sketch_of(design).place_of(:peak), y: F64(mm) })
     :rack_width => design.racking.rack_width = mm

@@ -26,7 +26,8 @@ pub fn fewest_sections(plan: Plan, stock: Stock) -> Int? {
   none
 }
 
-// What's left of a piece of pipe once a section is sawn from it, or none if it's too short for that.
+// What's left of a piece of pipe once a section is sawn from it, or none if it's too short for
+// that.
 fn after_sawing(pipe: Int, section: Int, saw_cut: Int) -> Int? {
   if section > pipe { return none }
   beyond = pipe - section

@@ -16,5 +16,3 @@ li {
 
 li button { display: grid; place-items: center; width: 24px; height: 26px; border-radius: 1rem; color: inherit; }
 li button:hover { background: #0003; }
-
-.beside { align-self: end; }

@@ -60,7 +60,8 @@ view StockFields() {
   />
   <LengthField measure={:sleeve}/>
   <NumberField label="Hoops" number={workshop.design.hoops} unit="" on.enter={enter_hoops(value)}/>
-  <small class="beside muted">"With a bought length, the sheet has joints and an order."</small>
+  <LengthField measure={:saw_cut}/>
+  <small class="whole-row muted">"With a bought length, the sheet has joints and an order."</small>
 }
 
 view Forms(forms: [Radius]) {

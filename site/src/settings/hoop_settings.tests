@@ -196,38 +196,41 @@ test "a slider that goes past the peak's limit and comes back loses nothing" {
 }
 
 fn stock_shown(tab: BrowserTab) -> List<Text> {
-  ["Bought length", "Sleeve", "Hoops"].map(field => tab.value(field))
+  ["Bought length", "Sleeve", "Hoops", "Saw cut"].map(field => tab.value(field))
 }
 
 test "what's bought is saved, shared and undone, and the bought length can be cleared" {
   tab = open_tab("/")
-  expect stock_shown(tab) == ["", "200", "10"]
+  expect stock_shown(tab) == ["", "200", "10", "0"]
   enter(tab, "Bought length", "5,800")
+  enter(tab, "Saw cut", "4")
   enter(tab, "Sleeve", "150")
   enter(tab, "Hoops", "37")
   tab.click("Copy link")
   (_, fragment) = (tab.copied() else panic("nothing was copied")).cut('#')
-  expect stock_shown(open_tab("/#{fragment else ""}", browser: "phone")) == ["5800", "150", "37"]
+  expect stock_shown(open_tab("/#{fragment else ""}", browser: "phone"))
+    == ["5800", "150", "37", "4"]
 
   enter(tab, "Bought length", "")
-  expect stock_shown(tab) == ["", "150", "37"]
+  expect stock_shown(tab) == ["", "150", "37", "4"]
   tab.click("Undo")
   tab.click("Undo")
   tab.reload()
-  expect stock_shown(tab) == ["5800", "150", "10"] and tab.value("Pipe length") == "8000"
+  expect stock_shown(tab) == ["5800", "150", "10", "4"] and tab.value("Pipe length") == "8000"
 }
 
-test "a bought length, a sleeve or a number of hoops is refused outside its limits" {
+test "a bought length, a sleeve, a number of hoops or a saw cut is refused outside its limits" {
   (field, low, high, advice) = each(
     ("Bought length", 2000, 15_000, "enter whole millimeters, from 2,000 to 15,000."),
     ("Sleeve", 50, 500, "enter whole millimeters, from 50 to 500."),
     ("Hoops", 1, 100, "enter a whole number, from 1 to 100."),
+    ("Saw cut", 0, 10, "enter whole millimeters, from 0 to 10."),
   )
   tab = open_tab("/")
   for wrong in ["{low - 1}", "{high + 1}", "2.5", "some"] {
     enter(tab, field, wrong)
     expect tab.is_visible("{field}: {advice}") and tab.is_disabled("Undo")
-    expect stock_shown(tab) == ["", "200", "10"]
+    expect stock_shown(tab) == ["", "200", "10", "0"]
   }
 
   for limit in [low, high] {

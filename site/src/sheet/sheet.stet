@@ -95,7 +95,9 @@ view Sections(shelter: Shelter, split: Split, diameter: Int) {
       <Pieces rows={section_rows(shelter, section)} label="Marks on section {i + 1}"/>
     </div>
   }
+
   pipe = "{millimeters(split.sections.sum(section => section.length()))} of {diameter} mm pipe"
+
   if split.sections.size == 1 {
     <p class="total">"The hoop is a single section, {pipe}."</p>
   } else {
@@ -147,6 +149,11 @@ view Purchase(order: Order) {
       }
     </p>
     <data_table.Table table={@table} label="How to cut each length" cards={false}/>
+    if order.saw_cut > 0 {
+      <p class="muted">
+        "This order allows {millimeters(order.saw_cut)} for each cut. The offcuts are what's left after the saw."
+      </p>
+    }
   </div>
 }
 
