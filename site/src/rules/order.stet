@@ -21,6 +21,7 @@ pub type Order {
       and batch.cuts.size > 0
       and batch.cuts.sum() + (batch.cuts.size - 1) * @saw_cut <= @split.stock.bought_length
   }
+  claim every batch in @batches { batch.cuts.all(cut => cut > 0) }
 
 spec fn yield_of(batches: [Batch], size: Int) -> Int {
   batches.sum(batch => batch.count * batch.cuts.count(cut => cut == size))

@@ -11,6 +11,7 @@ import ./plan { Plan }
 import ./rebending { bend_for_joints, tighter_forms_would_do }
 import ./sections { Stock }
 import ./zones { can_join }
+import ./shape { Shape }
 
 // How each hoop is put together. A rebent one had its bends changed to make room for the joints.
 // One that can't be joined is shown as if it were one piece.
@@ -70,6 +71,12 @@ pub fn work_out(design: Design) -> Shelter? {
   claim (result is none) == (whole is none)
   claim if result is some(shelter) and whole is some(marks) { is_built_for(shelter, design, marks) }
 
+  // The bends and the racks follow from these choices alone.
+  claim if result is some(shelter) and whole is some(marks) {
+    shelter.plan == bends_for(design.shape, marks, design.stock())
+      and shelter.layout == pack(shelter.layout.space, design.racking)
+  }
+
   marks = try plan_for(design.shape, design.pipe_length, design.forms, design.most_bends)
   build = build_for(design, marks)
   plan = build.order()?.split.plan else marks
@@ -95,6 +102,15 @@ spec fn is_built_for(shelter: Shelter, design: Design, whole: Plan) -> Bool {
   }
 }
 
+spec fn bends_for(shape: Shape, whole: Plan, bought: Stock?) -> Plan {
+  stock = bought else return whole
+  if can_join(whole.pieces, stock) {
+    whole
+  } else {
+    bend_for_joints(shape, whole, stock) else whole
+  }
+}
+
 fn build_for(design: Design, whole: Plan) -> Build {
   stock = design.stock() else return :one_piece
   if order_for(whole, stock, design.saw_cut) is some(order) { return :joined(order) }
@@ -106,12 +122,12 @@ fn build_for(design: Design, whole: Plan) -> Build {
 
 // The harm: a grower enters their saw's cut, and the hoops that they've bent no longer match.
 pub proof fn the_saw_changes_no_hoop(design: Design, saw_cut: SawCut) {
-  spec before = work_out(design)
-  spec after = work_out(Design { ..design, saw_cut })
-
-  claim after?.plan == before?.plan
-  claim after?.layout == before?.layout
-  claim after?.cover == before?.cover
+  claim if work_out(design) returns before
+      and work_out(Design { ..design, saw_cut }) returns after {
+    after?.plan == before?.plan
+      and after?.layout == before?.layout
+      and after?.cover == before?.cover
+  }
 }
 
 // The square meters of growing bed in each meter of the shelter's length.

@@ -126,6 +126,11 @@ pub fn cut_rows(order: Order) -> List<CutRow> {
 
 // The last cut may run off the end of the length.
 fn offcut_after(cuts: [Int], whole: Int, saw_cut: SawCut) -> Int {
+  proved require cuts.all(cut => cut > 0) and cuts.sum() + (cuts.size - 1) * saw_cut <= whole
+  proved require whole >= 0
+  claim result == left_after(cuts, whole, saw_cut)
+
+  proof only_the_last_cut_runs_off(cuts, whole, saw_cut)
   max(0, whole - cuts.sum() - cuts.size * saw_cut)
 }
 
@@ -134,6 +139,16 @@ spec fn left_after(cuts: [Int], whole: Int, saw_cut: Int) -> Int {
   last = cuts.last() else return whole
   beyond = left_after(cuts[..cuts.size - 1], whole, saw_cut) - last
   if beyond < 0 { beyond } else { beyond - min(saw_cut, beyond) }
+}
+
+proof fn only_the_last_cut_runs_off(cuts: [Int], whole: Int, saw_cut: SawCut) {
+  require cuts.all(cut => cut > 0) and cuts.sum() + (cuts.size - 1) * saw_cut <= whole
+  require whole >= 0
+  claim left_after(cuts, whole, saw_cut) == max(0, whole - cuts.sum() - cuts.size * saw_cut)
+
+  if cuts.size > 0 {
+    only_the_last_cut_runs_off(cuts[..cuts.size - 1], whole, saw_cut)
+  }
 }
 
 // A line for each size, such as "2 × 1400 (section 1 or 3)".
