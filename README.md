@@ -86,8 +86,10 @@ With a **Bought length**, each hoop is built from sections. While it's blank, th
 - A section's rows add up to its length, and each bend among them is a whole bend of the hoop, on its
   form and at its marks. A place on the hoop, such as a clip, is given on the section that holds it, or
   at a joint on the earlier one.
-- The order yields exactly the sections of all your hoops, and takes no more from a length than it has.
-  Each line's cuts and offcut add up to a bought length.
+- The order yields exactly the sections of all your hoops. When a line's sections are sawn off a bought
+  length one after another, with your Saw cut, none comes out short, and what's left is the line's offcut.
+- Changing Saw cut changes no bend, no rack or aisle, and neither the cover's width nor where it's
+  clipped along the hoop.
 - With Bought length blank, or when a way to join the one-piece marks is found, those are the marks.
   Changed bends keep the finished feet within 15 mm of the one-piece hoop's, which is checked for each.
 - The page doesn't give up if removing your widest forms gives a hoop that keeps those 15 mm and is
@@ -133,8 +135,11 @@ claim covers a view.
   the pipe, for generated designs. Its place for a lopsided sketch is compared with others for Windward.
 - That designs with two bends or more keep their marks, by a checksum of 480 of them, and that with
   Bought length blank a design keeps its marks, racks and cover, by a checksum of 200.
-- That there are the fewest sections, and for up to three the fewest lengths. Those are compared with
-  slow searches of every millimeter and of every way to cut. Four sections are compared on a 100 mm grid.
+- That with Saw cut at 0 a design keeps the marks, joints and order that it had before there was a
+  Saw cut, by a checksum of 400.
+- That there are the fewest sections, and for up to three the fewest lengths, with a saw cut or without.
+  Those are compared with slow searches of every millimeter and of every way to cut. Four sections are
+  compared on a 100 mm grid.
 - That changed bends are at least as near the sketch as removing the widest forms would give, and
   that a symmetric hoop stays so.
 - That every bend is on some section's table, and the words and counts in the order.
@@ -167,7 +172,9 @@ claim covers a view.
 - Among changed bends, the least "within N mm" figure wins, even if it takes more sections or lengths.
   Marks that are slid for the joints leave no leg leaning out by more than a tenth of a degree.
 - Of joints that take equally few lengths, the most uneven sections win, since they use more lengths
-  whole and leave longer offcuts. So the joints may move when **Hoops** changes.
+  whole and leave longer offcuts. So the joints may move when **Hoops** or **Saw cut** changes.
+- The saw is only allowed for after a section. Nothing is taken to square a bought length's end, or to
+  cut the sleeves.
 - Sections of the same length are the same cut, so they share a line of the order, as "section 1 or 3".
 - A hoop that can't be joined has no strip and no clip marks either, and **Watch it bend** gives no marks.
   The sheet keeps its racks and the film's width. The warning gives a bought length that would do.
