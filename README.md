@@ -74,49 +74,62 @@ With a **Bought length**, each hoop is built from sections. While it's blank, th
 - **Saw cut never changes the bends, the racks or the cover's width.** But sections only share a length
   if there's room for the saw between them, so it may move the joints, or take more lengths.
 
-**Proved,** for every design that the page can hold:
+**Proved,** for every design that the page can hold.
+
+The marks:
 
 - The marked pieces add up to the pipe's length in whole millimeters. Each starts where the last one
   ends, and no mark is off the pipe.
 - Every arc is bent on one of the forms that you listed, and is at least 80 mm long, so that a form can
   grip it. There are no more arcs than **Most bends**.
-- The rows of the sheet's table of marks are those pieces, with their marks, lengths and radii.
+- The sheet's table of marks has a row for each piece, with its marks, length and radius.
+
+The joints and the order:
+
 - A hoop's sections add up to its pipe length, each is from 500 mm up to the bought length, and no
   sleeve reaches into a bend.
 - A section's rows add up to its length, and each bend among them is a whole bend of the hoop, on its
-  form and at its marks. A place on the hoop, such as a clip, is given on the section that holds it, or
-  at a joint on the earlier one.
-- The order yields exactly the sections of all your hoops. When a line's sections are sawn off a bought
-  length one after another, with your Saw cut, none comes out short, and what's left is the line's offcut.
+  form and at its marks. A clip is given on the section that holds it, or at a joint on the earlier one.
+- The order yields exactly the sections of all your hoops. Saw a line's sections off one after another,
+  with your Saw cut: none comes out short, and what's left is the line's offcut. The printed list of
+  cuts, and the totals of lengths and sleeves to buy, are only tested.
 - Changing Saw cut changes no bend, no rack or aisle, and neither the cover's width nor where it's
   clipped along the hoop.
-- With Bought length blank, or when a way to join the one-piece marks is found, those are the marks.
-  Changed bends keep the finished feet within 15 mm of the one-piece hoop's, which is checked for each.
-- The page doesn't give up if removing your widest forms gives a hoop that keeps those 15 mm and is
-  found to be joinable. That a way to join some marks is found whenever there is one is only tested.
-- A rack is counted only if all of it, top corners included, is inside the hoop's outline, and no point
-  on or beyond that outline is nearer to it than your margin plus half the pipe's diameter.
-- That outline is the one that's traced from the marks on the sheet. It starts at the left foot, and is
-  an unbroken chain of at least one edge.
+- The bends are only changed when you've set a Bought length, and no room for joints is found between
+  the one-piece hoop's bends. The finished feet then stay within 15 mm of that hoop's, which is checked
+  on every call.
+- The page doesn't give up if removing your widest forms gives a one-piece hoop in which it finds room
+  for joints, with the feet within those 15 mm. That's only part of the rule above: it doesn't cover a
+  hoop whose bends would have to be changed as well.
+
+The racks and aisles, which are measured against the hoop's *outline*, a chain of short straight lines
+that stands for the middle of the pipe:
+
+- The outline is traced from the marks on the sheet. It starts at the left foot, and has no gaps.
+- A rack is counted only if all of it, top corners included, is inside the outline by at least your
+  margin plus half the pipe's diameter.
 - The sheet has a row for each rack and aisle. A rack that's measured out from the left foot as its row
   says has at least the row's clearance at both top corners, and that's at least your margin.
 - Every rack has the size and the number of tiers that you allowed, stands beside an aisle, and
   overlaps no aisle and no other rack. Every aisle has the width that you asked for. Its floor, and the
   headroom over its middle 300 mm, are inside the outline by half the pipe's diameter.
-- Each step of **Fit more lettuce** changes nothing but the shape, and only for more tiers. All the steps
-  of one search change the distance between the finished feet by no more than 15 mm, which is checked
-  for each shape. It never picks a shape that can't be joined.
-- Pulling a shoulder leaves the sketch's width the same in whole millimeters, and within a micrometer.
-  That's checked on every pull, and one that failed the check would change nothing.
-- Setting a design aside keeps it, unless it's the starting one, and keeps all the others. Discarding
-  one removes no other.
 
-The searches for bends and for racks only propose. Small functions, in `plan.stet` and `layout.stet`,
-check each proposal on every call, and are proved to accept just those that keep the rules. Joints and
-cuts are checked on every call too, in `sections.stet` and `order.stet`, which are proved to accept none
-that break them. So the proofs don't say that anything will be found, or that no calculation can panic.
-They stop at the outline, since tracing it takes sines and cosines, and at the tables' rows, since no
-claim covers a view.
+Changing a design:
+
+- **Fit more lettuce** changes nothing but the shape, and only for more tiers. One press changes the
+  distance between the finished feet by no more than 15 mm, and never picks a shape that can't be
+  joined. Both are checked for each shape.
+- Pulling a shoulder leaves the sketch's Width the same. That's checked on every pull, and one that
+  failed the check would change nothing.
+- Setting a design aside adds it to the list, unless it's the starting one, and keeps all the others.
+  Discarding one removes no other. Saving that list in the browser is only tested.
+
+**Where the proofs stop.** Bends, joints, cuts and racks come from searches, and a proved check looks at
+each answer on every call. So the proofs say that an answer keeps the rules above. They don't say that
+one will be found, that it's the best, or that no calculation can panic. Nor do they say that the pipe
+follows your sketch, that its two sides match, or that its feet land at the sketch's Width, so go by the
+sheet's figure for the finished feet. They don't cover the arithmetic that traces the pipe from its
+marks, or how the page draws and prints its answers.
 
 **Checked as the page runs:** the limits on each setting, whether it's typed, saved or in a link.
 
@@ -128,7 +141,7 @@ claim covers a view.
   one, and that aisles don't overlap each other. For these and the tracing, `sheet/by_hand.tests` bends
   a pipe by the sheet's rows a millimeter at a time, for generated designs in which every choice varies.
 - That the sketch keeps the pipe's length however it's pulled, and that the pipe follows each starting
-  shape to within 50 mm, with the starting forms and five bends.
+  shape to within 50 mm, with 7,500 mm of pipe, the starting forms and five bends.
 - That a shoulder follows the pointer or the keys, as far as the peak lets it.
 - That there's a plan whenever a form's radius is under half the pipe's length, whatever **Most bends** is.
 - Where one bend puts the feet, and which form it uses. That's compared with every bend in the middle of
@@ -137,12 +150,12 @@ claim covers a view.
   Bought length blank a design keeps its marks, racks and cover, by a checksum of 200.
 - That with Saw cut at 0 a design keeps the marks, joints and order that it had before there was a
   Saw cut, by a checksum of 400.
-- That there are the fewest sections, and for up to three the fewest lengths, with a saw cut or without.
-  Those are compared with slow searches of every millimeter and of every way to cut. Four sections are
-  compared on a 100 mm grid.
+- That room for joints is found whenever some marks have it, in the fewest sections, and for up to three
+  in the fewest lengths, with a saw cut or without. Those are compared with slow searches of every
+  millimeter and of every way to cut. Four sections are compared on a 100 mm grid.
 - That changed bends are at least as near the sketch as removing the widest forms would give, and
   that a symmetric hoop stays so.
-- That every bend is on some section's table, and the words and counts in the order.
+- That every bend is on some section's table.
 - That the roundness sliders and **Keep both sides the same** keep the Width.
 - That no other row is better. That's compared with a slow search, which starts a row every 97 mm, under
   two fixed hoops and under generated ones that hold up to five racks.
