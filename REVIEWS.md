@@ -52,3 +52,57 @@ Each input below begins from the starting design, and was seen on the page.
 - **Should a link open when your design can't be set aside?** Set Pipe length to 6400, fill the
   browser's storage, and open a link. The page says both that changes couldn't be saved and that
   your design is set aside. After a reload the link's design is there, and yours is gone.
+
+## 2027-01-09, a second look at the same code (82b6558)
+
+The review above looked hardest at joints, the saw and storage. This one looked at one-piece hoops, the
+controls and printing.
+
+**Tried in Chromium:** some 650 random steps with the mouse and keys, comparing the page after each with
+a fresh load of the saved design. Also touch and two fingers at a phone's width, the tier slider's ends,
+Back and Forward after a link, discarding two designs and getting both back, and printing to PDF: a
+two-page sheet, and in dark mode during Watch it bend. None showed a fault. **Tried on the rules alone:**
+over 130,000 one-piece hoops, comparing the feet and the fit as the pipe, the forms and Most bends change.
+Keys and typed sizes were tried on 4,000 pulled shapes, and Fit more lettuce on 400 designs. The racks of
+30,000 designs, and the joints of 4,400 with two or three sections, were as good as a search of every
+millimeter found. Those searches used the page's own outline and its count of lengths. Nothing panicked.
+Other browsers, a real phone and real paper weren't tried.
+
+Each input below begins from the starting design, and was seen on the page.
+
+### Bugs
+
+**3. A form that nearly matches a Round hoop throws the feet out, by up to half a meter.**
+
+- Input: Round, Pipe length 11000, and then add a 3450 form. The Width is 7004.
+- Right: feet about 7,004 mm apart. They were 7,003 apart before the form was added, and all the forms
+  that did that are still there. README.md says that the width is the one thing that a grower can't
+  change, and eases a sketch only when the forms are too wide for it. These aren't: with Most bends at 1,
+  the feet are 7,004 mm apart, and the pipe is within 41 mm of the sketch.
+- Seen: the feet are 7,422 mm apart, and the pipe goes from within 79 mm to within 210. The warning says
+  "Allow more bends, add a form, or round the corners", and nine bends give the same feet. Fit more
+  lettuce then keeps that wrong width, and changes the Width to 7422.
+- **It also happens with no warning, and with just the starting forms.** Round with Pipe length 7100 has
+  a Width of 4521 and feet 4,652 mm apart. Remove the 2200 form, and they're 4,521 apart. With 7090 or
+  7140 of pipe they're within 1 mm of the Width. On the starting pipe, choose Round and add a 2480 form:
+  the feet go from 5,094 to 5,244 mm apart, again with no warning.
+
+**4. Allowing a second bend turns the Gothic into a flat roof, three times as far from the sketch.**
+
+- Input: set Most bends to 1. The pipe is within 175 mm, and the page says "Allow more bends". Set it to 2.
+- Right: a hoop that's no farther from the sketch, since one bend is still allowed. README.md says that
+  with Most bends at 2 or more, "a bend is left out if it would hardly bring the pipe nearer to the sketch".
+- Seen: two bends, within 556 mm. The top is flat, and the hoop is 2.49 m high where it was 2.96. The
+  page warns of pooling rain and says "Give it more of a peak", though the sketch has a sharp one. With
+  Pipe length 12000, it goes from within 275 mm to within 850.
+
+### For the owner to decide
+
+- **May mending bugs 3 and 4 change a saved design's marks?** An earlier ticket required that designs with
+  Most bends 2 or more keep exactly their marks. Both bugs are in such designs.
+- **Should the sheet give another way to check a slight bend?** It says to check a bend by its chord.
+  Choose Gable: bends 2 and 4 turn 6.4°, and their length and chord are both 246 mm. So a pipe that was
+  never bent there passes the check.
+- **Should the designs that are set aside be easier to tell apart?** Each is listed only by its pipe,
+  width and height. Two that differ in Hoops, forms or racks read the same, and the wrong one could be
+  discarded.
