@@ -70,3 +70,9 @@ pub fn enter(tab: BrowserTab, field: Str, text: Str) {
   tab.type(field, text)
   tab.press("enter")
 }
+
+// Takes the place of the five starting forms.
+pub fn keep_only_forms(tab: BrowserTab, radii: [Int]) {
+  for radius in [300, 600, 1000, 1500, 2200] { tab.click("Remove the {radius} mm form") }
+  for radius in radii { enter(tab, "New form's radius", "{radius}") }
+}
