@@ -7,6 +7,7 @@ import ./marking { plan_for }
 import ./plan { Plan, Run, mark_pipe }
 import ./sections { Stock }
 import ./shape { Preset, Roundness, Shape, Shoulder, highest_rise, lowest_rise, shoulder_near }
+import ./sketch { Sketch }
 
 pub fn plan_of(runs: [Run]) -> Plan {
   last = runs.last() else panic("there are no runs")
@@ -114,4 +115,16 @@ pub fn sectioned_design(seed: Int) -> Design {
   for _ in 0..rng.between(0, 5) { design.add_form(rng.between(150, design.pipe_length / 3)) }
   stock = farm_stock(seed)
   Design { ..design, bought_length: stock.bought_length, sleeve: stock.sleeve, hoops: stock.hoops }
+}
+
+// A farm whose forms are all about as wide as its hoop, which is where a fit is hardest to find.
+pub fn wide_form_design(seed: Int) -> Design {
+  var rng = random.new(seed + 3_000_000), design = Design { ..sectioned_design(seed), forms: [] }
+  width = Sketch(design.shape, design.pipe_length).span.to_int_clamped()
+  for _ in 0..rng.between(1, 4) { design.add_form(rng.between(width / 3, width * 11 / 20)) }
+  design
+}
+
+pub fn design_of_any_kind(seed: Int) -> Design {
+  if seed % 3 == 0 { sectioned_design(seed) } else { wide_form_design(seed) }
 }
