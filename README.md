@@ -42,6 +42,9 @@ On a roof, the width is the one thing that a grower can't change. So:
   - Of the forms that can reach that width, the one with the least "within N mm" figure is used, and a
     tie goes to the wider.
   - If none can, the feet land as near as any form allows. So no form is too wide for one bend.
+- **With more bends, the feet still come before nearness to the sketch.** They land within 50 mm of the
+  Width whenever a lower Most bends, or removing your widest forms one after another, would put them
+  there. A fit that misses is replaced by the one of those hoops that's nearest to the sketch.
 - **Fit more lettuce keeps the finished feet,** as the sheet gives them, to within 15 mm. The sketch's
   width may change to suit, and each shape is tried at up to four. If none holds more, nothing changes.
   Tiers decide, even at the cost of a rack.

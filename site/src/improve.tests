@@ -45,14 +45,14 @@ test "the finished feet stay where they are, though they're wider than the sketc
   tab = open_tab("/")
   enter(tab, "Pipe length", "12000")
   for radius in [300, 600, 1000, 1500, 2200] { tab.click("Remove the {radius} mm form") }
-  enter(tab, "New form's radius", "3300")
+  enter(tab, "New form's radius", "3500")
   tab.type("Most bends", "2")
-  expect feet_apart(tab) == 7143.0 and figures(tab)[1] == "32"
+  expect feet_apart(tab) == 7144.0 and figures(tab)[1] == "33"
 
   tab.click("Fit more lettuce")
   wait(2s)
   expect tab.has_text(css(".toast"), "at this width")
-  expect 7128.0 <= feet_apart(tab) <= 7158.0 and number_in(figures(tab)[1]) >= 32.0
+  expect 7129.0 <= feet_apart(tab) <= 7159.0 and number_in(figures(tab)[1]) >= 33.0
 }
 
 test "a search says so if it has kept to shapes that can be joined" {

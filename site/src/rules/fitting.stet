@@ -17,8 +17,9 @@ fn Route.then(self, bend: Bend) -> Route {
   Route { bends: @bends + [bend], cost: @cost + cost_of(bend) }
 }
 
-// Returns none if the forms can't bend tightly enough to stay within the sketch.
-pub fn choose_bends(sketch: Sketch, forms: [Radius], most_bends: Size) -> List<Bend>? {
+// The best bends for each limit on their number, from 1 up to `most_bends`. A limit has none if the
+// forms can't bend tightly enough to stay within the sketch.
+pub fn choose_bends(sketch: Sketch, forms: [Radius], most_bends: Size) -> List<List<Bend>?> {
   stations = sketch.poses.chunks(2).map(pair => pair[0])
   routes = if sketch.is_symmetric {
     mirrored_routes(stations, forms, most_bends)
@@ -26,7 +27,10 @@ pub fn choose_bends(sketch: Sketch, forms: [Radius], most_bends: Size) -> List<B
     routes_to_each(stations, forms, most_bends)[stations.size - 1].filter_map(route => route)
   }
 
-  routes.min_by(route => route.cost)?.bends
+  List.filled_by(
+    most_bends,
+    i => routes.filter(route => route.bends.size <= i + 1).min_by(route => route.cost)?.bends,
+  )
 }
 
 // For each station, the cheapest route that gets there with each number of bends.

@@ -2,7 +2,8 @@ import ./samples { Dials }
 import ./shape { Preset }
 
 fn forms_chosen(preset: Preset, forms: [Radius], most_bends: Size) -> List<Radius>? {
-  choose_bends(Sketch(preset.shape(), 6283), forms, most_bends)?.map(bend => bend.form)
+  choose_bends(Sketch(preset.shape(), 6283), forms, most_bends)[most_bends - 1]
+    ?.map(bend => bend.form)
 }
 
 test "a half circle is bent on the form that's nearest to its own radius" {
@@ -21,6 +22,9 @@ test "there's no fit with no forms, or with forms that are all too gentle" {
 
 test "there are never more bends than were allowed" (dials: Dials, allowed: u8) {
   most_bends = Int(allowed) % 10
-  bends = choose_bends(Sketch(dials.shape(), 6000), [300, 1500], most_bends) else return
-  expect bends.size <= most_bends
+  choices = choose_bends(Sketch(dials.shape(), 6000), [300, 1500], most_bends)
+  expect choices.size == most_bends
+  for i, choice in choices {
+    if choice is some(bends) { expect bends.size <= i + 1 }
+  }
 }

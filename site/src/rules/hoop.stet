@@ -163,6 +163,9 @@ pub fn Hoop.within_mm_of(self, sketch: Sketch) -> Int {
   @stray_from(sketch).ceil().to_int_clamped()
 }
 
+// How far apart the finished feet are, as the sheet gives it.
+pub fn Hoop.feet_apart(self) -> Int { @span.round().to_int_clamped() }
+
 // How far a point is from the nearest part of the pipe's middle.
 pub fn Hoop.distance_to(self, point: Point) -> F64 {
   @stretches.map(stretch => stretch.distance_to(point)).min()

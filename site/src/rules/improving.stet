@@ -1,7 +1,7 @@
 // The shapes to try when looking for more growing room, without moving the feet.
 import ./design { Design }
 import ./hoop { Hoop }
-import ./marking { plan_for }
+import ./one_piece { plan_for }
 import ./pulling { with_span }
 import ./shape { Roundness, Shape, shoulder_near }
 import ./shelter { work_out }

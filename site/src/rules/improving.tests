@@ -39,12 +39,15 @@ test "no farm's finished feet are moved by more than 15 mm" {
 test "the sketch's width changes to suit, when that's what it takes to hold more" {
   set_time_limit(120s)
 
-  // The second farm only gains once a shape has been sketched again, at another width.
-  (design, tiers) =
-    each((Design { pipe_length: 12_000, forms: [3300], most_bends: 2 }, 33), (farm_design(66), 7))
+  // The second farm only gains its last tier once a shape has been sketched again, at another
+  // width.
+  (design, from, to) = each(
+    (Design { pipe_length: 12_000, forms: [3600], most_bends: 2 }, 33, 34),
+    (Design { pipe_length: 9500, forms: [250] }, 19, 25),
+  )
   before = work_out(design) else panic("there's no plan")
   after = work_out(searched(design).best) else panic("there's no plan")
-  expect before.layout.tier_count() == tiers - 1 and after.layout.tier_count() == tiers
+  expect before.layout.tier_count() == from and after.layout.tier_count() == to
   expect after.hoop.span.is_near(before.hoop.span, 15.0)
 }
 

@@ -2,7 +2,7 @@
 import ./bend { Bend, setback }
 import ./fitting { choose_bends }
 import ./geometry { Point, bisect }
-import ./one_bend { plan_one_bend }
+import ./one_bend { OneBend, runs_of_best }
 import ./plan { PipeLength, Plan, Radius, Run, mark_pipe }
 import ./shape { Shape }
 import ./sketch { Sketch }
@@ -18,37 +18,75 @@ data Lifts { low: F64, high: F64 }
 const usual_lifts = Lifts { low: 0.5, high: 2.0 }
 const flattening_lifts = Lifts { low: 0.0, high: 0.5 }
 
-// Returns none if the forms can't make the shape, nor any gentler one. One bend can use any form.
-pub fn plan_for(shape: Shape, pipe: PipeLength, forms: [Radius], most_bends: Size) -> Plan? {
-  claim if result is some(plan) {
-    plan.pipe_length == pipe and plan.forms == forms and plan.most_bends == most_bends
-  }
+// The marks that are fitted for each limit on bends, from 1 up. A limit has none if the forms can't
+// make the shape, nor any gentler one. One bend can use any form.
+pub type Fits = List<Plan?>
 
-  if most_bends == 1 { return plan_one_bend(Sketch(shape, pipe), pipe, forms) }
+pub fn fits_for(shape: Shape, pipe: PipeLength, forms: [Radius], most_bends: Size) -> Fits {
+  fits_given(one_bend_on_each(shape, pipe, forms), shape, pipe, forms, most_bends)
+}
+
+// The fits with just the tightest form, then with the two tightest, and so on.
+pub fn fits_by_forms(
+  shape: Shape,
+  pipe: PipeLength,
+  forms: [Radius],
+  most_bends: Size,
+) -> List<Fits> {
+  one_bends = one_bend_on_each(shape, pipe, forms)
+  List.filled_by(
+    forms.size,
+    i => fits_given(one_bends[..i + 1], shape, pipe, forms[..i + 1], most_bends),
+  )
+}
+
+fn one_bend_on_each(shape: Shape, pipe: PipeLength, forms: [Radius]) -> List<OneBend> {
+  sketch = Sketch(shape, pipe)
+  forms.map(form => OneBend(sketch, pipe, form))
+}
+
+fn fits_given(
+  one_bends: [OneBend],
+  shape: Shape,
+  pipe: PipeLength,
+  forms: [Radius],
+  most_bends: Size,
+) -> Fits {
+  require most_bends > 0
+
+  var fits = List<Plan?>.filled(most_bends, none)
+  fits[0] = mark_pipe(pipe, forms, most_bends, runs_of_best(one_bends) else return fits)
 
   // A farm with only wide forms gets the nearest hoop that those can make.
   for lifts in [usual_lifts, flattening_lifts] {
     for step in 0..=easing_steps {
+      if fits.all(fit => fit is not none) { return fits }
       sketch = Sketch(shape.eased(F64(step) / F64(easing_steps)), pipe)
-      if plan_near(sketch, pipe, forms, most_bends, lifts) is some(plan) { return plan }
+      choices = choose_bends(sketch, forms, most_bends)
+      for i in 1..most_bends {
+        if fits[i] is not none { continue }
+        fits[i] = plan_near(choices[..i + 1], sketch.span, pipe, forms, most_bends, lifts)
+      }
     }
   }
 
-  none
+  fits
 }
 
-// A lift can leave an arc too short to grip. The sketch is then fitted again with fewer bends.
+// Marks the last of the choices. A lift can leave an arc too short to grip, and then one with fewer
+// bends is tried.
 fn plan_near(
-  sketch: Sketch,
+  choices: [List<Bend>?],
+  span: F64,
   pipe: PipeLength,
   forms: [Radius],
   most_bends: Size,
   lifts: Lifts,
 ) -> Plan? {
-  var allowed: Size = most_bends
+  var allowed: Size = choices.size
   while allowed > 0 {
-    bends = try choose_bends(sketch, forms, allowed)
-    runs = try runs_for(bends, sketch.span, pipe, lifts)
+    bends = try choices[allowed - 1]
+    runs = try runs_for(bends, span, pipe, lifts)
     if mark_pipe(pipe, forms, most_bends, runs) is some(plan) { return plan }
     allowed = bends.size - 1
   }

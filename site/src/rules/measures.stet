@@ -27,7 +27,7 @@ pub fn Measure.read(self, design: Design) -> Int {
     :pipe_diameter => design.pipe_diameter
     :sleeve => design.sleeve
     :saw_cut => design.saw_cut
-    :span => sketch_of(design).span.round().to_int_clamped()
+    :span => sketch_of(design).width()
     :height => sketch_of(design).height.round().to_int_clamped()
     :rack_width => design.racking.rack_width
     :margin => design.racking.margin

@@ -3,7 +3,7 @@
 import math { pi }
 import ./geometry { Point, Pose }
 import ./hoop { Hoop }
-import ./plan { PipeLength, Plan, Radius, Run, mark_pipe, shortest_arc }
+import ./plan { PipeLength, Radius, Run, mark_pipe, shortest_arc }
 import ./sketch { Sketch }
 
 // How much of the straight pipe is in the left leg, in 1,024ths.
@@ -12,21 +12,21 @@ const even_share = 512
 
 data Arc { form: Radius, from: Int, to: Int }
 
-// Returns none if there are no forms.
-pub fn plan_one_bend(sketch: Sketch, pipe: PipeLength, forms: [Radius]) -> Plan? {
-  able = forms.filter(form => can_reach(sketch, pipe, form, even_share))
-  best = if able.is_empty() {
-    forms
-      .map(form => arc_for(sketch, pipe, form, even_share))
-      .min_by(arc => (arc.span(pipe), -arc.form))
-  } else {
-    able
-      .map(form => arc_for(sketch, pipe, form, best_share(sketch, pipe, form)))
-      .min_by(arc => (arc.hoop(pipe).within_mm_of(sketch), -arc.form))
-  }
+// The best bend on one form. Of several forms', the one with the least rank is used.
+pub type OneBend { arc: Arc, rank: (Bool, F64, Int) }
 
-  mark_pipe(pipe, forms, 1, (try best).runs())
+pub fn OneBend.new(sketch: Sketch, pipe: PipeLength, form: Radius) -> OneBend {
+  if can_reach(sketch, pipe, form, even_share) {
+    arc = arc_for(sketch, pipe, form, best_share(sketch, pipe, form))
+    OneBend { arc, rank: (false, F64(arc.hoop(pipe).within_mm_of(sketch)), -form) }
+  } else {
+    arc = arc_for(sketch, pipe, form, even_share)
+    OneBend { arc, rank: (true, arc.span(pipe), -form) }
+  }
 }
+
+// Returns none if there are no forms.
+pub fn runs_of_best(bends: [OneBend]) -> List<Run>? { bends.min_by(bend => bend.rank)?.arc.runs() }
 
 // Whether a half turn, or else the whole pipe, brings the feet in far enough, to the millimeter.
 fn can_reach(sketch: Sketch, pipe: PipeLength, form: Radius, share: Share) -> Bool {

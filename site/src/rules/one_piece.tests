@@ -1,7 +1,6 @@
 // These change one setting at a time, as a grower would, and compare the figures that are shown.
 import ./design { BendLimit, Design, Forms }
 import ./hoop { Hoop }
-import ./marking { plan_for }
 import ./plan { PipeLength, Plan }
 import ./samples { Dials, design_of_any_kind }
 import ./sketch { Sketch }
@@ -34,6 +33,19 @@ test "the feet land at the Width if fewer bends, or removing the widest forms, w
   for other in with_fewer_bends(design) + without_the_widest(design) {
     expect not fits_the_roof(other, design)
   }
+}
+
+test "the marks are the fitted ones, unless those miss the Width where others wouldn't" {
+  set_time_limit(300s)
+  design = design_of_any_kind(each(0..300))
+  fitted = fits_for(
+    design.shape, design.pipe_length, design.forms, design.most_bends,
+  )[design.most_bends - 1]
+  if planned(design) == fitted { return }
+  expect not fits_the_roof(fitted, design)
+    and (with_fewer_bends(design) + without_the_widest(design)).any(
+      other => fits_the_roof(other, design)
+    )
 }
 
 // The harm, without the rule: the farm has a form that can make this width, and doesn't get it.

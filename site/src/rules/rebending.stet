@@ -2,7 +2,7 @@
 // fewer and fewer of the widest forms, since tighter bends leave longer straights. Each fit is
 // tried as it is, and with its marks slid to make room.
 import ./hoop { Hoop }
-import ./marking { plan_for }
+import ./one_piece { plan_for }
 import ./plan { Plan }
 import ./refitting { Aim, refit }
 import ./sections { Stock }

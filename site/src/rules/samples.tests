@@ -3,7 +3,7 @@ import random
 import ./cover { Covering }
 import ./design { Design }
 import ./layout { Racking }
-import ./marking { plan_for }
+import ./one_piece { plan_for }
 import ./plan { Plan, Run, mark_pipe }
 import ./sections { Stock }
 import ./shape { Preset, Roundness, Shape, Shoulder, highest_rise, lowest_rise, shoulder_near }

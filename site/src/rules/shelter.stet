@@ -4,7 +4,7 @@ import ./design { Design }
 import ./hoop { Hoop }
 import ./jointing { order_for }
 import ./layout { Diameter, Layout, Racking, Space }
-import ./marking { plan_for }
+import ./one_piece { plan_for }
 import ./order { Order, SawCut }
 import ./packing { pack }
 import ./plan { Plan }

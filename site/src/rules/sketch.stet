@@ -31,6 +31,9 @@ pub fn Sketch.new(shape: Shape, pipe_length: PipeLength) -> Sketch {
   Sketch { poses, span, height: span * shape.rise, is_symmetric: shape.is_symmetric() }
 }
 
+// The figure in the Width field.
+pub fn Sketch.width(self) -> Int { @span.round().to_int_clamped() }
+
 pub fn Sketch.place_of(self, handle: Handle) -> Point { @poses[Int(handle) * steps].at }
 
 // How far a point is from the nearest part of the sketch.

@@ -74,7 +74,7 @@ view Marks(shelter: Shelter, diameter: Int) {
     </p>
   }
   <p class="muted">
-    "To check a bend, hold a tape straight between its marks: that's its chord. The finished feet are {millimeters(shelter.hoop.span.round().to_int_clamped())} apart."
+    "To check a bend, hold a tape straight between its marks: that's its chord. The finished feet are {millimeters(shelter.hoop.feet_apart())} apart."
   </p>
   <p class="muted">
     "Radii are to the middle of the pipe, after springback, and are best taken from a test bend. Chords and the finished feet are measured at the middle of the pipe."

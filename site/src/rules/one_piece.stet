@@ -1,0 +1,69 @@
+// The one-piece hoop. It has the marks that were fitted, unless the grower would do clearly better
+// with a lower Most bends, or without their widest forms.
+import ./hoop { Hoop }
+import ./marking { Fits, fits_by_forms, fits_for }
+import ./plan { PipeLength, Plan, Radius }
+import ./shape { Shape }
+import ./sketch { Sketch }
+
+// How far, in millimeters, the finished feet may be from the Width.
+const feet_tolerance = 50
+
+// Returns none if the forms can't make the shape, nor any gentler one.
+pub fn plan_for(shape: Shape, pipe: PipeLength, forms: [Radius], most_bends: Size) -> Plan? {
+  claim if result is some(plan) {
+    plan.pipe_length == pipe and plan.forms == forms and plan.most_bends == most_bends
+  }
+
+  (sketch, fits) = (Sketch(shape, pipe), fits_for(shape, pipe, forms, most_bends))
+  tighter: List<Fits> = if fewer_forms_may_help(fits, sketch) {
+    fits_by_forms(shape, pipe, forms[..forms.size - 1], most_bends)
+  } else {
+    []
+  }
+
+  choose(fits, tighter, sketch)?.among(forms)
+}
+
+fn misses_width(hoop: Hoop, sketch: Sketch) -> Bool {
+  (hoop.feet_apart() - sketch.width()).abs() > feet_tolerance
+}
+
+// No fit's legs lean out, so none is narrower than one bend can be, except by the rounding of its
+// marks. If one bend is far too wide, there's no need to look.
+fn fewer_forms_may_help(fits: Fits, sketch: Sketch) -> Bool {
+  one_bend = fits[0] else return false
+  Hoop(one_bend).feet_apart() <= sketch.width() + 2 * feet_tolerance
+    and not fits.all(fit => fit is some(plan) and not misses_width(Hoop(plan), sketch))
+}
+
+// `stray` is the figure in "within N mm of your sketch".
+data Rated { plan: Plan, misses: Bool, stray: Int }
+
+fn Rated.new(take plan: Plan, sketch: Sketch) -> Rated {
+  hoop = Hoop(plan)
+  Rated { plan, misses: misses_width(hoop, sketch), stray: hoop.within_mm_of(sketch) }
+}
+
+// Settles each limit on bends in turn, so that a fit's rivals are what the page really gives for
+// the lower ones. `tighter` has the fits without the widest forms.
+fn choose(fits: Fits, tighter: [Fits], sketch: Sketch) -> Plan? {
+  var rivals = List<Rated>(), chosen: Rated? = none
+  for i, fit in fits {
+    chosen = fit.map(plan => Rated(plan, sketch))
+    if chosen?.misses else true {
+      others = tighter.filter_map(it => it[i]).map(plan => Rated(plan, sketch))
+      rivals += others.filter(other => not other.misses)
+    }
+
+    if rivals.min_by(it => (it.misses, it.stray)) is some(rival) and rival.outdoes(chosen) {
+      chosen = rival
+    }
+
+    if chosen is some(settled) { rivals.push(settled) }
+  }
+
+  chosen?.plan
+}
+
+fn Rated.outdoes(self, fit: Rated?) -> Bool { not @misses and (fit?.misses else true) }
