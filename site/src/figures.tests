@@ -1,5 +1,5 @@
 import test_tabs { BrowserTab, css, open_tab }
-import ./helpers { enter, feet_apart, keep_only_forms, stray_shown }
+import ./helpers { enter, feet_apart, keep_only_forms, stray_shown, table_rows }
 
 with test_tabs
 
@@ -23,4 +23,30 @@ test "the feet come before nearness to the sketch" {
   tab = open_shape("Windward", 6100)
   keep_only_forms(tab, [1750])
   expect tab.value("Width") == "3545" and 3495.0 <= feet_apart(tab) <= 3595.0
+}
+
+fn feet_warnings(tab: BrowserTab) -> List<Text> {
+  tab.texts(css(".alert.warning")).filter(text => text.contains("feet"))
+}
+
+test "feet that miss the Width get a warning, on a phone and on paper" {
+  tab = open_shape("High wall", 7500)
+  keep_only_forms(tab, [1900])
+  bends = table_rows(tab, "pieces").filter(cells => cells[0] == "Bend")
+  expect bends.map(cells => "{cells[2]} {cells[3]}").join(" ") == "703 3688 3812 6797"
+
+  warning = "The finished feet are 3,924 mm apart, but the Width is 3,729 mm. Before you bend, try a form of 1,864 mm or less, or a greater Width."
+  tab.resize(360, 740)
+  expect tab.is_visible(warning) and not tab.overflows_horizontally(css("html"))
+  tab.set_printing(true)
+  expect tab.is_visible(warning)
+}
+
+test "feet that are 49 mm out get no warning, and 51 mm out do" {
+  (form, feet, warnings) = each((2572, 5143.0, 0), (2573, 5145.0, 1))
+  tab = open_shape("Round", 8000)
+  tab.type("Most bends", "1")
+  keep_only_forms(tab, [form])
+  expect tab.value("Width") == "5094" and feet_apart(tab) == feet
+  expect feet_warnings(tab).size == warnings
 }
