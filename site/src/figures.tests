@@ -1,5 +1,5 @@
 import test_tabs { BrowserTab, css, open_tab }
-import ./helpers { enter, feet_apart, keep_only_forms, stray_shown, table_rows }
+import ./helpers { enter, feet_apart, keep_only_forms, number_in, stray_shown, table_rows }
 
 with test_tabs
 
@@ -49,4 +49,37 @@ test "feet that are 49 mm out get no warning, and 51 mm out do" {
   keep_only_forms(tab, [form])
   expect tab.value("Width") == "5094" and feet_apart(tab) == feet
   expect feet_warnings(tab).size == warnings
+}
+
+// Each shape's tightest form goes from a little too tight for a half turn to a little too wide.
+test "there's a warning just when the sheet's feet are over 50 mm from the Width, and it gives both" {
+  set_time_limit(300s)
+  (preset, pipe, first) =
+    each(("High wall", 7503, 1887), ("Round", 8002, 2570), ("Windward", 6100, 1794))
+  tab = open_shape(preset, pipe)
+  tab.type("Most bends", each("1", "5"))
+  keep_only_forms(tab, [])
+  var misses = List<Int>()
+  for form in first..first + 7 {
+    enter(tab, "New form's radius", "{form}")
+    (feet, width) =
+      (feet_apart(tab).to_int_clamped(), number_in(tab.value("Width")).to_int_clamped())
+    figures = "The finished feet are {feet.with_commas()} mm apart, but the Width is {width.with_commas()} mm."
+    expect feet_warnings(tab).size == if (feet - width).abs() > 50 { 1 } else { 0 }
+    expect feet_warnings(tab).all(warning => warning.starts_with(figures))
+    misses.push(feet - width)
+    tab.click("Remove the {form} mm form")
+  }
+
+  expect misses.any(miss => miss > 50) and misses.any(miss => miss <= 50)
+}
+
+test "the warning stays whether or not the hoop can be joined, and its advice ends it" {
+  (bought, tables) = each(("6500", 3), ("4000", 0))
+  tab = open_shape("High wall", 7500)
+  keep_only_forms(tab, [1900])
+  enter(tab, "Bought length", bought)
+  expect tab.count(css("#pieces table")) == tables and feet_warnings(tab).size == 1
+  enter(tab, "New form's radius", "1864")
+  expect feet_warnings(tab) == []
 }
