@@ -1,4 +1,5 @@
 // The answers, under the picture, and a word of advice when there's something wrong with them.
+import ./rules/one_piece { misses_width }
 import ./rules/shelter { Shelter }
 import ./words { millimeters, why_no_joints }
 import ./workshop
@@ -49,6 +50,9 @@ view Answers(shelter: Shelter) {
     }
   </dl>
   <div role="status">
+    if misses_width(shelter.hoop, workshop.sketch) {
+      <p class="alert warning">{about_the_feet(shelter, workshop.sketch.width())}</p>
+    }
     if shelter.build is :unjoinable(stock) {
       <p class="alert warning on-sheet-too">{why_no_joints(shelter.plan, stock)}</p>
     }
@@ -75,6 +79,18 @@ view Figure(name: Str, value: Str, note: Str) {
   <div class="figure">
     <dt>{name}</dt><dd class="value">{value}</dd><dd class="note">{note}</dd>
   </div>
+}
+
+// A form of half the Width can always bring the feet in. With one, they only miss when the bends
+// were changed for the joints.
+fn about_the_feet(shelter: Shelter, width: Int) -> Text {
+  advice = if shelter.plan.forms.any(form => form <= width / 2) {
+    "a longer bought length"
+  } else {
+    "a form of {millimeters(width / 2)} or less, or a greater Width"
+  }
+
+  "The finished feet are {millimeters(shelter.hoop.feet_apart())} apart, but the Width is {millimeters(width)}. Before you bend, try {advice}."
 }
 
 fn why_no_racks(shelter: Shelter) -> Text {

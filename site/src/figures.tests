@@ -1,5 +1,7 @@
 import test_tabs { BrowserTab, css, open_tab }
 import ./helpers { enter, feet_apart, keep_only_forms, number_in, stray_shown, table_rows }
+import ./rules/design { Design }
+import ./rules/shelter { work_out }
 
 with test_tabs
 
@@ -82,4 +84,11 @@ test "the warning stays whether or not the hoop can be joined, and its advice en
   expect tab.count(css("#pieces table")) == tables and feet_warnings(tab).size == 1
   enter(tab, "New form's radius", "1864")
   expect feet_warnings(tab) == []
+}
+
+// That takes one-piece feet that only just land, and changed bends that move them the wrong way.
+test "a farm that already has a tight enough form isn't told to get one" {
+  shelter = work_out(Design {}) else panic("there's no plan")
+  expect about_the_feet(shelter, 4560)
+    == "The finished feet are 4,613 mm apart, but the Width is 4,560 mm. Before you bend, try a longer bought length."
 }

@@ -25,7 +25,7 @@ pub fn plan_for(shape: Shape, pipe: PipeLength, forms: [Radius], most_bends: Siz
   choose(fits, tighter, sketch)?.among(forms)
 }
 
-fn misses_width(hoop: Hoop, sketch: Sketch) -> Bool {
+pub fn misses_width(hoop: Hoop, sketch: Sketch) -> Bool {
   (hoop.feet_apart() - sketch.width()).abs() > feet_tolerance
 }
 
