@@ -27,6 +27,11 @@ test "the feet come before nearness to the sketch" {
   expect tab.value("Width") == "3545" and 3495.0 <= feet_apart(tab) <= 3595.0
 }
 
+fn bend_marks(tab: BrowserTab) -> Text {
+  bends = table_rows(tab, "pieces").filter(cells => cells[0] == "Bend")
+  bends.map(cells => "{cells[2]} {cells[3]}").join(" ")
+}
+
 fn feet_warnings(tab: BrowserTab) -> List<Text> {
   tab.texts(css(".alert.warning")).filter(text => text.contains("feet"))
 }
@@ -34,8 +39,7 @@ fn feet_warnings(tab: BrowserTab) -> List<Text> {
 test "feet that miss the Width get a warning, on a phone and on paper" {
   tab = open_shape("High wall", 7500)
   keep_only_forms(tab, [1900])
-  bends = table_rows(tab, "pieces").filter(cells => cells[0] == "Bend")
-  expect bends.map(cells => "{cells[2]} {cells[3]}").join(" ") == "703 3688 3812 6797"
+  expect bend_marks(tab) == "703 3688 3812 6797"
 
   warning = "The finished feet are 3,924 mm apart, but the Width is 3,729 mm. Before you bend, try a form of 1,864 mm or less, or a greater Width."
   tab.resize(360, 740)
@@ -91,4 +95,18 @@ test "a farm that already has a tight enough form isn't told to get one" {
   shelter = work_out(Design {}) else panic("there's no plan")
   expect about_the_feet(shelter, 4560)
     == "The finished feet are 4,613 mm apart, but the Width is 4,560 mm. Before you bend, try a longer bought length."
+}
+
+test "a second bend doesn't flatten the Gothic" {
+  (pipe, width, most) = each((8000, 4608.0, 225.0), (12_000, 6913.0, 325.0))
+  tab = open_shape("Gothic", pipe)
+  tab.type("Most bends", "2")
+  expect stray_shown(tab) <= most and feet_apart(tab).is_near(width, 50.0)
+  expect not tab.has_text(css(".figures"), "nearly flat")
+}
+
+test "three bends keep their marks on the starting design" {
+  tab = open_tab("/")
+  tab.type("Most bends", "3")
+  expect bend_marks(tab) == "459 1703 2668 5332 6297 7541"
 }
