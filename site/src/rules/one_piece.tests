@@ -35,6 +35,21 @@ test "the feet land at the Width if fewer bends, or removing the widest forms, w
   }
 }
 
+// Whether a lower Most bends is over 50 mm nearer to the sketch, without giving up the feet for it.
+fn fewer_bends_are_nearer(plan: Plan, design: Design) -> Bool {
+  sketch = Sketch(design.shape, design.pipe_length)
+  with_fewer_bends(design).any(
+    lower => Hoop(plan).within_mm_of(sketch) > Hoop(lower).within_mm_of(sketch) + 50
+      and (fits_the_roof(lower, design) or not fits_the_roof(plan, design))
+  )
+}
+
+test "allowing more bends never takes the pipe over 50 mm farther from the sketch, but for the feet" {
+  set_time_limit(300s)
+  design = design_of_any_kind(each(0..300))
+  expect not fewer_bends_are_nearer(planned(design) else return, design)
+}
+
 test "the marks are the fitted ones, unless those miss the Width where others wouldn't" {
   set_time_limit(300s)
   design = design_of_any_kind(each(0..300))
