@@ -45,6 +45,9 @@ On a roof, the width is the one thing that a grower can't change. So:
 - **With more bends, the feet still come before nearness to the sketch.** They land within 50 mm of the
   Width whenever a lower Most bends, or removing your widest forms one after another, would put them
   there. A fit that misses is replaced by the one of those hoops that's nearest to the sketch.
+- **More bends never spoil a one-piece hoop.** Its "within N mm" figure is at most 50 mm above what any lower
+  Most bends gives, unless that misses the Width by over 50 mm and this one doesn't. A fit that's farther
+  is replaced by the nearest of those hoops. A fit that keeps both these rules is never replaced.
 - **The page warns when the finished feet are over 50 mm from the Width,** as both are shown, on screen and
   on paper. It gives both figures and says what to try, whether or not the hoop is joined.
 - **Fit more lettuce keeps the finished feet,** as the sheet gives them, to within 15 mm. The sketch's

@@ -9,6 +9,9 @@ import ./sketch { Sketch }
 // How far, in millimeters, the finished feet may be from the Width.
 const feet_tolerance = 50
 
+// How much farther from the sketch the pipe may be than with a lower Most bends.
+const stray_tolerance = 50
+
 // Returns none if the forms can't make the shape, nor any gentler one.
 pub fn plan_for(shape: Shape, pipe: PipeLength, forms: [Radius], most_bends: Size) -> Plan? {
   claim if result is some(plan) {
@@ -66,4 +69,8 @@ fn choose(fits: Fits, tighter: [Fits], sketch: Sketch) -> Plan? {
   chosen?.plan
 }
 
-fn Rated.outdoes(self, fit: Rated?) -> Bool { not @misses and (fit?.misses else true) }
+// The feet come before nearness to the sketch.
+fn Rated.outdoes(self, fitted: Rated?) -> Bool {
+  fit = fitted else return not @misses
+  if @misses != fit.misses { fit.misses } else { @stray + stray_tolerance < fit.stray }
+}

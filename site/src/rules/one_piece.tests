@@ -50,13 +50,14 @@ test "allowing more bends never takes the pipe over 50 mm farther from the sketc
   expect not fewer_bends_are_nearer(planned(design) else return, design)
 }
 
-test "the marks are the fitted ones, unless those miss the Width where others wouldn't" {
+test "the marks are the fitted ones, unless one of those two rules needs others" {
   set_time_limit(300s)
   design = design_of_any_kind(each(0..300))
   fitted = fits_for(
     design.shape, design.pipe_length, design.forms, design.most_bends,
   )[design.most_bends - 1]
   if planned(design) == fitted { return }
+  if fitted is some(plan) and fewer_bends_are_nearer(plan, design) { return }
   expect not fits_the_roof(fitted, design)
     and (with_fewer_bends(design) + without_the_widest(design)).any(
       other => fits_the_roof(other, design)
