@@ -1,7 +1,7 @@
 import test_tabs { BrowserTab, css, open_tab, wait }
 import ../helpers {
-  enter, feet_apart, figures, number_in, path_numbers, point_to, take_hold_of, stray_shown,
-  table_rows,
+  enter, feet_apart, figures, keep_only_forms, number_in, path_numbers, point_to, take_hold_of,
+  stray_shown, table_rows,
 }
 
 with test_tabs
@@ -275,6 +275,50 @@ test "one bend that's longer than a length moves to a tighter form" {
   expect bends_shown(tab) == ["1: 776 to 2900 on 1000"]
   expect 4593.0 <= feet_apart(tab) <= 4623.0 and figures(tab)[..2] == ["3", "12"]
   expect order_shown(tab)[0] == "For 10 hoops, buy 30 lengths of 3,000 mm and 20 sleeves of 200 mm."
+}
+
+// How far each bend's marks are from the left foot, by adding up the sections' rows.
+fn marks_along_the_hoop(tab: BrowserTab) -> List<F64> {
+  var marks = List<F64>(), along = 0.0
+  for cells in table_rows(tab, "pieces") {
+    length = number_in(cells[if cells[0] == "Bend" { 4 } else { 3 }])
+    if cells[0] == "Bend" { marks += [along, along + length] }
+    along += length
+  }
+
+  marks
+}
+
+fn open_farm(
+  preset: Str,
+  pipe: Int,
+  forms: [Int],
+  bends: Int,
+  sleeve: Int,
+  bought: Int,
+) -> BrowserTab {
+  tab = open_tab("/")
+  tab.click(preset)
+  enter(tab, "Pipe length", "{pipe}")
+  keep_only_forms(tab, forms)
+  tab.type("Most bends", "{bends}")
+  enter(tab, "Sleeve", "{sleeve}")
+  enter(tab, "Bought length", "{bought}")
+  tab
+}
+
+test "bends that are changed for the joints are the same from either foot" {
+  set_time_limit(120s)
+  (tab, pipe, feet, most) = match each(0..3) {
+    0 => (open_farm("Gothic", 9000, [2000], 3, 200, 2400), 9000.0, 5185.0, 358.0)
+    1 => (open_farm("Gothic", 7000, [1500, 2200], 5, 200, 2000), 7000.0, 4034.0, 210.0)
+    else => (open_farm("Round", 11_000, [3000], 3, 300, 3600), 11_000.0, 7005.0, 60.0)
+  }
+
+  expect tab.is_visible(changed_bends) and order_shown(tab).size > 1
+  marks = marks_along_the_hoop(tab)
+  for i, mark in marks { expect (mark + marks[marks.size - 1 - i]).is_near(pipe, 1.0) }
+  expect feet_apart(tab).is_near(feet, 15.0) and stray_shown(tab) <= most
 }
 
 fn open_unjoinable() -> BrowserTab {
