@@ -82,6 +82,19 @@ spec fn can_bend(runs: [Run], pipe_length: Int, forms: [Radius]) -> Bool {
 
 pub fn Plan.bend_count(self) -> Int { @pieces.count(piece => piece.form is not none) }
 
+// Whether it has the same bends from either foot. Two arcs that meet in the middle of an odd length
+// can't be equal, so a mark may be 1 mm out.
+pub fn Plan.is_symmetric(self) -> Bool {
+  @pieces.all(
+    piece => piece.form is none
+      or @pieces.any(
+        twin => twin.form == piece.form
+          and (piece.from + twin.to - @pipe_length).abs() <= 1
+          and (piece.to + twin.from - @pipe_length).abs() <= 1
+      )
+  )
+}
+
 // The same marks, for a farm that has these forms and more.
 pub fn Plan.among(self, forms: [Radius]) -> Plan {
   require @forms.all(form => forms.has(form))

@@ -62,6 +62,17 @@ test "new bends can be joined, keep the feet, and are no worse than removing the
   expect rebent >= 50
 }
 
+test "a symmetric sketch gets the same bends from either foot, joined or not" {
+  set_time_limit(300s)
+  design = design_of_any_kind(each(0..700))
+  if not design.shape.is_symmetric() { return }
+  whole = planned(design) else return
+  expect_the_same_from_either_end(whole)
+  stock = design.stock() else panic("it has a bought length")
+  if can_join(whole.pieces, stock) { return }
+  expect_the_same_from_either_end(bend_for_joints(design.shape, whole, stock) else return)
+}
+
 // The one-piece marks, which can't be joined, and the new ones.
 fn before_and_after(design: Design) -> (Plan, Plan) {
   whole = planned(design) else panic("there's no plan")

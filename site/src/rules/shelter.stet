@@ -65,6 +65,7 @@ pub fn work_out(design: Design) -> Shelter? {
       and shelter.cover == cover_for(shelter.hoop, design.pipe_diameter, design.covering)
   }
 
+  claim if result is some(shelter) and design.shape.is_symmetric() { shelter.plan.is_symmetric() }
   claim if result?.build.order() is some(order) { order.saw_cut == design.saw_cut }
 
   spec whole = plan_for(design.shape, design.pipe_length, design.forms, design.most_bends)
