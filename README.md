@@ -70,6 +70,8 @@ With a **Bought length**, each hoop is built from sections. While it's blank, th
 - **Otherwise the bends are changed,** and the page says so. The new ones keep to your forms and Most bends,
   put the finished feet within 15 mm of the one-piece hoop's, and are the nearest to the sketch that were
   found. If removing your widest forms, one after another, gives such a hoop, then one is found.
+- **A symmetric sketch gets the same bends from either foot,** to within 1 mm, joined or not. Its joints
+  needn't match. A lopsided hoop doesn't count as a way to join it.
 - **If no way is found,** the picture and the figures show the one-piece hoop, and a warning replaces the
   marks and the order. Fit more lettuce never picks such a shape.
 - **Each section's marks are from its end nearer the left foot,** and so are the cover's clips. A clip at

@@ -18,6 +18,8 @@ pub fn plan_for(shape: Shape, pipe: PipeLength, forms: [Radius], most_bends: Siz
     plan.pipe_length == pipe and plan.forms == forms and plan.most_bends == most_bends
   }
 
+  claim if result is some(plan) and shape.is_symmetric() { plan.is_symmetric() }
+
   (sketch, fits) = (Sketch(shape, pipe), fits_for(shape, pipe, forms, most_bends))
   tighter: List<Fits> = if fewer_forms_may_help(fits, sketch) {
     fits_by_forms(shape, pipe, forms[..forms.size - 1], most_bends)
@@ -66,7 +68,9 @@ fn choose(fits: Fits, tighter: [Fits], sketch: Sketch) -> Plan? {
     if chosen is some(settled) { rivals.push(settled) }
   }
 
-  chosen?.plan
+  plan = try chosen?.plan
+  if sketch.is_symmetric and not plan.is_symmetric() { panic("one side is the other turned over") }
+  plan
 }
 
 // The feet come before nearness to the sketch.

@@ -16,6 +16,7 @@ data Found { plan: Plan, stray: Int }
 // `whole` has the one-piece marks. Returns none if no way is found.
 pub fn bend_for_joints(shape: Shape, whole: Plan, stock: Stock) -> Plan? {
   claim if result is some(plan) { plan.is_like(whole) and will_do(plan, whole, stock) }
+  claim if result is some(plan) and shape.is_symmetric() { plan.is_symmetric() }
   claim if result is none { not tighter_forms_would_do(shape, whole, stock) }
 
   aim = Aim { whole, span: Hoop(whole).span, sketch: Sketch(shape, whole.pipe_length), stock }

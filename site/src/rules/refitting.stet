@@ -30,7 +30,9 @@ const spare = 0.6
 pub data Aim { whole: Plan, span: F64, sketch: Sketch, stock: Stock }
 
 pub fn Aim.is_met_by(self, plan: Plan) -> Bool {
-  can_join(plan.pieces, @stock) and Hoop(plan).span.is_near(@span, span_tolerance)
+  can_join(plan.pieces, @stock)
+    and (plan.is_symmetric() or not @sketch.is_symmetric)
+    and Hoop(plan).span.is_near(@span, span_tolerance)
 }
 
 // Starts from the bends among these pieces. Returns none if they never come to meet the aim.
@@ -165,6 +167,7 @@ fn moved(draft: Draft, moves: [F64]) -> Draft {
 }
 
 // Nothing moves for no reason, the pipe's ends don't move at all, and a symmetric hoop stays so.
+// These give way if the joints can't fit, and then the draft doesn't meet the aim.
 fn to_hold_still(draft: Draft, is_symmetric: Bool) -> List<Wish> {
   last = draft.marks.size - 1
   var wishes = List.filled_by(draft.marks.size + draft.joints.size, index => Wish {
