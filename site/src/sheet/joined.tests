@@ -321,6 +321,17 @@ test "bends that are changed for the joints are the same from either foot" {
   expect feet_apart(tab).is_near(feet, 15.0) and stray_shown(tab) <= most
 }
 
+test "a wide form doesn't hide the way that the others have to join a hoop" {
+  set_time_limit(120s)
+  (tab, feet, most) = match each(0..2) {
+    0 => (open_farm("Windward", 10_500, [2000, 3500], 5, 300, 2000), 6102.0, 232.0)
+    else => (open_farm("Windward", 12_000, [2300, 2500], 5, 200, 3000), 6972.0, 135.0)
+  }
+
+  expect tab.is_visible(changed_bends) and order_shown(tab).size > 1
+  expect feet_apart(tab).is_near(feet, 15.0) and stray_shown(tab) <= most
+}
+
 fn open_unjoinable() -> BrowserTab {
   tab = open_tab("/")
   tab.click("Round")
