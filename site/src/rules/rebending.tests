@@ -1,6 +1,7 @@
 import ./design { Design }
 import ./samples { design_of_any_kind, sectioned_design }
 import ./shape { Preset }
+import ./shelter { work_out }
 import ./slow_joints { fewest_sections }
 
 fn planned(design: Design) -> Plan? {
@@ -60,6 +61,26 @@ test "new bends can be joined, keep the feet, and are no worse than removing the
   }
 
   expect rebent >= 50
+}
+
+// The hoop that the page gives, if it has marks and an order.
+fn joined(design: Design) -> Hoop? {
+  shelter = try work_out(design)
+  if shelter.build.order() is none { none } else { shelter.hoop }
+}
+
+test "changed bends are as near the sketch as any joined hoop that removing the widest forms gives" {
+  set_time_limit(300s)
+  var design = design_of_any_kind(each(0..400))
+  whole = planned(design) else return
+  if can_join(whole.pieces, design.stock() else panic("it has a bought length")) { return }
+  (given, sketch) = (joined(design), Sketch(design.shape, design.pipe_length))
+  for form in reverse whole.forms {
+    design.remove_form(form)
+    way = joined(design) else continue
+    if (way.span - Hoop(whole).span).abs() > 15.0 { continue }
+    expect given is some(hoop) and hoop.within_mm_of(sketch) <= way.within_mm_of(sketch)
+  }
 }
 
 test "a symmetric sketch gets the same bends from either foot, joined or not" {
