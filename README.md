@@ -69,7 +69,8 @@ With a **Bought length**, each hoop is built from sections. While it's blank, th
   the hoops take the fewest lengths: the true fewest for up to three sections, and the best found for more.
 - **Otherwise the bends are changed,** and the page says so. The new ones keep to your forms and Most bends,
   put the finished feet within 15 mm of the one-piece hoop's, and are the nearest to the sketch that were
-  found. If removing your widest forms, one after another, gives such a hoop, then one is found.
+  found. Whatever joined hoop the page gives once your widest forms are removed, one after another, counts
+  as a way if its feet are within those 15 mm, even if its bends were changed too.
 - **A symmetric sketch gets the same bends from either foot,** to within 1 mm, joined or not. Its joints
   needn't match. A lopsided hoop doesn't count as a way to join it.
 - **If no way is found,** the picture and the figures show the one-piece hoop, and a warning replaces the

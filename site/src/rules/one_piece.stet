@@ -30,6 +30,25 @@ pub fn plan_for(shape: Shape, pipe: PipeLength, forms: [Radius], most_bends: Siz
   choose(fits, tighter, sketch)?.among(forms)
 }
 
+// What a farm gets with only some of its forms.
+pub data Stage { fits: Fits, plan: Plan? }
+
+// With just the tightest form, then with the two tightest, and so on. This shares the work that
+// `plan_for` would repeat.
+pub fn stages_for(shape: Shape, pipe: PipeLength, forms: [Radius], most_bends: Size) -> List<Stage> {
+  claim result.size == forms.size
+  claim every i, stage in result { stage.plan == plan_for(shape, pipe, forms[..i + 1], most_bends) }
+
+  (sketch, all_fits) = (Sketch(shape, pipe), fits_by_forms(shape, pipe, forms, most_bends))
+  var stages = List<Stage>()
+  for i, fits in all_fits {
+    tighter = all_fits[..if fewer_forms_may_help(fits, sketch) { i } else { 0 }]
+    stages.push(Stage { fits, plan: choose(fits, tighter, sketch)?.among(forms[..i + 1]) })
+  }
+
+  stages
+}
+
 pub fn misses_width(hoop: Hoop, sketch: Sketch) -> Bool {
   (hoop.feet_apart() - sketch.width()).abs() > feet_tolerance
 }

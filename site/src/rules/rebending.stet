@@ -1,17 +1,15 @@
-// Another way to bend a hoop whose one-piece marks can't be joined. It fits the sketch again with
-// fewer and fewer of the widest forms, since tighter bends leave longer straights. Each fit is
-// tried as it is, and with its marks slid to make room.
+// Another way to bend a hoop whose one-piece marks can't be joined. Tighter bends leave longer
+// straights, so it starts with just the tightest form, and adds the others one by one. At each
+// stage it does all that it would for a farm with only those forms, so no form hides a way.
 import ./hoop { Hoop }
-import ./one_piece { plan_for }
-import ./plan { Plan }
+import ./marking { Fits }
+import ./one_piece { Stage, plan_for, stages_for }
+import ./plan { Piece, Plan }
 import ./refitting { Aim, refit }
 import ./sections { Stock }
 import ./shape { Shape }
 import ./sketch { Sketch }
 import ./zones { can_join }
-
-// `stray` is the figure in "within N mm of your sketch".
-data Found { plan: Plan, stray: Int }
 
 // `whole` has the one-piece marks. Returns none if no way is found.
 pub fn bend_for_joints(shape: Shape, whole: Plan, stock: Stock) -> Plan? {
@@ -19,49 +17,51 @@ pub fn bend_for_joints(shape: Shape, whole: Plan, stock: Stock) -> Plan? {
   claim if result is some(plan) and shape.is_symmetric() { plan.is_symmetric() }
   claim if result is none { not tighter_forms_would_do(shape, whole, stock) }
 
-  aim = Aim { whole, span: Hoop(whole).span, sketch: Sketch(shape, whole.pipe_length), stock }
-  var best: Found? = none, last = copy whole
-  keep_if_nearer(edit best, refit(whole.pieces, aim), aim)
-  for count in reverse 0..whole.forms.size {
-    invariant if best is some(found) { found.plan.is_like(whole) and aim.is_met_by(found.plan) }
-    invariant if best is none {
-      every tried in count..whole.forms.size { not would_do_with(tried, shape, whole, stock) }
-    }
-
-    // One bend is always on the nearest of its forms, so it's no use to remove another form, or
-    // to go on once it can be joined.
-    is_unused = not last.pieces.any(it => it.form == whole.forms[count])
-    if best is not none and whole.most_bends == 1 and is_unused { continue }
-    fit = plan_for(shape, whole.pipe_length, whole.forms[..count], whole.most_bends) else continue
-    if fit.pieces != last.pieces { keep_if_nearer(edit best, refit(fit.pieces, aim), aim) }
-    last = fit.among(whole.forms)
-    keep_if_nearer(edit best, copy last, aim)
-    if whole.most_bends == 1 and aim.is_met_by(last) { break }
-  }
-
-  // Fewer bends leave longer straights too.
-  for most_bends in reverse 1..last.bend_count() {
-    invariant if best is some(found) { found.plan.is_like(whole) and aim.is_met_by(found.plan) }
-    invariant if best is none { not tighter_forms_would_do(shape, whole, stock) }
-
-    if best is not none { break }
-    fit = plan_for(shape, whole.pipe_length, whole.forms[..1], most_bends) else continue
-    keep_if_nearer(edit best, refit(fit.pieces, aim), aim)
-  }
-
-  best?.plan
+  aim = Aim(whole, Sketch(shape, whole.pipe_length), stock)
+  stages = stages_for(shape, whole.pipe_length, whole.forms, whole.most_bends)
+  unslid = stages.filter_map(stage => stage.plan) + stages.filter_map(stage => last_fit(stage))
+  (slid_plans(stages, aim) + unslid)
+    .map(plan => plan.among(whole.forms))
+    .filter(plan => aim.is_met_by(plan))
+    .min_by(plan => Hoop(plan).within_mm_of(aim.sketch))
 }
 
-fn keep_if_nearer(edit best: Found?, proposed: Plan?, aim: Aim) {
-  claim best == old best
-    or (best is some(found) and proposed == found.plan and aim.is_met_by(found.plan))
-  claim if proposed is some(plan) and aim.is_met_by(plan) { best is not none }
+// A fit that was passed over for the one-piece hoop may still be the best one to join.
+fn last_fit(stage: Stage) -> Plan? { stage.fits[stage.fits.size - 1] }
 
-  plan = proposed else return
-  if not aim.is_met_by(plan) { return }
-  stray = Hoop(plan).within_mm_of(aim.sketch)
-  if best is some(found) and found.stray <= stray { return }
-  best = Found { plan, stray }
+// Marks to slide from, the last span that they were slid toward, and what came of each try.
+data Start { pieces: List<Piece>, tried: F64? = none, slid: List<Plan> = [] }
+
+fn Start.meets(self, aim: Aim) -> Bool { @slid.any(plan => aim.is_met_by(plan)) }
+
+// Slides each stage's marks to make room for joints. The widest forms' come first in the result.
+fn slid_plans(stages: [Stage], aim: Aim) -> List<Plan> {
+  var starts = List<Start>()
+  for i, stage in stages {
+    // Fewer bends leave longer straights too, so those are tried on the tightest form.
+    fits: Fits = if i == 0 { stage.fits } else { [last_fit(stage)] }
+    for fit in (fits + [stage.plan]).filter_map(it => it) {
+      if starts.any(start => start.pieces == fit.pieces) { continue }
+      starts.insert(0, Start { pieces: fit.pieces })
+    }
+
+    slide_toward(Aim(stage.plan else continue, copy aim.sketch, aim.stock), edit starts)
+  }
+
+  starts.flat_map(start => start.slid)
+}
+
+// Sliding is slow, and most stages have about the same feet, so what was found before is kept. A
+// start that has never worked is only tried again while there's no way at all.
+fn slide_toward(aim: Aim, edit starts: [Start]) {
+  var has_way = starts.any(start => start.meets(aim))
+  for edit start in starts {
+    has_failed = start.tried is not none and start.slid.is_empty()
+    if start.tried == aim.span or start.meets(aim) or (has_failed and has_way) { continue }
+    start.tried = aim.span
+    start.slid.push(refit(start.pieces, aim) else continue)
+    has_way = true
+  }
 }
 
 spec fn will_do(plan: Plan, whole: Plan, stock: Stock) -> Bool {

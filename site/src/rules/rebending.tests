@@ -120,8 +120,14 @@ test "with only one form, a bend that's longer than a length is made in parts" {
 
   (whole, plan) = before_and_after(design)
   expect whole.pieces.count(piece => piece.form is not none and piece.length() > 2000) == 2
-  expect plan.bend_count() == whole.bend_count() + 2
-  expect Hoop(plan).within_mm_of(Sketch(design.shape, 12_000)) < 100
+  aim = Aim(
+    whole,
+    Sketch(design.shape, 12_000),
+    design.stock() else panic("it has a bought length"),
+  )
+  in_parts = refit(whole.pieces, aim) else panic("the one-piece marks can't be slid")
+  expect in_parts.bend_count() == whole.bend_count() + 2
+  expect Hoop(plan).within_mm_of(aim.sketch) <= Hoop(in_parts).within_mm_of(aim.sketch) < 100
 }
 
 test "where the tightest form leaves no room, fewer bends may" {

@@ -29,6 +29,10 @@ const spare = 0.6
 // `whole` has the one-piece marks, and `span` is between their feet.
 pub data Aim { whole: Plan, span: F64, sketch: Sketch, stock: Stock }
 
+pub fn Aim.new(take whole: Plan, take sketch: Sketch, stock: Stock) -> Aim {
+  Aim { span: Hoop(whole).span, whole, sketch, stock }
+}
+
 pub fn Aim.is_met_by(self, plan: Plan) -> Bool {
   can_join(plan.pieces, @stock)
     and (plan.is_symmetric() or not @sketch.is_symmetric)

@@ -203,13 +203,13 @@ test "bends that are changed for the joints aren't changed again for the saw" {
   enter(tab, "Saw cut", "5")
   expect tab.is_visible(changed_bends) and (bends_shown(tab), figures(tab)) == before
   expect sections_shown(tab).map(title => number_in(title.words().list()[2]))
-    == [500.0, 3000.0, 2054.0, 2446.0]
+    == [500.0, 3000.0, 2057.0, 2443.0]
   expect order_shown(tab) == [
     "For 10 hoops, buy 30 lengths of 3,000 mm and 30 sleeves of 200 mm.",
     saw_note(5),
     "10 1 × 3000 (section 2) 0",
-    "10 1 × 2446 (section 4) 1 × 500 (section 1) 44",
-    "10 1 × 2054 (section 3) 941",
+    "10 1 × 2443 (section 4) 1 × 500 (section 1) 47",
+    "10 1 × 2057 (section 3) 938",
   ]
 }
 
