@@ -20,23 +20,32 @@ pub fn best_bend(part: [Pose], forms: [Radius]) -> Bend? {
   turn = from.heading - to.heading
   if not (least_turn <= turn <= most_turn) { return none }
 
+  // This runs for every pair of stations, so what the forms share is only worked out once.
   (lead_in, lead_out) = from.distances_to_corner(to)
-  corner = from.at + direction(from.heading) * lead_in
+  (leaving, arriving) = (direction(from.heading), direction(to.heading))
+  (corner, setback_per_mm) = (from.at + leaving * lead_in, (turn / 2.0).tan())
   forms
     .filter(
       form => F64(form) * turn >= F64(shortest_arc)
-        and setback(form, turn) <= min(lead_in, lead_out)
+        and F64(form) * setback_per_mm <= min(lead_in, lead_out)
     )
-    .map(form => Bend { corner, form, error: error_along(part, corner, form) })
+    .map(form => {
+      arc_start = corner - leaving * (F64(form) * setback_per_mm)
+      center = arc_start + Point { x: leaving.y, y: -leaving.x } * F64(form)
+      Bend { corner, form, error: error_along(part, corner, leaving, arriving, center, form) }
+    })
     .min_by(bend => bend.error)
 }
 
-fn error_along(part: [Pose], corner: Point, form: Radius) -> F64 {
-  (from, to) = (part[0], part[part.size - 1])
-  (leaving, arriving) = (direction(from.heading), direction(to.heading))
-  arc_start = Pose { ..from, at: corner - leaving * setback(form, from.heading - to.heading) }
-  center = arc_start.inward(F64(form))
-
+// The bend is an arc about `center`, between lines through `corner` that go in these directions.
+fn error_along(
+  part: [Pose],
+  corner: Point,
+  leaving: Point,
+  arriving: Point,
+  center: Point,
+  form: Radius,
+) -> F64 {
   var error = 0.0
   for i in 1..part.size - 1 {
     point = part[i].at

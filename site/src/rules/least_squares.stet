@@ -21,8 +21,9 @@ pub fn least_cost(count: Size, wishes: [Wish], limits: [Wish]) -> List<F64> {
 
   // A limit that's broken is taken as one more wish. It stays a little short while it matters.
   var unknowns = List.filled(count, 0.0), broken = limits.map(limit => limit.is_short(unknowns))
+  var equations = Equations(count)
   for _ in 0..most_guesses {
-    var equations = copy always
+    equations.cells.copy_from(always.cells)
     for i, limit in limits {
       if broken[i] { equations.add(limit) }
     }

@@ -35,9 +35,16 @@ pub data Stage { fits: Fits, plan: Plan? }
 
 // With just the tightest form, then with the two tightest, and so on. This shares the work that
 // `plan_for` would repeat.
-pub fn stages_for(shape: Shape, pipe: PipeLength, forms: [Radius], most_bends: Size) -> List<Stage> {
+pub fn stages_for(
+  shape: Shape,
+  pipe: PipeLength,
+  forms: [Radius],
+  most_bends: Size,
+) -> List<Stage> {
   claim result.size == forms.size
-  claim every i, stage in result { stage.plan == plan_for(shape, pipe, forms[..i + 1], most_bends) }
+  claim every i, stage in result {
+    stage.plan == plan_for(shape, pipe, forms[..i + 1], most_bends)
+  }
 
   (sketch, all_fits) = (Sketch(shape, pipe), fits_by_forms(shape, pipe, forms, most_bends))
   var stages = List<Stage>()

@@ -96,8 +96,9 @@ fn finished(draft: Draft, hoop: Hoop, aim: Aim) -> Plan? {
 // A leg may lean out by a tenth of a degree, for the rounding of the marks.
 fn accepted(draft: Draft, aim: Aim) -> Plan? {
   plan = try draft.plan(aim.whole)
+  if not aim.is_met_by(plan) { return none }
   (left, right) = leans_of(Hoop(plan))
-  if max(left, right) <= (0.1).to_radians() and aim.is_met_by(plan) { plan } else { none }
+  if max(left, right) <= (0.1).to_radians() { plan } else { none }
 }
 
 // A point of the sketch, and how far along the pipe it is.
