@@ -48,6 +48,14 @@ test "feet that miss the Width get a warning, on a phone and on paper" {
   expect tab.is_visible(warning)
 }
 
+test "a hoop that's one bend from end to end is called that" {
+  tab = open_shape("Round", 8000)
+  tab.type("Most bends", "1")
+  keep_only_forms(tab, [each(2572, 2573, 2600)])
+  expect bend_marks(tab) == "0 8000"
+  expect tab.texts(css(".total")) == ["The hoop is a single bend, 8,000 mm of 32 mm pipe."]
+}
+
 test "feet that are 49 mm out get no warning, and 51 mm out do" {
   (form, feet, warnings) = each((2572, 5143.0, 0), (2573, 5145.0, 1))
   tab = open_shape("Round", 8000)
