@@ -68,10 +68,13 @@ view Marks(shelter: Shelter, diameter: Int) {
     <Sections shelter={shelter} split={order.split} diameter={diameter}/>
   } else {
     pieces = piece_rows(shelter)
+    pipe = "{millimeters(pieces.sum(row => row.length))} of {diameter} mm pipe"
     <Pieces rows={pieces} label="Pipe marks"/>
-    <p class="total">
-      "The {pieces.size.with_noun("piece adds", "pieces add")} up to {millimeters(pieces.sum(row => row.length))} of {diameter} mm pipe."
-    </p>
+    if pieces.size == 1 {
+      <p class="total">"The hoop is a single bend, {pipe}."</p>
+    } else {
+      <p class="total">"The {pieces.size} pieces add up to {pipe}."</p>
+    }
   }
   <p class="muted">
     "To check a bend, hold a tape straight between its marks: that's its chord. The finished feet are {millimeters(shelter.hoop.feet_apart())} apart."
