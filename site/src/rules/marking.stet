@@ -22,6 +22,12 @@ const flattening_lifts = Lifts { low: 0.0, high: 0.5 }
 // make the shape, nor any gentler one. One bend can use any form.
 pub type Fits = List<Plan?>
 
+pub spec fn are_for(fits: [Plan?], pipe: PipeLength, most_bends: Size) -> Bool {
+  every fit in fits {
+    if fit is some(plan) { plan.is_for(pipe, most_bends) }
+  }
+}
+
 pub fn fits_for(shape: Shape, pipe: PipeLength, forms: [Radius], most_bends: Size) -> Fits {
   fits_given(one_bend_on_each(shape, pipe, forms), shape, pipe, forms, most_bends)
 }
@@ -33,6 +39,18 @@ pub fn fits_by_forms(
   forms: [Radius],
   most_bends: Size,
 ) -> List<Fits> {
+  claim result.size == forms.size
+  claim every fits in result { are_for(fits, pipe, most_bends) }
+  claim every i, fits in result {
+    fits == fits_given(
+      one_bend_on_each(shape, pipe, forms)[..i + 1],
+      shape,
+      pipe,
+      forms[..i + 1],
+      most_bends,
+    )
+  }
+
   one_bends = one_bend_on_each(shape, pipe, forms)
   List.filled_by(
     forms.size,
@@ -40,7 +58,39 @@ pub fn fits_by_forms(
   )
 }
 
+// Sharing the work changes no fit.
+pub proof fn wider_forms_change_no_fit(
+  shape: Shape,
+  pipe: PipeLength,
+  forms: [Radius],
+  most_bends: Size,
+  i: Int,
+) {
+  require 0 <= i < forms.size
+  claim if fits_by_forms(shape, pipe, forms, most_bends) returns all
+      and fits_for(shape, pipe, forms[..i + 1], most_bends) returns fits {
+    fits == all[i]
+  }
+
+  claim if fits_by_forms(shape, pipe, forms, most_bends) returns all
+      and fits_by_forms(shape, pipe, forms[..i], most_bends) returns fewer {
+    fewer == all[..i]
+  }
+
+  prove every count in 0..=forms.size {
+    if one_bend_on_each(shape, pipe, forms) returns all
+        and one_bend_on_each(shape, pipe, forms[..count]) returns fewer {
+      identical(fewer[..], all[..count])
+    }
+  }
+}
+
 fn one_bend_on_each(shape: Shape, pipe: PipeLength, forms: [Radius]) -> List<OneBend> {
+  claim result.size == forms.size
+  claim every i, form in forms {
+    identical(result[i], OneBend(Sketch(shape, pipe), pipe, form))
+  }
+
   sketch = Sketch(shape, pipe)
   forms.map(form => OneBend(sketch, pipe, form))
 }
@@ -53,6 +103,10 @@ fn fits_given(
   most_bends: Size,
 ) -> Fits {
   require most_bends > 0
+  claim are_for(result, pipe, most_bends)
+  claim if one_bends.is_empty() {
+    every fit in result { fit is none }
+  }
 
   var fits = List<Plan?>.filled(most_bends, none)
   fits[0] = mark_pipe(pipe, forms, most_bends, runs_of_best(one_bends) else return fits)
@@ -83,6 +137,8 @@ fn plan_near(
   most_bends: Size,
   lifts: Lifts,
 ) -> Plan? {
+  claim if result is some(plan) { plan.is_for(pipe, most_bends) }
+
   var allowed: Size = choices.size
   while allowed > 0 {
     bends = try choices[allowed - 1]

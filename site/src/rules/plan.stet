@@ -102,6 +102,11 @@ pub fn Plan.among(self, forms: [Radius]) -> Plan {
   Plan { ..self, forms }
 }
 
+// Whether it's for this pipe and this limit on bends.
+pub spec fn Plan.is_for(self, pipe: PipeLength, most_bends: Size) -> Bool {
+  @pipe_length == pipe and @most_bends == most_bends
+}
+
 // Whether the two are for the same pipe, the same forms and the same limit on bends.
 pub spec fn Plan.is_like(self, other: Plan) -> Bool {
   @pipe_length == other.pipe_length and @forms == other.forms and @most_bends == other.most_bends

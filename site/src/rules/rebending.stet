@@ -17,13 +17,45 @@ pub fn bend_for_joints(shape: Shape, whole: Plan, stock: Stock) -> Plan? {
   claim if result is some(plan) and shape.is_symmetric() { plan.is_symmetric() }
   claim if result is none { not tighter_forms_would_do(shape, whole, stock) }
 
-  aim = Aim(whole, Sketch(shape, whole.pipe_length), stock)
+  aim = Aim { whole, span: Hoop(whole).span, sketch: Sketch(shape, whole.pipe_length), stock }
   stages = stages_for(shape, whole.pipe_length, whole.forms, whole.most_bends)
-  unslid = stages.filter_map(stage => stage.plan) + stages.filter_map(stage => last_fit(stage))
-  (slid_plans(stages, aim) + unslid)
-    .map(plan => plan.among(whole.forms))
-    .filter(plan => aim.is_met_by(plan))
-    .min_by(plan => Hoop(plan).within_mm_of(aim.sketch))
+  var best: Found? = none
+  for plan in slid_plans(stages, aim) {
+    invariant if best is some(found) { found.plan.is_like(whole) and aim.is_met_by(found.plan) }
+
+    keep_if_nearer(edit best, plan, aim)
+  }
+
+  for i, stage in stages {
+    invariant if best is some(found) { found.plan.is_like(whole) and aim.is_met_by(found.plan) }
+    invariant if best is none {
+      every count in 0..=i { not would_do_with(count, shape, whole, stock) }
+    }
+
+    keep_if_nearer(edit best, stage.plan, aim)
+    keep_if_nearer(edit best, last_fit(stage), aim)
+  }
+
+  best?.plan
+}
+
+// `stray` is the figure in "within N mm of your sketch".
+data Found { plan: Plan, stray: Int }
+
+fn keep_if_nearer(edit best: Found?, proposed: Plan?, aim: Aim) {
+  claim best == old best
+    or (best is some(found)
+      and proposed?.among(aim.whole.forms) == found.plan
+      and aim.is_met_by(found.plan))
+  claim if proposed is some(plan) and aim.is_met_by(plan.among(aim.whole.forms)) {
+    best is not none
+  }
+
+  plan = proposed?.among(aim.whole.forms) else return
+  if not aim.is_met_by(plan) { return }
+  stray = Hoop(plan).within_mm_of(aim.sketch)
+  if best is some(found) and found.stray <= stray { return }
+  best = Found { plan, stray }
 }
 
 // A fit that was passed over for the one-piece hoop may still be the best one to join.
@@ -34,10 +66,20 @@ data Start { pieces: List<Piece>, tried: F64? = none, slid: List<Plan> = [] }
 
 fn Start.meets(self, aim: Aim) -> Bool { @slid.any(plan => aim.is_met_by(plan)) }
 
+spec fn are_like(starts: [Start], whole: Plan) -> Bool {
+  every start in starts {
+    every plan in start.slid { plan.is_like(whole) }
+  }
+}
+
 // Slides each stage's marks to make room for joints. The widest forms' come first in the result.
 fn slid_plans(stages: [Stage], aim: Aim) -> List<Plan> {
+  claim every plan in result { plan.is_like(aim.whole) }
+
   var starts = List<Start>()
   for i, stage in stages {
+    invariant are_like(starts, aim.whole)
+
     // Fewer bends leave longer straights too, so those are tried on the tightest form.
     fits: Fits = if i == 0 { stage.fits } else { [last_fit(stage)] }
     for fit in (fits + [stage.plan]).filter_map(it => it) {
@@ -45,7 +87,7 @@ fn slid_plans(stages: [Stage], aim: Aim) -> List<Plan> {
       starts.insert(0, Start { pieces: fit.pieces })
     }
 
-    slide_toward(Aim(stage.plan else continue, copy aim.sketch, aim.stock), edit starts)
+    slide_toward(Aim { ..aim, span: Hoop(stage.plan else continue).span }, edit starts)
   }
 
   starts.flat_map(start => start.slid)
@@ -54,6 +96,8 @@ fn slid_plans(stages: [Stage], aim: Aim) -> List<Plan> {
 // Sliding is slow, and most stages have about the same feet, so what was found before is kept. A
 // start that has never worked is only tried again while there's no way at all.
 fn slide_toward(aim: Aim, edit starts: [Start]) {
+  claim if are_like(old starts, aim.whole) { are_like(starts, aim.whole) }
+
   var has_way = starts.any(start => start.meets(aim))
   for edit start in starts {
     has_failed = start.tried is not none and start.slid.is_empty()
@@ -74,6 +118,7 @@ pub spec fn tighter_forms_would_do(shape: Shape, whole: Plan, stock: Stock) -> B
 }
 
 spec fn would_do_with(count: Int, shape: Shape, whole: Plan, stock: Stock) -> Bool {
-  plan_for(shape, whole.pipe_length, whole.forms[..count], whole.most_bends) is some(plan)
+  plan_for(shape, whole.pipe_length, whole.forms[..count], whole.most_bends) returns _
+    and plan_for(shape, whole.pipe_length, whole.forms[..count], whole.most_bends) is some(plan)
     and will_do(plan.among(whole.forms), whole, stock)
 }

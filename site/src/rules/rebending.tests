@@ -120,11 +120,8 @@ test "with only one form, a bend that's longer than a length is made in parts" {
 
   (whole, plan) = before_and_after(design)
   expect whole.pieces.count(piece => piece.form is not none and piece.length() > 2000) == 2
-  aim = Aim(
-    whole,
-    Sketch(design.shape, 12_000),
-    design.stock() else panic("it has a bought length"),
-  )
+  stock = design.stock() else panic("it has a bought length")
+  aim = Aim { whole, span: Hoop(whole).span, sketch: Sketch(design.shape, 12_000), stock }
   in_parts = refit(whole.pieces, aim) else panic("the one-piece marks can't be slid")
   expect in_parts.bend_count() == whole.bend_count() + 2
   expect Hoop(plan).within_mm_of(aim.sketch) <= Hoop(in_parts).within_mm_of(aim.sketch) < 100

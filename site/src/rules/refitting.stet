@@ -26,12 +26,8 @@ const move_weight = 0.01
 // Every limit has this much to spare at each end, for the rounding of the marks.
 const spare = 0.6
 
-// `whole` has the one-piece marks, and `span` is between their feet.
+// `whole` gives the pipe, the farm's forms and the most bends, and `span` is between the feet.
 pub data Aim { whole: Plan, span: F64, sketch: Sketch, stock: Stock }
-
-pub fn Aim.new(take whole: Plan, take sketch: Sketch, stock: Stock) -> Aim {
-  Aim { span: Hoop(whole).span, whole, sketch, stock }
-}
 
 pub fn Aim.is_met_by(self, plan: Plan) -> Bool {
   can_join(plan.pieces, @stock)
