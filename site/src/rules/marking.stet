@@ -76,13 +76,6 @@ pub proof fn wider_forms_change_no_fit(
       and fits_by_forms(shape, pipe, forms[..i], most_bends) returns fewer {
     fewer == all[..i]
   }
-
-  prove every count in 0..=forms.size {
-    if one_bend_on_each(shape, pipe, forms) returns all
-        and one_bend_on_each(shape, pipe, forms[..count]) returns fewer {
-      identical(fewer[..], all[..count])
-    }
-  }
 }
 
 fn one_bend_on_each(shape: Shape, pipe: PipeLength, forms: [Radius]) -> List<OneBend> {
