@@ -107,6 +107,24 @@ test "with no saw cut, a design whose one-piece marks can be joined keeps them, 
   expect sum == 499704560
 }
 
+// This includes the designs that the two numbers above leave out, so that a change to them is
+// noticed.
+test "a design whose fit was replaced, or whose bends were changed, keeps its marks and its order" {
+  set_time_limit(120s)
+  var sum = 0
+  for design in refitted_farms.map(farm_design) + List.filled_by(400, sectioned_design) {
+    shelter = work_out(design) else panic("there's no plan")
+    var numbers = shelter.plan.pieces.flat_map(piece => [piece.to, piece.form else 0])
+    if shelter.build.order() is some(order) {
+      numbers += order.split.joints() + order.batches.flat_map(batch => [batch.count] + batch.cuts)
+    }
+
+    for number in numbers { sum = (sum * 20_011 + number).floor_mod(1_000_000_007) }
+  }
+
+  expect sum == 714568566
+}
+
 test "a saw cut changes no bend, rack or cover, and no number of sections" {
   set_time_limit(120s)
   seed = each(0..100)
