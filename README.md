@@ -94,6 +94,8 @@ The marks:
 - Every arc is bent on one of the forms that you listed, and is at least 80 mm long, so that a form can
   grip it. There are no more arcs than **Most bends**.
 - The sheet's table of marks has a row for each piece, with its marks, length and radius.
+- A symmetric sketch gets the same bends from either foot, to within 1 mm, joined or not. That's checked
+  on every call.
 
 The joints and the order:
 
@@ -110,8 +112,8 @@ The joints and the order:
   the one-piece hoop's bends. The finished feet then stay within 15 mm of that hoop's, which is checked
   on every call.
 - The page doesn't give up if removing your widest forms gives a one-piece hoop in which it finds room
-  for joints, with the feet within those 15 mm. That's only part of the rule above: it doesn't cover a
-  hoop whose bends would have to be changed as well.
+  for joints, with the feet within those 15 mm. That's only part of the rule above. A hoop whose bends
+  would have to be changed as well, and how near the sketch the answer is, are only tested.
 
 The racks and aisles, which are measured against the hoop's *outline*, a chain of short straight lines
 that stands for the middle of the pipe:
@@ -138,9 +140,9 @@ Changing a design:
 **Where the proofs stop.** Bends, joints, cuts and racks come from searches, and a proved check looks at
 each answer on every call. So the proofs say that an answer keeps the rules above. They don't say that
 one will be found, that it's the best, or that no calculation can panic. Nor do they say that the pipe
-follows your sketch, that its two sides match, or that its feet land at the sketch's Width, so go by the
-sheet's figure for the finished feet. They don't cover the arithmetic that traces the pipe from its
-marks, or how the page draws and prints its answers.
+follows your sketch, or that its feet land at the sketch's Width, so go by the sheet's figure for the
+finished feet. They don't cover the arithmetic that traces the pipe from its marks, or how the page draws
+and prints its answers and its warnings.
 
 **Checked as the page runs:** the limits on each setting, whether it's typed, saved or in a link.
 
@@ -157,15 +159,17 @@ marks, or how the page draws and prints its answers.
 - That there's a plan whenever a form's radius is under half the pipe's length, whatever **Most bends** is.
 - Where one bend puts the feet, and which form it uses. That's compared with every bend in the middle of
   the pipe, for generated designs. Its place for a lopsided sketch is compared with others for Windward.
-- That designs with two bends or more keep their marks, by a checksum of 480 of them, and that with
-  Bought length blank a design keeps its marks, racks and cover, by a checksum of 200.
-- That with Saw cut at 0 a design keeps the marks, joints and order that it had before there was a
-  Saw cut, by a checksum of 400.
+- That the feet land at the Width whenever fewer bends or forms would, that more bends never spoil a hoop,
+  and that a fit is only replaced for those reasons. Each of 300 generated designs is compared with itself
+  at the other settings. Any form of up to half the Width puts the feet within 50 mm of it.
+- That the page warns just when the feet are over 50 mm from the Width.
+- That saved designs keep their marks, and with them their racks and cover or their joints and order, by
+  checksums of over 1,000 designs. Another 109, whose bends are changed for the joints, can still be joined.
 - That room for joints is found whenever some marks have it, in the fewest sections, and for up to three
   in the fewest lengths, with a saw cut or without. Those are compared with slow searches of every
   millimeter and of every way to cut. Four sections are compared on a 100 mm grid.
-- That changed bends are at least as near the sketch as removing the widest forms would give, and
-  that a symmetric hoop stays so.
+- That changed bends are at least as near the sketch as any joined hoop that removing the widest forms
+  would give, with the feet within the 15 mm.
 - That every bend is on some section's table.
 - That the roundness sliders and **Keep both sides the same** keep the Width.
 - That no other row is better. That's compared with a slow search, which starts a row every 97 mm, under
@@ -189,6 +193,10 @@ marks, or how the page draws and prints its answers.
   sketch. If the forms are too wide for a sketch, it's eased toward a shallow arch until they can make it.
 - A fit that leaves an arc under 80 mm is tried again with fewer bends. If no eased shape gives a plan,
   the corners are pressed down as far as it takes to use just the pipe.
+- If Most bends is 2 or more and there's no fit at all, a lower setting's hoop is only used if its feet land
+  within 50 mm of the Width. Otherwise the page says that the forms are too wide.
+- The warning about the feet suggests a form of half the Width or less, which always brings a one-piece
+  hoop's feet in. If you have one already, the joints moved the feet, and it suggests a longer bought length.
 - The page warns when any part of the pipe is over 100 mm from the sketch, or the other way round.
 - The cover is measured over the outside of the pipe, between the open sides, plus two hems, and is
   rounded up.
@@ -214,7 +222,8 @@ marks, or how the page draws and prints its answers.
 |-|-|
 | `design`, `measures`, `shape` | Hold what the grower chose. A shape has proportions but no size |
 | `sketch`, `pulling` | Scale a shape to the pipe, and make it give way to a handle |
-| `bend`, `fitting`, `one_bend`, `marking`, `plan` | Choose the bends, and round them to marks |
+| `bend`, `fitting`, `one_bend`, `marking`, `plan` | Fit the bends for each limit on their number, and round them to marks |
+| `one_piece` | Chooses among those fits, and those of fewer forms |
 | `zones`, `jointing`, `sections` | Find where joints can go, and choose the best |
 | `cutting`, `order` | Cut the bought lengths into the sections of all the hoops |
 | `rebending`, `draft`, `refitting`, `least_squares` | Change the bends, when they leave no room for joints |

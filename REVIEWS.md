@@ -1,5 +1,8 @@
 # Reviews
 
+Bugs 1 to 4 below have been mended. The owner has answered two of the questions: the page warns when the
+feet miss the Width, and mending bugs 3 and 4 may change a saved design's marks. The others are open.
+
 ## 2027-01-09, after Saw cut (f30584d)
 
 **Tried in Chromium:** cases 1 to 5 of the ticket, odd entries and damaged links, Undo and Escape in the
