@@ -1,5 +1,5 @@
 import test_tabs { css, open_tab, wait }
-import ./helpers { table_rows }
+import ./helpers { bend_marks }
 
 with test_tabs
 
@@ -32,9 +32,7 @@ test "the forms say how to measure a radius, even when there are none yet" {
 test "the sheet says how to measure, on screen and on paper" {
   tab = open_tab("/")
   tab.set_printing(each(false, true))
-  bends = table_rows(tab, "pieces").filter(cells => cells[0] == "Bend")
-  expect bends.map(cells => "{cells[2]} {cells[3]}").join(" ")
-    == "310 1213 1808 2670 3611 4389 5330 6192 6787 7690"
+  expect bend_marks(tab) == "310 1213 1808 2670 3611 4389 5330 6192 6787 7690"
   for sentence in [
     "Radii are to the middle of the pipe, after springback, and are best taken from a test bend.",
     "Chords and the finished feet are measured at the middle of the pipe.",

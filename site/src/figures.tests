@@ -1,5 +1,5 @@
 import test_tabs { BrowserTab, css, open_tab }
-import ./helpers { enter, feet_apart, keep_only_forms, number_in, stray_shown, table_rows }
+import ./helpers { bend_marks, enter, feet_apart, keep_only_forms, number_in, stray_shown }
 import ./rules/design { Design }
 import ./rules/shelter { work_out }
 
@@ -25,11 +25,6 @@ test "the feet come before nearness to the sketch" {
   tab = open_shape("Windward", 6100)
   keep_only_forms(tab, [1750])
   expect tab.value("Width") == "3545" and 3495.0 <= feet_apart(tab) <= 3595.0
-}
-
-fn bend_marks(tab: BrowserTab) -> Text {
-  bends = table_rows(tab, "pieces").filter(cells => cells[0] == "Bend")
-  bends.map(cells => "{cells[2]} {cells[3]}").join(" ")
 }
 
 fn feet_warnings(tab: BrowserTab) -> List<Text> {

@@ -66,6 +66,54 @@ pub fn table_rows(tab: BrowserTab, table: Str) -> List<List<Text>> {
   tab.texts(css("#{table} tbody tr")).map(row => row.words().list().map(word => Text(word)))
 }
 
+// A row of the sheet's marks. Only a bend has a number, a radius, a turn and a chord.
+pub data PieceShown {
+  from: Int,
+  to: Int,
+  length: Int,
+  number: Int = 0,
+  radius: Int = 0,
+  turn: Text = "",
+  chord: Int = 0,
+}
+
+fn whole_number(cell: Str) -> Int { cell.to_int() else panic("{cell} isn't a whole number") }
+
+// The rows of the hoop, or of each section in turn.
+pub fn pieces_shown(tab: BrowserTab) -> List<PieceShown> {
+  table_rows(tab, "pieces").map(cells => match cells {
+    ["Straight", from, to, length] => PieceShown {
+      from: whole_number(from),
+      to: whole_number(to),
+      length: whole_number(length),
+    }
+    ["Bend", number, from, to, length, radius, turn, chord] => PieceShown {
+      from: whole_number(from),
+      to: whole_number(to),
+      length: whole_number(length),
+      number: whole_number(number),
+      radius: whole_number(radius),
+      turn,
+      chord: whole_number(chord),
+    }
+    else => panic("this row is neither a straight nor a bend: {cells.join(" ")}")
+  })
+}
+
+pub fn bends_shown(tab: BrowserTab) -> List<PieceShown> {
+  pieces_shown(tab).filter(piece => piece.number > 0)
+}
+
+// Each bend's number, marks and radius, as in "1: 310 to 1213 on 2200".
+pub fn bend_lines(tab: BrowserTab) -> List<Text> {
+  bends_shown(tab).map(bend => "{bend.number}: {bend.from} to {bend.to} on {bend.radius}")
+}
+
+// Just the bends' marks, as in "310 1213 1808 2670".
+pub fn bend_marks(tab: BrowserTab) -> Text {
+  bends_shown(tab).map(bend => "{bend.from} {bend.to}").join(" ")
+}
+
 pub fn enter(tab: BrowserTab, field: Str, text: Str) {
   tab.type(field, text)
   tab.press("enter")

@@ -1,17 +1,17 @@
 import test_tabs { css, open_tab, wait }
-import ./helpers { table_rows }
+import ./helpers { bends_shown }
 
 with test_tabs
 
 test "the replay makes the sheet's bends in order, and then gives the handles back" {
   tab = open_tab("/")
   tab.set_frame_rate(10)
-  second = table_rows(tab, "pieces")[3]
+  second = bends_shown(tab)[1]
   tab.click("Watch it bend")
   expect tab.count(css(".bend-number")) == 0 and tab.count(css(".handle")) == 0
   wait(3500ms)
   expect tab.texts(css(".replay p"))
-    == ["Bend 2: from {second[2]} to {second[3]}, on the {second[5]} mm form"]
+    == ["Bend 2: from {second.from} to {second.to}, on the {second.radius} mm form"]
   expect tab.texts(css(".bend-number")) == ["1", "2"]
   wait(7s)
   expect tab.count(css(".handle")) == 5 and tab.is_visible("Watch it bend")

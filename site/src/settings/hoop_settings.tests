@@ -1,7 +1,7 @@
 import test_tabs { BrowserTab, css, open_tab }
 import ../helpers {
-  enter, feet_apart, figures, number_in, pull, size_shown, sketch_length, sketch_points,
-  stray_shown, table_rows,
+  bends_shown, enter, feet_apart, figures, number_in, pieces_shown, pull, size_shown, sketch_length,
+  sketch_points, stray_shown,
 }
 
 with test_tabs
@@ -34,8 +34,8 @@ test "only the forms that are listed are used, and with none there's no sheet" {
   expect tab.has_text(css(".figures"), "These forms are too wide")
 
   enter(tab, "New form's radius", "750")
-  bends = table_rows(tab, "pieces").filter(cells => cells[0] == "Bend")
-  expect bends.size > 0 and bends.all(cells => cells[5] == "750")
+  bends = bends_shown(tab)
+  expect bends.size > 0 and bends.all(bend => bend.radius == 750)
   expect tab.texts(css(".forms li")) == ["750", "12000"]
 }
 
@@ -61,7 +61,7 @@ test "one bend on one tight form still gives a sheet" {
   tab = open_tab("/")
   for radius in [300, 1000, 1500, 2200] { tab.click("Remove the {radius} mm form") }
   tab.type("Most bends", "1")
-  expect table_rows(tab, "pieces").map(cells => cells[0]) == ["Straight", "Bend", "Straight"]
+  expect pieces_shown(tab).map(piece => piece.radius) == [0, 600, 0]
   expect not tab.has_text(css(".figures"), "too wide")
 }
 
@@ -95,10 +95,10 @@ test "the peak leans only while the sides may differ, and the switch evens them 
 test "sharp corners are bent on tighter forms" {
   tab = open_tab("/")
   tab.click("Round")
-  expect table_rows(tab, "pieces").all(cells => cells[0] != "Bend" or cells[5] == "2200")
+  expect bends_shown(tab).all(bend => bend.radius == 2200)
   tab.type("Round shoulders", "0")
   tab.type("Round peak", "0")
-  expect table_rows(tab, "pieces").any(cells => cells[0] == "Bend" and cells[5] == "300")
+  expect bends_shown(tab).any(bend => bend.radius == 300)
   expect tab.texts(css(".slider .muted"))[1..] == ["0%", "0%"]
 }
 
@@ -129,9 +129,8 @@ test "the distance from the sketch counts feet that land far outside it" {
 
 // The marks, the radius and the turn of the sheet's only bend.
 fn only_bend(tab: BrowserTab) -> Text {
-  [cells] = table_rows(tab, "pieces").filter(row => row[0] == "Bend")
-    else panic("there isn't just one bend")
-  "{cells[2]} to {cells[3]} on {cells[5]}, {cells[6]}"
+  [bend] = bends_shown(tab) else panic("there isn't just one bend")
+  "{bend.from} to {bend.to} on {bend.radius}, {bend.turn}"
 }
 
 test "one bend puts the feet where they were sketched" {

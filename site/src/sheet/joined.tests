@@ -1,35 +1,28 @@
 import test_tabs { BrowserTab, css, open_tab, wait }
 import ../helpers {
-  enter, feet_apart, figures, keep_only_forms, number_in, path_numbers, point_to, take_hold_of,
-  stray_shown, table_rows,
+  bend_lines, bends_shown, enter, feet_apart, figures, keep_only_forms, number_in, path_numbers,
+  pieces_shown, point_to, stray_shown, table_rows, take_hold_of,
 }
 
 with test_tabs
-
-// The marks and the radius of each bend.
-fn bends_shown(tab: BrowserTab) -> List<Text> {
-  table_rows(tab, "pieces")
-    .filter(cells => cells[0] == "Bend")
-    .map(cells => "{cells[1]}: {cells[2]} to {cells[3]} on {cells[5]}")
-}
 
 fn sections_shown(tab: BrowserTab) -> List<Text> { tab.texts(css(".section h4")) }
 
 test "each section has its own marks, and the clips are given by section" {
   tab = open_tab("/")
   tab.click("Windward")
-  whole = table_rows(tab, "pieces").filter(cells => cells[0] == "Bend")
+  whole = bends_shown(tab)
   enter(tab, "Bought length", "4188")
   expect sections_shown(tab) == ["Section 1: 4,188 mm long", "Section 2: 3,812 mm long"]
-  expect bends_shown(tab) == [
-    "1: 287 to 1055 on {whole[0][5]}",
-    "2: 1674 to 2314 on {whole[1][5]}",
-    "3: 2931 to 4088 on {whole[2][5]}",
+  expect bend_lines(tab) == [
+    "1: 287 to 1055 on {whole[0].radius}",
+    "2: 1674 to 2314 on {whole[1].radius}",
+    "3: 2931 to 4088 on {whole[2].radius}",
     "4: 152 to 1405 on 1500",
     "5: 1493 to 2325 on 1000",
   ]
-  expect table_rows(tab, "pieces").filter(cells => cells[0] == "Bend").map(cells => cells[4..] + [])
-    == whole.map(cells => cells[4..] + [])
+  expect bends_shown(tab).map(bend => (bend.length, bend.radius, bend.turn, bend.chord))
+    == whole.map(bend => (bend.length, bend.radius, bend.turn, bend.chord))
   expect tab.texts(css(".total")) == ["The 2 sections add up to 8,000 mm of 32 mm pipe."]
   expect tab.has_text(
     css("#cover"),
@@ -59,7 +52,7 @@ test "6 m lengths keep the bends, and two short sections share a length" {
   for _ in 0..2 {
     expect figures(tab)[..2] == ["4", "14"]
     expect sections_shown(tab) == ["Section 1: 2,770 mm long", "Section 2: 5,230 mm long"]
-    expect bends_shown(tab) == [
+    expect bend_lines(tab) == [
       "1: 310 to 1213 on 2200", "2: 1808 to 2670 on 2200", "3: 841 to 1619 on 600",
       "4: 2560 to 3422 on 2200", "5: 4017 to 4920 on 2200",
     ]
@@ -199,9 +192,9 @@ test "bends that are changed for the joints aren't changed again for the saw" {
   tab = open_tab("/")
   tab.click("High wall")
   enter(tab, "Bought length", "3000")
-  before = (bends_shown(tab), figures(tab))
+  before = (bend_lines(tab), figures(tab))
   enter(tab, "Saw cut", "5")
-  expect tab.is_visible(changed_bends) and (bends_shown(tab), figures(tab)) == before
+  expect tab.is_visible(changed_bends) and (bend_lines(tab), figures(tab)) == before
   expect sections_shown(tab).map(title => number_in(title.words().list()[2]))
     == [500.0, 3000.0, 2057.0, 2443.0]
   expect order_shown(tab) == [
@@ -272,7 +265,7 @@ test "one bend that's longer than a length moves to a tighter form" {
     == ["Section 1: 2,162 mm long", "Section 2: 3,000 mm long", "Section 3: 2,838 mm long"]
 
   // Along the whole hoop, that's from 2938 to 5062.
-  expect bends_shown(tab) == ["1: 776 to 2900 on 1000"]
+  expect bend_lines(tab) == ["1: 776 to 2900 on 1000"]
   expect 4593.0 <= feet_apart(tab) <= 4623.0 and figures(tab)[..2] == ["3", "12"]
   expect order_shown(tab)[0] == "For 10 hoops, buy 30 lengths of 3,000 mm and 20 sleeves of 200 mm."
 }
@@ -280,9 +273,9 @@ test "one bend that's longer than a length moves to a tighter form" {
 // How far each bend's marks are from the left foot, by adding up the sections' rows.
 fn marks_along_the_hoop(tab: BrowserTab) -> List<F64> {
   var marks = List<F64>(), along = 0.0
-  for cells in table_rows(tab, "pieces") {
-    length = number_in(cells[if cells[0] == "Bend" { 4 } else { 3 }])
-    if cells[0] == "Bend" { marks += [along, along + length] }
+  for piece in pieces_shown(tab) {
+    length = F64(piece.length)
+    if piece.number > 0 { marks += [along, along + length] }
     along += length
   }
 
@@ -413,9 +406,9 @@ test "the sections follow a drag, and are the same when the handle is let go" {
   for height in 1700..3300 by 200 {
     point_to(tab, 0.0, F64(height))
     expect tab.has_text(css(".total"), "sections add up to 8,000 mm")
-    seen.push(bends_shown(tab) + order_shown(tab))
+    seen.push(bend_lines(tab) + order_shown(tab))
   }
 
   tab.pointer_up()
-  expect Set.of(seen).size == seen.size and seen.last() == bends_shown(tab) + order_shown(tab)
+  expect Set.of(seen).size == seen.size and seen.last() == bend_lines(tab) + order_shown(tab)
 }

@@ -1,6 +1,7 @@
 import test_tabs { BrowserTab, css, open_tab }
 import ../helpers {
-  enter, figures, number_in, path_numbers, pull, size_shown, sketch_points, stray_shown, table_rows,
+  enter, figures, number_in, path_numbers, pieces_shown, pull, size_shown, sketch_points,
+  stray_shown, table_rows,
 }
 import ../rules/cover { Covering }
 import ../rules/layout { Racking }
@@ -30,17 +31,13 @@ const first_choices = Design {
 }
 
 fn printed_pieces(tab: BrowserTab) -> List<Printed> {
-  table_rows(tab, "pieces").map(cells => {
-    is_bend = cells[0] == "Bend"
-    numbers = cells[if is_bend { 2 } else { 1 }..].map(cell => number_in(cell.replace("°", "")))
-    Printed {
-      from: numbers[0],
-      to: numbers[1],
-      length: numbers[2],
-      radius: if is_bend { numbers[3] } else { 0.0 },
-      degrees: if is_bend { numbers[4] } else { 0.0 },
-      chord: if is_bend { numbers[5] } else { 0.0 },
-    }
+  pieces_shown(tab).map(piece => Printed {
+    from: F64(piece.from),
+    to: F64(piece.to),
+    length: F64(piece.length),
+    radius: F64(piece.radius),
+    degrees: if piece.number > 0 { number_in(piece.turn.replace("°", "")) } else { 0.0 },
+    chord: F64(piece.chord),
   })
 }
 
