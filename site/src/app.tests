@@ -1,5 +1,5 @@
 import test_tabs { css, open_tab, wait }
-import ./helpers { bend_marks }
+import ./helpers { bend_marks, keep_only_forms }
 
 with test_tabs
 
@@ -25,7 +25,7 @@ test "the forms say how to measure a radius, even when there are none yet" {
   help =
     "A radius is to the middle of the pipe, after springback. It's best taken from a test bend."
   expect tab.is_visible(help)
-  for radius in [300, 600, 1000, 1500, 2200] { tab.click("Remove the {radius} mm form") }
+  keep_only_forms(tab, [])
   expect tab.is_visible(help)
 }
 
@@ -45,7 +45,7 @@ test "the sheet says how to measure, on screen and on paper" {
 test "there's nothing to print without a plan" {
   tab = open_tab("/")
   tab.click("Print sheet")
-  for radius in [300, 600, 1000, 1500, 2200] { tab.click("Remove the {radius} mm form") }
+  keep_only_forms(tab, [])
   expect tab.is_disabled("Print sheet") and tab.is_disabled("Watch it bend")
   expect tab.is_disabled("Fit more lettuce")
 }

@@ -1,29 +1,21 @@
 import test_tabs { BrowserTab, css, open_tab }
-import ./helpers { bend_marks, enter, feet_apart, keep_only_forms, number_in, stray_shown }
+import ./helpers { bend_marks, enter, feet_apart, number_in, open_farm, stray_shown }
 import ./rules/design { Design }
 import ./rules/shelter { work_out }
 
 with test_tabs
 
-fn open_shape(preset: Str, pipe: Int) -> BrowserTab {
-  tab = open_tab("/")
-  tab.click(preset)
-  enter(tab, "Pipe length", "{pipe}")
-  tab
-}
-
 test "a form that nearly matches a Round hoop leaves the feet at the Width" {
   (pipe, added, width) =
     each((11_000, some(3450), 7004), (7100, none, 4521), (8000, some(2480), 5094))
-  tab = open_shape("Round", pipe)
+  tab = open_farm("Round", pipe: pipe)
   if added is some(radius) { enter(tab, "New form's radius", "{radius}") }
   expect tab.value("Width") == "{width}" and feet_apart(tab).is_near(F64(width), 50.0)
   expect stray_shown(tab) <= 58.0 and tab.count(css(".alert")) == 0
 }
 
 test "the feet come before nearness to the sketch" {
-  tab = open_shape("Windward", 6100)
-  keep_only_forms(tab, [1750])
+  tab = open_farm("Windward", pipe: 6100, forms: [1750])
   expect tab.value("Width") == "3545" and 3495.0 <= feet_apart(tab) <= 3595.0
 }
 
@@ -32,8 +24,7 @@ fn feet_warnings(tab: BrowserTab) -> List<Text> {
 }
 
 test "feet that miss the Width get a warning, on a phone and on paper" {
-  tab = open_shape("High wall", 7500)
-  keep_only_forms(tab, [1900])
+  tab = open_farm("High wall", pipe: 7500, forms: [1900])
   expect bend_marks(tab) == "703 3688 3812 6797"
 
   warning = "The finished feet are 3,924 mm apart, but the Width is 3,729 mm. Before you bend, try a form of 1,864 mm or less, or a greater Width."
@@ -44,18 +35,14 @@ test "feet that miss the Width get a warning, on a phone and on paper" {
 }
 
 test "a hoop that's one bend from end to end is called that" {
-  tab = open_shape("Round", 8000)
-  tab.type("Most bends", "1")
-  keep_only_forms(tab, [each(2572, 2573, 2600)])
+  tab = open_farm("Round", forms: [each(2572, 2573, 2600)], most_bends: 1)
   expect bend_marks(tab) == "0 8000"
   expect tab.texts(css(".total")) == ["The hoop is a single bend, 8,000 mm of 32 mm pipe."]
 }
 
 test "feet that are 49 mm out get no warning, and 51 mm out do" {
   (form, feet, warnings) = each((2572, 5143.0, 0), (2573, 5145.0, 1))
-  tab = open_shape("Round", 8000)
-  tab.type("Most bends", "1")
-  keep_only_forms(tab, [form])
+  tab = open_farm("Round", forms: [form], most_bends: 1)
   expect tab.value("Width") == "5094" and feet_apart(tab) == feet
   expect feet_warnings(tab).size == warnings
 }
@@ -65,9 +52,7 @@ test "there's a warning just when the sheet's feet are over 50 mm from the Width
   set_time_limit(300s)
   (preset, pipe, first) =
     each(("High wall", 7503, 1887), ("Round", 8002, 2570), ("Windward", 6100, 1794))
-  tab = open_shape(preset, pipe)
-  tab.type("Most bends", each("1", "5"))
-  keep_only_forms(tab, [])
+  tab = open_farm(preset, pipe: pipe, forms: [], most_bends: each(1, 5))
   var misses = List<Int>()
   for form in first..first + 7 {
     enter(tab, "New form's radius", "{form}")
@@ -84,10 +69,8 @@ test "there's a warning just when the sheet's feet are over 50 mm from the Width
 }
 
 test "the warning stays whether or not the hoop can be joined, and its advice ends it" {
-  (bought, tables) = each(("6500", 3), ("4000", 0))
-  tab = open_shape("High wall", 7500)
-  keep_only_forms(tab, [1900])
-  enter(tab, "Bought length", bought)
+  (bought, tables) = each((6500, 3), (4000, 0))
+  tab = open_farm("High wall", pipe: 7500, forms: [1900], bought: bought)
   expect tab.count(css("#pieces table")) == tables and feet_warnings(tab).size == 1
   enter(tab, "New form's radius", "1864")
   expect feet_warnings(tab) == []
@@ -102,8 +85,7 @@ test "a farm that already has a tight enough form isn't told to get one" {
 
 test "a second bend doesn't flatten the Gothic" {
   (pipe, width, most) = each((8000, 4608.0, 225.0), (12_000, 6913.0, 325.0))
-  tab = open_shape("Gothic", pipe)
-  tab.type("Most bends", "2")
+  tab = open_farm("Gothic", pipe: pipe, most_bends: 2)
   expect stray_shown(tab) <= most and feet_apart(tab).is_near(width, 50.0)
   expect not tab.has_text(css(".figures"), "nearly flat")
 }

@@ -1,5 +1,5 @@
 // Steps and questions that the page tests share.
-import test_tabs { BrowserTab, css }
+import test_tabs { BrowserTab, css, open_tab }
 
 pub const scene = "#scene"
 
@@ -119,8 +119,34 @@ pub fn enter(tab: BrowserTab, field: Str, text: Str) {
   tab.press("enter")
 }
 
-// Takes the place of the five starting forms.
+const starting_forms = [300, 600, 1000, 1500, 2200]
+
+// Takes the place of the starting forms, all of which have to be there still.
 pub fn keep_only_forms(tab: BrowserTab, radii: [Int]) {
-  for radius in [300, 600, 1000, 1500, 2200] { tab.click("Remove the {radius} mm form") }
-  for radius in radii { enter(tab, "New form's radius", "{radius}") }
+  for radius in starting_forms {
+    if not radii.has(radius) { tab.click("Remove the {radius} mm form") }
+  }
+
+  for radius in radii {
+    if not starting_forms.has(radius) { enter(tab, "New form's radius", "{radius}") }
+  }
+}
+
+// Opens the page and chooses a shape. A setting that's left out stays as it starts.
+pub fn open_farm(
+  preset: Str,
+  pipe: Int? = none,
+  forms: [Int] = starting_forms,
+  most_bends: Int? = none,
+  sleeve: Int? = none,
+  bought: Int? = none,
+) -> BrowserTab {
+  tab = open_tab("/")
+  tab.click(preset)
+  if pipe is some(mm) { enter(tab, "Pipe length", "{mm}") }
+  keep_only_forms(tab, forms)
+  if most_bends is some(count) { tab.type("Most bends", "{count}") }
+  if sleeve is some(mm) { enter(tab, "Sleeve", "{mm}") }
+  if bought is some(mm) { enter(tab, "Bought length", "{mm}") }
+  tab
 }

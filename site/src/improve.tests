@@ -1,5 +1,5 @@
 import test_tabs { css, open_tab, wait }
-import ./helpers { enter, feet_apart, figures, number_in, sketch_points }
+import ./helpers { enter, feet_apart, figures, keep_only_forms, number_in, sketch_points }
 
 with test_tabs
 
@@ -44,8 +44,7 @@ test "the finished feet stay where they are, though they're wider than the sketc
   set_time_limit(120s)
   tab = open_tab("/")
   enter(tab, "Pipe length", "12000")
-  for radius in [300, 600, 1000, 1500, 2200] { tab.click("Remove the {radius} mm form") }
-  enter(tab, "New form's radius", "3500")
+  keep_only_forms(tab, [3500])
   tab.type("Most bends", "2")
   expect feet_apart(tab) == 7144.0 and figures(tab)[1] == "33"
 
@@ -58,7 +57,7 @@ test "the finished feet stay where they are, though they're wider than the sketc
 test "a search says so if it has kept to shapes that can be joined" {
   set_time_limit(120s)
   tab = open_tab("/")
-  for radius in [300, 600, 1000, 1500] { tab.click("Remove the {radius} mm form") }
+  keep_only_forms(tab, [2200])
   enter(tab, "Bought length", "2000")
   tab.type("Most bends", "1")
   before = sketch_points(tab)

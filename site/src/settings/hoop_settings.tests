@@ -1,7 +1,7 @@
 import test_tabs { BrowserTab, css, open_tab }
 import ../helpers {
-  bends_shown, enter, feet_apart, figures, number_in, pieces_shown, pull, size_shown, sketch_length,
-  sketch_points, stray_shown,
+  bends_shown, enter, feet_apart, figures, keep_only_forms, number_in, pieces_shown, pull,
+  size_shown, sketch_length, sketch_points, stray_shown,
 }
 
 with test_tabs
@@ -26,7 +26,7 @@ test "a length that makes no sense is turned down, with the reason" {
 
 test "only the forms that are listed are used, and with none there's no sheet" {
   tab = open_tab("/")
-  for radius in [300, 600, 1000, 1500, 2200] { tab.click("Remove the {radius} mm form") }
+  keep_only_forms(tab, [])
   expect tab.is_visible("There's nothing to bend the pipe on. Add one of the farm's bending forms.")
   expect tab.count(css(".sheet")) == 0 and tab.count(css(".rack")) == 0
 
@@ -59,7 +59,7 @@ test "with too few bends, the page warns that the pipe strays from the sketch" {
 
 test "one bend on one tight form still gives a sheet" {
   tab = open_tab("/")
-  for radius in [300, 1000, 1500, 2200] { tab.click("Remove the {radius} mm form") }
+  keep_only_forms(tab, [600])
   tab.type("Most bends", "1")
   expect pieces_shown(tab).map(piece => piece.radius) == [0, 600, 0]
   expect not tab.has_text(css(".figures"), "too wide")
@@ -118,8 +118,7 @@ test "the distance from the sketch counts feet that land far outside it" {
   tab = open_tab("/")
   tab.click("High wall")
   tab.type("Most bends", "1")
-  for radius in [300, 600, 1000, 1500, 2200] { tab.click("Remove the {radius} mm form") }
-  enter(tab, "New form's radius", "4000")
+  keep_only_forms(tab, [4000])
 
   // The whole pipe turns two radians, so its feet are 8,000 × sin 1 apart. Each is half the
   // difference beyond the sketch's.
@@ -135,7 +134,7 @@ fn only_bend(tab: BrowserTab) -> Text {
 
 test "one bend puts the feet where they were sketched" {
   tab = open_tab("/")
-  for radius in [300, 1500, 2200] { tab.click("Remove the {radius} mm form") }
+  keep_only_forms(tab, [600, 1000])
   tab.type("Most bends", "1")
   expect tab.value("Width") == "4608" and feet_apart(tab).is_near(4608.0, 3.0)
   expect only_bend(tab) == "2938 to 5062 on 1000, 121.7°"
@@ -161,7 +160,7 @@ test "a form that can't bring the feet in is passed over, or else bent a half tu
   expect tab.value("Width") == "3977" and feet_apart(tab).is_near(3977.0, 2.0)
   expect only_bend(tab) == "2046 to 5954 on 1500, 149.3°"
 
-  for radius in [300, 600, 1000, 1500] { tab.click("Remove the {radius} mm form") }
+  keep_only_forms(tab, [2200])
   expect only_bend(tab) == "545 to 7455 on 2200, 180.0°" and feet_apart(tab) == 4400.0
 }
 

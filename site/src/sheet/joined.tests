@@ -1,6 +1,6 @@
 import test_tabs { BrowserTab, css, open_tab, wait }
 import ../helpers {
-  bend_lines, bends_shown, enter, feet_apart, figures, keep_only_forms, number_in, path_numbers,
+  bend_lines, bends_shown, enter, feet_apart, figures, number_in, open_farm, path_numbers,
   pieces_shown, point_to, stray_shown, table_rows, take_hold_of,
 }
 
@@ -282,30 +282,22 @@ fn marks_along_the_hoop(tab: BrowserTab) -> List<F64> {
   marks
 }
 
-fn open_farm(
-  preset: Str,
-  pipe: Int,
-  forms: [Int],
-  bends: Int,
-  sleeve: Int,
-  bought: Int,
-) -> BrowserTab {
-  tab = open_tab("/")
-  tab.click(preset)
-  enter(tab, "Pipe length", "{pipe}")
-  keep_only_forms(tab, forms)
-  tab.type("Most bends", "{bends}")
-  enter(tab, "Sleeve", "{sleeve}")
-  enter(tab, "Bought length", "{bought}")
-  tab
-}
-
 test "bends that are changed for the joints are the same from either foot" {
   set_time_limit(120s)
   (tab, pipe, feet, most) = match each(0..3) {
-    0 => (open_farm("Gothic", 9000, [2000], 3, 200, 2400), 9000.0, 5185.0, 358.0)
-    1 => (open_farm("Gothic", 7000, [1500, 2200], 5, 200, 2000), 7000.0, 4034.0, 210.0)
-    else => (open_farm("Round", 11_000, [3000], 3, 300, 3600), 11_000.0, 7005.0, 60.0)
+    0 => (
+      open_farm("Gothic", pipe: 9000, forms: [2000], most_bends: 3, bought: 2400),
+      9000.0,
+      5185.0,
+      358.0,
+    )
+    1 => (open_farm("Gothic", pipe: 7000, forms: [1500, 2200], bought: 2000), 7000.0, 4034.0, 210.0)
+    else => (
+      open_farm("Round", pipe: 11_000, forms: [3000], most_bends: 3, sleeve: 300, bought: 3600),
+      11_000.0,
+      7005.0,
+      60.0,
+    )
   }
 
   expect tab.is_visible(changed_bends) and order_shown(tab).size > 1
@@ -317,25 +309,20 @@ test "bends that are changed for the joints are the same from either foot" {
 test "a wide form doesn't hide the way that the others have to join a hoop" {
   set_time_limit(120s)
   (tab, feet, most) = match each(0..2) {
-    0 => (open_farm("Windward", 10_500, [2000, 3500], 5, 300, 2000), 6102.0, 232.0)
-    else => (open_farm("Windward", 12_000, [2300, 2500], 5, 200, 3000), 6972.0, 135.0)
+    0 => (
+      open_farm("Windward", pipe: 10_500, forms: [2000, 3500], sleeve: 300, bought: 2000),
+      6102.0,
+      232.0,
+    )
+    else => (open_farm("Windward", pipe: 12_000, forms: [2300, 2500], bought: 3000), 6972.0, 135.0)
   }
 
   expect tab.is_visible(changed_bends) and order_shown(tab).size > 1
   expect feet_apart(tab).is_near(feet, 15.0) and stray_shown(tab) <= most
 }
 
-fn open_unjoinable() -> BrowserTab {
-  tab = open_tab("/")
-  tab.click("Round")
-  for radius in [300, 600, 1000, 1500] { tab.click("Remove the {radius} mm form") }
-  tab.type("Most bends", "1")
-  enter(tab, "Bought length", "3000")
-  tab
-}
-
 test "with no way to join the hoop, a warning replaces the marks and the order" {
-  tab = open_unjoinable()
+  tab = open_farm("Round", forms: [2200], most_bends: 1, bought: 3000)
   is_printing = each(false, true)
   tab.set_printing(is_printing)
   warning = "No way was found to join this hoop from lengths of 3,000 mm, so there are no marks and no order. The picture and the figures show it in one piece. Buy lengths of 5,468 mm or more, or try a tighter form, more bends or a shorter sleeve."
@@ -347,13 +334,13 @@ test "with no way to join the hoop, a warning replaces the marks and the order" 
 }
 
 test "the length that the warning asks for does join the hoop" {
-  tab = open_unjoinable()
+  tab = open_farm("Round", forms: [2200], most_bends: 1, bought: 3000)
   enter(tab, "Bought length", "5468")
   expect sections_shown(tab).size == 3 and not tab.screen().contains("No way was found")
 }
 
 test "Watch it bend gives the sheet's marks, or none" {
-  tab = open_unjoinable()
+  tab = open_farm("Round", forms: [2200], most_bends: 1, bought: 3000)
   tab.click("Watch it bend")
   wait(1500ms)
   expect tab.is_visible("Bend 1: on the 2200 mm form")

@@ -1,7 +1,7 @@
 import test_tabs { BrowserTab, css, open_tab }
 import ../helpers {
-  enter, figures, number_in, path_numbers, pieces_shown, pull, size_shown, sketch_points,
-  stray_shown, table_rows,
+  enter, figures, keep_only_forms, number_in, path_numbers, pieces_shown, pull, size_shown,
+  sketch_points, stray_shown, table_rows,
 }
 import ../rules/cover { Covering }
 import ../rules/layout { Racking }
@@ -233,8 +233,7 @@ const small_farm = Design {
 fn enter_choices(tab: BrowserTab, chosen: Design) {
   enter(tab, "Pipe length", "{chosen.pipe_length}")
   enter(tab, "Pipe diameter", "{chosen.pipe_diameter}")
-  for radius in first_choices.forms { tab.click("Remove the {radius} mm form") }
-  for radius in chosen.forms { enter(tab, "New form's radius", "{radius}") }
+  keep_only_forms(tab, chosen.forms.map(radius => Int(radius)))
   tab.type("Most bends", "{chosen.most_bends}")
 
   racking = chosen.racking
