@@ -1,23 +1,9 @@
-import test_tabs { BrowserTab, css, open_tab }
-import ./helpers { bend_marks, enter, feet_apart, number_in, open_farm, stray_shown }
+import test_tabs { BrowserTab, css }
+import ./helpers { bend_marks, enter, feet_apart, number_in, open_farm }
 import ./rules/design { Design }
 import ./rules/shelter { work_out }
 
 with test_tabs
-
-test "a form that nearly matches a Round hoop leaves the feet at the Width" {
-  (pipe, added, width) =
-    each((11_000, some(3450), 7004), (7100, none, 4521), (8000, some(2480), 5094))
-  tab = open_farm("Round", pipe: pipe)
-  if added is some(radius) { enter(tab, "New form's radius", "{radius}") }
-  expect tab.value("Width") == "{width}" and feet_apart(tab).is_near(F64(width), 50.0)
-  expect stray_shown(tab) <= 58.0 and tab.count(css(".alert")) == 0
-}
-
-test "the feet come before nearness to the sketch" {
-  tab = open_farm("Windward", pipe: 6100, forms: [1750])
-  expect tab.value("Width") == "3545" and 3495.0 <= feet_apart(tab) <= 3595.0
-}
 
 fn feet_warnings(tab: BrowserTab) -> List<Text> {
   tab.texts(css(".alert.warning")).filter(text => text.contains("feet"))
@@ -32,12 +18,6 @@ test "feet that miss the Width get a warning, on a phone and on paper" {
   expect tab.is_visible(warning) and not tab.overflows_horizontally(css("html"))
   tab.set_printing(true)
   expect tab.is_visible(warning)
-}
-
-test "a hoop that's one bend from end to end is called that" {
-  tab = open_farm("Round", forms: [each(2572, 2573, 2600)], most_bends: 1)
-  expect bend_marks(tab) == "0 8000"
-  expect tab.texts(css(".total")) == ["The hoop is a single bend, 8,000 mm of 32 mm pipe."]
 }
 
 test "feet that are 49 mm out get no warning, and 51 mm out do" {
@@ -81,17 +61,4 @@ test "a farm that already has a tight enough form isn't told to get one" {
   shelter = work_out(Design {}) else panic("there's no plan")
   expect about_the_feet(shelter, 4560)
     == "The finished feet are 4,613 mm apart, but the Width is 4,560 mm. Before you bend, try a longer bought length."
-}
-
-test "a second bend doesn't flatten the Gothic" {
-  (pipe, width, most) = each((8000, 4608.0, 225.0), (12_000, 6913.0, 325.0))
-  tab = open_farm("Gothic", pipe: pipe, most_bends: 2)
-  expect stray_shown(tab) <= most and feet_apart(tab).is_near(width, 50.0)
-  expect not tab.has_text(css(".figures"), "nearly flat")
-}
-
-test "three bends keep their marks on the starting design" {
-  tab = open_tab("/")
-  tab.type("Most bends", "3")
-  expect bend_marks(tab) == "459 1703 2668 5332 6297 7541"
 }

@@ -114,6 +114,21 @@ pub fn bend_marks(tab: BrowserTab) -> Text {
   bends_shown(tab).map(bend => "{bend.from} {bend.to}").join(" ")
 }
 
+pub fn sections_shown(tab: BrowserTab) -> List<Text> { tab.texts(css(".section h4")) }
+
+pub fn section_lengths(tab: BrowserTab) -> List<Int> {
+  sections_shown(tab).map(title => whole_number(title.words().list()[2].replace(",", "")))
+}
+
+// What to buy, and then each line of the table of cuts.
+pub fn order_shown(tab: BrowserTab) -> List<Text> {
+  tab.texts(css("#order p")) + table_rows(tab, "order").map(cells => cells.join(" "))
+}
+
+// What the page says of a hoop that was bent anew.
+pub const changed_bends =
+  "The bends were changed for the joints, since the one-piece hoop has no room for them."
+
 pub fn enter(tab: BrowserTab, field: Str, text: Str) {
   tab.type(field, text)
   tab.press("enter")

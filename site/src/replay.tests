@@ -1,5 +1,5 @@
 import test_tabs { css, open_tab, wait }
-import ./helpers { bends_shown }
+import ./helpers { bends_shown, enter, open_farm }
 
 with test_tabs
 
@@ -26,4 +26,15 @@ test "Stop, Escape or a change of design ends the replay for good" {
   expect tab.count(css(".replay")) == 0
   wait(2s)
   expect tab.count(css(".replay")) == 0 and tab.count(css(".handle")) == 5
+}
+
+test "Watch it bend gives the sheet's marks, or none" {
+  tab = open_farm("Round", forms: [2200], most_bends: 1, bought: 3000)
+  tab.click("Watch it bend")
+  wait(1500ms)
+  expect tab.is_visible("Bend 1: on the 2200 mm form")
+  enter(tab, "Bought length", "5468")
+  tab.click("Watch it bend")
+  wait(1500ms)
+  expect tab.is_visible("Bend 1: from 100 to 5368 on section 2, on the 2200 mm form")
 }

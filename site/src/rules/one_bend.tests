@@ -81,7 +81,7 @@ test "one bend lands the feet as near as it can, on the form that best follows t
   expect_the_best_bend(Design { shape, is_mirrored, pipe_length, forms, most_bends: 1 })
 }
 
-test "so it does for each of many farms" {
+test "each of 200 farms gets the one bend that lands its feet nearest, on the best form" {
   set_time_limit(120s)
   expect_the_best_bend(Design { ..farm_design(each(0..200)), most_bends: 1 })
 }

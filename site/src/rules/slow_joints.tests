@@ -1,5 +1,5 @@
-// The ticket's rules for joints, tried a millimeter at a time. This calls none of the code that it
-// checks.
+// The rules for joints and for cutting, as README.md gives them, tried a millimeter at a time. This
+// calls none of the code that it checks.
 import ./plan { Plan }
 import ./sections { Stock }
 

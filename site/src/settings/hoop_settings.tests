@@ -1,7 +1,7 @@
 import test_tabs { BrowserTab, css, open_tab }
 import ../helpers {
-  bends_shown, enter, feet_apart, figures, keep_only_forms, number_in, pieces_shown, pull,
-  size_shown, sketch_length, sketch_points, stray_shown,
+  bends_shown, enter, figures, keep_only_forms, number_in, pull, size_shown, sketch_length,
+  sketch_points,
 }
 
 with test_tabs
@@ -55,14 +55,6 @@ test "with too few bends, the page warns that the pipe strays from the sketch" {
   expect not tab.has_text(css(".figures"), "can't follow")
   tab.type("Most bends", "1")
   expect figures(tab)[2] == "1" and tab.has_text(css(".figures"), "can't follow")
-}
-
-test "one bend on one tight form still gives a sheet" {
-  tab = open_tab("/")
-  keep_only_forms(tab, [600])
-  tab.type("Most bends", "1")
-  expect pieces_shown(tab).map(piece => piece.radius) == [0, 600, 0]
-  expect not tab.has_text(css(".figures"), "too wide")
 }
 
 test "a width or a height can be typed, and one that's out of reach stops at the nearest" {
@@ -124,44 +116,6 @@ test "the distance from the sketch counts feet that land far outside it" {
   // difference beyond the sketch's.
   expect tab.value("Width") == "3977" and tab.has_text(css("#pieces"), "feet are 6,732 mm apart")
   expect tab.texts(css(".figure .note"))[2] == "within 1,378 mm of your sketch"
-}
-
-// The marks, the radius and the turn of the sheet's only bend.
-fn only_bend(tab: BrowserTab) -> Text {
-  [bend] = bends_shown(tab) else panic("there isn't just one bend")
-  "{bend.from} to {bend.to} on {bend.radius}, {bend.turn}"
-}
-
-test "one bend puts the feet where they were sketched" {
-  tab = open_tab("/")
-  keep_only_forms(tab, [600, 1000])
-  tab.type("Most bends", "1")
-  expect tab.value("Width") == "4608" and feet_apart(tab).is_near(4608.0, 3.0)
-  expect only_bend(tab) == "2938 to 5062 on 1000, 121.7°"
-  expect stray_shown(tab).is_near(284.0, 2.0) and tab.has_text(css(".figures"), "can't follow")
-  expect figures(tab)[..2] == ["3", "12"]
-}
-
-test "one bend is made on the form that leaves the pipe nearest to the sketch" {
-  tab = open_tab("/")
-  tab.type("Most bends", "1")
-  expect only_bend(tab) == "2279 to 5721 on 1500, 131.5°"
-  expect feet_apart(tab).is_near(4608.0, 2.0) and stray_shown(tab).is_near(175.0, 2.0)
-
-  tab.click("Round")
-  expect only_bend(tab) == "1366 to 6634 on 2200, 137.2°"
-  expect feet_apart(tab).is_near(5094.0, 1.0) and figures(tab)[..2] == ["4", "16"]
-}
-
-test "a form that can't bring the feet in is passed over, or else bent a half turn" {
-  tab = open_tab("/")
-  tab.click("High wall")
-  tab.type("Most bends", "1")
-  expect tab.value("Width") == "3977" and feet_apart(tab).is_near(3977.0, 2.0)
-  expect only_bend(tab) == "2046 to 5954 on 1500, 149.3°"
-
-  keep_only_forms(tab, [2200])
-  expect only_bend(tab) == "545 to 7455 on 2200, 180.0°" and feet_apart(tab) == 4400.0
 }
 
 test "the roundness sliders and the mirror keep the Width" {

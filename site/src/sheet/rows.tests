@@ -170,13 +170,13 @@ test "a pipe that's bent by the rows of any design has the racks and the cover t
 }
 
 // Generated values lean toward their limits, where few racks fit. These are spread evenly.
-test "so has one for each of many farms, most of which have racks" {
+test "a pipe that's bent by the rows of each of 400 farms has the racks and the cover that they give" {
   set_time_limit(120s)
   racks = List.filled_by(400, seed => racks_checked_by_hand(farm_design(seed)))
   expect racks.count(count => count > 0) > 200 and racks.sum() > 1000
 }
 
-test "so has one that's joined from its sections, and the order gives just those sections" {
+test "a hoop that's joined by its rows has their racks and cover, and the order gives just its sections" {
   set_time_limit(120s)
   has_saw = each(false, true)
   racks = List.filled_by(300, seed => {

@@ -1,7 +1,7 @@
 import test_tabs { BrowserTab, css, open_tab }
 import ../helpers {
-  enter, figures, keep_only_forms, number_in, path_numbers, pieces_shown, pull, size_shown,
-  sketch_points, stray_shown, table_rows,
+  bend_marks, enter, figures, keep_only_forms, number_in, open_farm, path_numbers, pieces_shown,
+  pull, size_shown, sketch_points, stray_shown, table_rows,
 }
 import ../rules/cover { Covering }
 import ../rules/layout { Racking }
@@ -187,7 +187,7 @@ test "a pipe that's bent as the sheet says has the size, the racks and the cover
   expect_a_true_sheet(tab, first_choices)
 }
 
-test "so does the Gothic hoop of a 6,500 mm pipe, whose racks were once printed too near it" {
+test "the sheet is true for a 6,500 mm Gothic, where one rack has just its margin" {
   tab = open_tab("/")
   enter(tab, "Pipe length", "6500")
   expect_a_true_sheet(tab, Design { ..first_choices, pipe_length: 6500 })
@@ -250,7 +250,7 @@ fn enter_choices(tab: BrowserTab, chosen: Design) {
   enter(tab, "Hem at each edge", "{chosen.covering.hem}")
 }
 
-test "so does the sheet of a farm that has changed every setting" {
+test "the sheet is true for a farm that has changed every setting" {
   set_time_limit(120s)
   chosen = each(large_farm, small_farm)
   tab = open_tab("/")
@@ -259,4 +259,10 @@ test "so does the sheet of a farm that has changed every setting" {
     tab.click(preset)
     expect_a_true_sheet(tab, chosen)
   }
+}
+
+test "a hoop that's one bend from end to end is called that" {
+  tab = open_farm("Round", forms: [each(2572, 2573, 2600)], most_bends: 1)
+  expect bend_marks(tab) == "0 8000"
+  expect tab.texts(css(".total")) == ["The hoop is a single bend, 8,000 mm of 32 mm pipe."]
 }
