@@ -1,13 +1,91 @@
-// These change one setting at a time, as a grower would, and compare the figures that are shown.
 import ./design { BendLimit, Design, Forms }
 import ./hoop { Hoop }
 import ./plan { PipeLength, Plan }
-import ./samples { Dials, design_of_any_kind }
+import ./samples { Dials, design_of_any_kind, planned }
+import ./shape { Preset, Shoulder }
 import ./sketch { Sketch }
 
-fn planned(design: Design) -> Plan? {
-  plan_for(design.shape, design.pipe_length, design.forms, design.most_bends)
+test "each preset is followed to within 50 mm, and its span to within 10" (preset: Preset) {
+  sketch = Sketch(preset.shape(), 7500)
+  design = Design { shape: preset.shape(), is_mirrored: false, pipe_length: 7500 }
+  hoop = Hoop(planned(design) else panic("there's no plan"))
+  expect sketch.poses.all(pose => hoop.distance_to(pose.at) < 50.0)
+  expect hoop.span.is_near(sketch.span, 10.0)
 }
+
+test "every plan is an arch that stands on the deck" (
+  dials: Dials,
+  pipe: PipeLength,
+  forms: List<Radius>,
+) {
+  hoop = Hoop(plan_for(dials.shape(), pipe, forms, 5) else return)
+  expect hoop.points().all(point => point.y > -0.001)
+  expect hoop.stretches.sum(stretch => stretch.turn()).to_degrees() < 182.0
+}
+
+test "a form that's nearly as wide as the span doesn't curl the feet under" {
+  dials = Dials { rise: 188, peak: none, left: (0, 99), right: none, roundness: (0, 0) }
+  design = Design { shape: dials.shape(), pipe_length: 2000, forms: [455] }
+  hoop = Hoop(planned(design) else panic("there's no plan"))
+  expect hoop.stretches.sum(stretch => stretch.turn()).to_degrees() <= 180.0
+}
+
+test "a shape that's too tight for the forms is eased until they can make it" {
+  design = Design { shape: Preset.gable.shape(), pipe_length: 7500, forms: [4000] }
+  plan = planned(design) else panic("there's no plan")
+  expect plan.bend_count() >= 1 and Hoop(plan).span > Sketch(Preset.gable.shape(), 7500).span
+}
+
+test "there's no plan without a form that can make even a shallow arch" {
+  expect plan_for(Preset.round.shape(), 7500, [], 5) is none
+  expect plan_for(Preset.round.shape(), 6000, [12_000], 5) is none
+}
+
+test "any form that's under half the pipe's length gives a plan" (
+  dials: Dials,
+  pipe: PipeLength,
+  form: Radius,
+  others: Forms,
+  most_bends: BendLimit,
+) {
+  if 2 * form >= pipe { return }
+  expect plan_for(dials.shape(), pipe, [form], most_bends) is not none
+  expect plan_for(dials.shape(), pipe, others + [form], most_bends) is not none
+}
+
+// Every shape is eased as far as this one, so it's where a plan has to be found in the end.
+test "the gentlest arch can be made on any form under half the pipe, with any number of bends" {
+  gentlest = Preset.round.shape().eased(1.0).mirrored()
+  pipe = each(2000, 2001, 3500, 8000, 15_000)
+  for form in [150, 151, 160, 200, 300, 600, pipe / 4, pipe / 3, (pipe - 1) / 2] {
+    for most_bends in 1..=9 {
+      expect plan_for(gentlest, pipe, [form], most_bends) is not none
+    }
+  }
+}
+
+test "one bend on a tight form makes two straight legs, with the feet near the sketch's" {
+  plan = planned(Design { forms: [600], most_bends: 1 }) else panic("there's no plan")
+  expect plan.pieces.map(piece => piece.form) == [none, some(600), none]
+  expect Hoop(plan).span.is_near(Sketch(Preset.gothic.shape(), 8000).span, 5.0)
+}
+
+test "a fit whose lift would leave arcs of 57 mm gives way to one that the forms can grip" {
+  shoulder = Shoulder { out: 0.625, up: 0.66 }
+  shape = Shape {
+    rise: 0.98,
+    left: shoulder,
+    right: shoulder,
+    shoulder_roundness: 40,
+    peak_roundness: 92,
+  }
+
+  design = Design { shape, pipe_length: 6962, forms: [1826, 1908] }
+  plan = planned(design) else panic("there's no plan")
+  expect plan.pieces.all(piece => piece.form is none or piece.length() >= 80)
+}
+
+// The rest change one setting at a time, as a grower would, and compare the figures that are shown.
 
 fn fits_the_roof(marks: Plan?, design: Design) -> Bool {
   feet = Hoop(marks else return false).span

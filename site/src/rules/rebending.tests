@@ -1,12 +1,9 @@
 import ./design { Design }
-import ./samples { design_of_any_kind, sectioned_design }
+import ./samples { design_of_any_kind, planned, sectioned_design }
 import ./shape { Preset }
 import ./shelter { work_out }
 import ./slow_joints { fewest_sections }
-
-fn planned(design: Design) -> Plan? {
-  plan_for(design.shape, design.pipe_length, design.forms, design.most_bends)
-}
+import ./symmetry { expect_the_same_bends_from_either_foot }
 
 // What a grower could get by hand: the least "within N mm" from removing their widest forms.
 fn best_by_hand(design: Design, whole: Plan, stock: Stock) -> Int? {
@@ -20,15 +17,6 @@ fn best_by_hand(design: Design, whole: Plan, stock: Stock) -> Int? {
   }
 
   figures.min()
-}
-
-// Two arcs that meet in the middle of an odd length can't be equal, so a mark may be 1 mm out.
-fn expect_the_same_from_either_end(plan: Plan) {
-  bends = plan.pieces.filter(piece => piece.form is not none)
-  for i, bend in bends {
-    twin = bends[bends.size - 1 - i]
-    expect bend.form == twin.form and (bend.from + twin.to - plan.pipe_length).abs() <= 1
-  }
 }
 
 test "new bends can be joined, keep the feet, and are no worse than removing the widest forms" {
@@ -52,7 +40,7 @@ test "new bends can be joined, keep the feet, and are no worse than removing the
     expect plan.forms == design.forms and plan.bend_count() <= design.most_bends
     expect hoop.points().all(point => point.y > -0.001)
     expect hoop.stretches.sum(stretch => stretch.turn()).to_degrees() < 182.0
-    if design.shape.is_symmetric() { expect_the_same_from_either_end(plan) }
+    if design.shape.is_symmetric() { expect_the_same_bends_from_either_foot(plan) }
     if by_hand is some(figure) {
       expect hoop.within_mm_of(Sketch(design.shape, design.pipe_length)) <= figure
     }
@@ -81,17 +69,6 @@ test "changed bends are as near the sketch as any joined hoop that removing the 
     if (way.span - Hoop(whole).span).abs() > 15.0 { continue }
     expect given is some(hoop) and hoop.within_mm_of(sketch) <= way.within_mm_of(sketch)
   }
-}
-
-test "a symmetric sketch gets the same bends from either foot, joined or not" {
-  set_time_limit(300s)
-  design = design_of_any_kind(each(0..700))
-  if not design.shape.is_symmetric() { return }
-  whole = planned(design) else return
-  expect_the_same_from_either_end(whole)
-  stock = design.stock() else panic("it has a bought length")
-  if can_join(whole.pieces, stock) { return }
-  expect_the_same_from_either_end(bend_for_joints(design.shape, whole, stock) else return)
 }
 
 // The one-piece marks, which can't be joined, and the new ones.

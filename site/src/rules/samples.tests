@@ -102,10 +102,12 @@ pub fn farm_stock(seed: Int) -> Stock {
   }
 }
 
-pub fn farm_plan(seed: Int) -> Plan {
-  farm = farm_design(seed)
-  plan_for(farm.shape, farm.pipe_length, farm.forms, farm.most_bends) else panic("there's no plan")
+// The design's one-piece marks.
+pub fn planned(design: Design) -> Plan? {
+  plan_for(design.shape, design.pipe_length, design.forms, design.most_bends)
 }
+
+pub fn farm_plan(seed: Int) -> Plan { planned(farm_design(seed)) else panic("there's no plan") }
 
 // A farm that buys lengths. Smooth shapes and a good range of forms leave the fewest straights, so
 // many of these have them.

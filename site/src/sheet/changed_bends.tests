@@ -4,6 +4,8 @@ import ../helpers {
   bend_lines, changed_bends, enter, feet_apart, figures, open_farm, order_shown, pieces_shown,
   section_lengths, sections_shown, stray_shown,
 }
+import ../rules/plan { Piece }
+import ../rules/symmetry { expect_the_same_from_either_end }
 
 with test_tabs
 
@@ -33,16 +35,18 @@ test "one bend that's longer than a length moves to a tighter form" {
   expect order_shown(tab)[0] == "For 10 hoops, buy 30 lengths of 3,000 mm and 20 sleeves of 200 mm."
 }
 
-// How far each bend's marks are from the left foot, by adding up the sections' rows.
-fn marks_along_the_hoop(tab: BrowserTab) -> List<F64> {
-  var marks = List<F64>(), along = 0.0
+// Each bend's marks from the left foot, by adding up the sections' rows.
+fn bends_along_the_hoop(tab: BrowserTab) -> List<Piece> {
+  var bends = List<Piece>(), along = 0
   for piece in pieces_shown(tab) {
-    length = F64(piece.length)
-    if piece.number > 0 { marks += [along, along + length] }
-    along += length
+    if piece.number > 0 {
+      bends.push(Piece { from: along, to: along + piece.length, form: piece.radius })
+    }
+
+    along += piece.length
   }
 
-  marks
+  bends
 }
 
 test "bends that are changed for the joints are the same from either foot" {
@@ -50,22 +54,21 @@ test "bends that are changed for the joints are the same from either foot" {
   (tab, pipe, feet, most) = match each(0..3) {
     0 => (
       open_farm("Gothic", pipe: 9000, forms: [2000], most_bends: 3, bought: 2400),
-      9000.0,
+      9000,
       5185.0,
       358.0,
     )
-    1 => (open_farm("Gothic", pipe: 7000, forms: [1500, 2200], bought: 2000), 7000.0, 4034.0, 210.0)
+    1 => (open_farm("Gothic", pipe: 7000, forms: [1500, 2200], bought: 2000), 7000, 4034.0, 210.0)
     else => (
       open_farm("Round", pipe: 11_000, forms: [3000], most_bends: 3, sleeve: 300, bought: 3600),
-      11_000.0,
+      11_000,
       7005.0,
       60.0,
     )
   }
 
   expect tab.is_visible(changed_bends) and order_shown(tab).size > 1
-  marks = marks_along_the_hoop(tab)
-  for i, mark in marks { expect (mark + marks[marks.size - 1 - i]).is_near(pipe, 1.0) }
+  expect_the_same_from_either_end(bends_along_the_hoop(tab), pipe)
   expect feet_apart(tab).is_near(feet, 15.0) and stray_shown(tab) <= most
 }
 
