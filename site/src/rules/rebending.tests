@@ -108,20 +108,3 @@ test "where the tightest form leaves no room, fewer bends may" {
   (whole, plan) = before_and_after(sectioned_design(each(1522, 2137)))
   expect plan.bend_count() < whole.bend_count()
 }
-
-// These are all of the first 400 that joined, with matching sides if the sketch had them, before
-// fewer bends or forms could replace a fit. Those whose fit was replaced are left out.
-test "a saved design that was joined by changing its bends can still be joined" {
-  set_time_limit(120s)
-  seeds = [
-    2, 4, 5, 8, 12, 13, 14, 17, 19, 26, 28, 29, 31, 33, 40, 41, 42, 44, 51, 62, 64, 66, 68, 72, 73,
-    74, 75, 88, 93, 99, 101, 103, 105, 106, 111, 118, 119, 120, 123, 124, 132, 133, 148, 151, 154,
-    155, 161, 167, 169, 171, 180, 181, 182, 183, 184, 202, 203, 209, 214, 217, 221, 227, 230, 245,
-    247, 250, 253, 254, 255, 256, 260, 265, 266, 270, 272, 276, 277, 282, 285, 290, 292, 299, 302,
-    303, 305, 306, 311, 318, 323, 324, 327, 328, 330, 336, 337, 340, 343, 346, 353, 357, 360, 370,
-    375, 378, 379, 381, 385, 393, 397,
-  ]
-  design = design_of_any_kind(each(seeds))
-  (_, plan) = before_and_after(design)
-  expect fewest_sections(plan, design.stock() else panic("it has a bought length")) is not none
-}

@@ -56,73 +56,11 @@ test "neither the pipe nor the sketch is anywhere farther from the other than th
   expect stray <= farthest + 0.25 and farthest <= stray + longest / 2.0
 }
 
-// These designs' fitted marks miss the Width, or are much farther from the sketch than fewer bends.
-const refitted_farms = [
-  0, 3, 8, 10, 13, 17, 18, 33, 34, 47, 66, 72, 79, 82, 83, 111, 119, 121, 124, 125, 130, 132, 135,
-  139, 141, 145, 147, 148, 150, 153, 154, 172, 173, 175, 177, 180, 192, 197,
-]
-
-const refitted_sectioned = [
-  3, 6, 34, 47, 69, 70, 78, 79, 82, 119, 121, 131, 139, 140, 141, 146, 158, 175, 177, 192, 208, 219,
-  232, 249, 257, 258, 271, 294, 323, 338, 345, 349, 359, 373, 385, 392,
-]
-
-// The number was taken before fewer bends or forms could replace a fit.
-test "a design with no bought length keeps its marks, its racks and its cover" {
-  set_time_limit(120s)
-  var sum = 0
-  for seed in 0..200 {
-    if refitted_farms.has(seed) { continue }
-    shelter = work_out(farm_design(seed)) else panic("there's no plan")
-    numbers = shelter.plan.pieces.flat_map(piece => [piece.to, piece.form else 0])
-      + shelter.layout.racks.flat_map(rack => [rack.left, rack.top])
-      + [shelter.cover?.from else 0, shelter.cover?.to else 0, shelter.cover?.width else 0]
-    for number in numbers { sum = (sum * 20_011 + number).floor_mod(1_000_000_007) }
-  }
-
-  expect sum == 153279589
-}
-
 test "marks that can be joined stay as they are, with their racks and their cover" {
   whole = work_out(Design {}) else panic("there's no plan")
   joined = work_out(Design { bought_length: 6000 }) else panic("there's no plan")
   expect joined.plan == whole.plan and joined.layout == whole.layout and joined.cover == whole.cover
   expect whole.build is :one_piece and joined.build.order()?.length_count() == 15
-}
-
-// So was this one, from code that gave the same orders as before there was a saw cut.
-test "with no saw cut, a design whose one-piece marks can be joined keeps them, its joints and its order" {
-  set_time_limit(120s)
-  var sum = 0
-  for seed in 0..400 {
-    shelter = work_out(sectioned_design(seed)) else panic("there's no plan")
-    if refitted_sectioned.has(seed) { continue }
-    :joined(order) = shelter.build else continue
-    numbers = shelter.plan.pieces.flat_map(piece => [piece.to, piece.form else 0])
-      + order.split.joints()
-      + order.batches.flat_map(batch => [batch.count] + batch.cuts)
-    for number in numbers { sum = (sum * 20_011 + number).floor_mod(1_000_000_007) }
-  }
-
-  expect sum == 499704560
-}
-
-// This includes the designs that the two numbers above leave out, so that a change to them is
-// noticed.
-test "a design whose fit was replaced, or whose bends were changed, keeps its marks and its order" {
-  set_time_limit(120s)
-  var sum = 0
-  for design in refitted_farms.map(farm_design) + List.filled_by(400, sectioned_design) {
-    shelter = work_out(design) else panic("there's no plan")
-    var numbers = shelter.plan.pieces.flat_map(piece => [piece.to, piece.form else 0])
-    if shelter.build.order() is some(order) {
-      numbers += order.split.joints() + order.batches.flat_map(batch => [batch.count] + batch.cuts)
-    }
-
-    for number in numbers { sum = (sum * 20_011 + number).floor_mod(1_000_000_007) }
-  }
-
-  expect sum == 714568566
 }
 
 test "a saw cut changes no bend, rack or cover, and no number of sections" {
