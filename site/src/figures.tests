@@ -1,5 +1,5 @@
 import test_tabs { BrowserTab, css }
-import ./helpers { bend_marks, enter, feet_apart, number_in, open_farm }
+import ./helpers { bend_marks, enter, feet_apart, figures, number_in, open_farm, pieces_shown }
 import ./rules/design { Design }
 import ./rules/shelter { work_out }
 
@@ -61,4 +61,17 @@ test "a farm that already has a tight enough form isn't told to get one" {
   shelter = work_out(Design {}) else panic("there's no plan")
   expect about_the_feet(shelter, 4560)
     == "The finished feet are 4,613 mm apart, but the Width is 4,560 mm. Before you bend, try a longer bought length."
+}
+
+test "a form that's too wide for any fit still makes one bend, with a warning about the feet" {
+  tab = open_farm("Round", pipe: 6000, forms: [12_000])
+  expect tab.has_text(css(".figures"), "These forms are too wide") and tab.count(css(".sheet")) == 0
+
+  tab.type("Most bends", "1")
+  expect pieces_shown(tab).map(piece => "{piece.from} to {piece.to}, {piece.turn}")
+    == ["0 to 6000, 28.6°"]
+  expect feet_warnings(tab) == [
+    "The finished feet are 5,938 mm apart, but the Width is 3,820 mm. Before you bend, try a form of 1,910 mm or less, or a greater Width.",
+  ]
+  expect figures(tab) == ["0", "0", "1", "None"]
 }

@@ -89,3 +89,19 @@ test "an entry is kept when the person goes straight to the other tab" {
   tab.click("Racks and cover")
   expect tab.has_text(css(".total"), "up to 9,000 mm")
 }
+
+test "the widest hoop holds 28 of the smallest racks, which are lettered on past Z" {
+  tab = open_tab("/")
+  for field in ["Pipe length", "Width"] { enter(tab, field, "15000") }
+  expect tab.value("Width") == "13332"
+  tab.click("Racks and cover")
+  for field in ["Rack width", "Aisle width"] { enter(tab, field, "300") }
+  enter(tab, "Headroom", "500")
+  enter(tab, "Tier height", "150")
+  for field in ["Leg height", "Margin from the pipe"] { enter(tab, field, "0") }
+  expect figures(tab)[..2] == ["28", "135"] and tab.is_visible("with 14 aisles")
+
+  racks = table_rows(tab, "deck").filter(cells => cells[0] == "Rack")
+  expect racks[25..].map(cells => cells[1]) == ["Z", "AA", "BB"]
+  expect racks[27] == ["Rack", "BB", "12710", "13010", "2", "300", "32"]
+}

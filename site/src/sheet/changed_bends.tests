@@ -104,3 +104,30 @@ test "the length that the warning asks for does join the hoop" {
   enter(tab, "Bought length", "5468")
   expect sections_shown(tab).size == 3 and not tab.screen().contains("No way was found")
 }
+
+test "a lopsided hoop's one bend moves to a tighter form, and its feet stay" {
+  tab = open_farm("Windward", most_bends: 1)
+  expect bend_lines(tab) == ["1: 2856 to 6369 on 1500"]
+  expect feet_apart(tab) == 4649.0 and stray_shown(tab) == 223.0
+
+  enter(tab, "Bought length", "3000")
+  expect section_lengths(tab) == [3000, 3000, 2000]
+  expect bend_lines(tab) == ["1: 562 to 2725 on 1000"]
+  expect tab.has_text(css(".section:nth-child(2 of .section)"), "Bend 1")
+  expect feet_apart(tab) == 4650.0 and stray_shown(tab) == 356.0
+}
+
+// README.md gives this as a known limit.
+test "a longer bought length can find no way, where a shorter one does" {
+  tab = open_farm("Round", forms: [2000], most_bends: 3, bought: 2500)
+  expect tab.has_text(css("#pieces"), "No way was found")
+  expect tab.has_text(css("#pieces"), "Buy lengths of 2,667 mm or more")
+
+  enter(tab, "Bought length", "2667")
+  expect not tab.is_visible(changed_bends) and section_lengths(tab) == [2666, 2667, 2667]
+  expect order_shown(tab)[0] == "For 10 hoops, buy 30 lengths of 2,667 mm and 20 sleeves of 200 mm."
+
+  enter(tab, "Bought length", "2400")
+  expect tab.is_visible(changed_bends) and section_lengths(tab) == [500, 2400, 2200, 2400, 500]
+  expect order_shown(tab)[0] == "For 10 hoops, buy 35 lengths of 2,400 mm and 40 sleeves of 200 mm."
+}

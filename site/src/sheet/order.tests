@@ -1,6 +1,8 @@
 // What the sheet says to buy and how to cut it, with no saw cut.
 import test_tabs { css, open_tab }
-import ../helpers { bend_lines, enter, figures, order_shown, sections_shown }
+import ../helpers {
+  bend_lines, changed_bends, enter, figures, open_farm, order_shown, sections_shown,
+}
 
 with test_tabs
 
@@ -69,5 +71,15 @@ test "a length may give several whole hoops" {
     "For 5 hoops, buy 3 lengths of 15,000 mm and no sleeves.",
     "2 2 × 7500 (section 1) 0",
     "1 1 × 7500 (section 1) 7500",
+  ]
+}
+
+// Sixty lengths would do. README.md gives this as a known limit.
+test "an order for hoops of eight sections can have a spare length" {
+  tab = open_farm("Round", pipe: 12_000, bought: 2000)
+  expect tab.is_visible(changed_bends) and sections_shown(tab).size == 8
+  expect order_shown(tab)[..2] == [
+    "For 10 hoops, buy 61 lengths of 2,000 mm and 70 sleeves of 200 mm.",
+    "50 1 × 2000 (section 2, 4, 5, 6 or 7) 0",
   ]
 }
