@@ -18,83 +18,21 @@ data Lifts { low: F64, high: F64 }
 const usual_lifts = Lifts { low: 0.5, high: 2.0 }
 const flattening_lifts = Lifts { low: 0.0, high: 0.5 }
 
-// The marks that are fitted for each limit on bends, from 1 up. A limit has none if the forms can't
-// make the shape, nor any gentler one. One bend can use any form.
-pub type Fits = List<Plan?>
-
 pub spec fn are_for(fits: [Plan?], pipe: PipeLength, most_bends: Size) -> Bool {
   every fit in fits {
     if fit is some(plan) { plan.is_for(pipe, most_bends) }
   }
 }
 
-pub fn fits_for(shape: Shape, pipe: PipeLength, forms: [Radius], most_bends: Size) -> Fits {
-  fits_given(one_bend_on_each(shape, pipe, forms), shape, pipe, forms, most_bends)
-}
-
-// The fits with just the tightest form, then with the two tightest, and so on.
-pub fn fits_by_forms(
-  shape: Shape,
-  pipe: PipeLength,
-  forms: [Radius],
-  most_bends: Size,
-) -> List<Fits> {
-  claim result.size == forms.size
-  claim every fits in result { are_for(fits, pipe, most_bends) }
-  claim every i, fits in result {
-    fits == fits_given(
-      one_bend_on_each(shape, pipe, forms)[..i + 1],
-      shape,
-      pipe,
-      forms[..i + 1],
-      most_bends,
-    )
-  }
-
-  one_bends = one_bend_on_each(shape, pipe, forms)
-  List.filled_by(
-    forms.size,
-    i => fits_given(one_bends[..i + 1], shape, pipe, forms[..i + 1], most_bends),
-  )
-}
-
-// Sharing the work changes no fit.
-pub proof fn wider_forms_change_no_fit(
-  shape: Shape,
-  pipe: PipeLength,
-  forms: [Radius],
-  most_bends: Size,
-  i: Int,
-) {
-  require 0 <= i < forms.size
-  claim if fits_by_forms(shape, pipe, forms, most_bends) returns all
-      and fits_for(shape, pipe, forms[..i + 1], most_bends) returns fits {
-    fits == all[i]
-  }
-
-  claim if fits_by_forms(shape, pipe, forms, most_bends) returns all
-      and fits_by_forms(shape, pipe, forms[..i], most_bends) returns fewer {
-    fewer == all[..i]
-  }
-}
-
-fn one_bend_on_each(shape: Shape, pipe: PipeLength, forms: [Radius]) -> List<OneBend> {
-  claim result.size == forms.size
-  claim every i, form in forms {
-    identical(result[i], OneBend(Sketch(shape, pipe), pipe, form))
-  }
-
-  sketch = Sketch(shape, pipe)
-  forms.map(form => OneBend(sketch, pipe, form))
-}
-
-fn fits_given(
+// The marks that are fitted for each limit on bends, from 1 up. A limit has none if the forms can't
+// make the shape, nor any gentler one. `one_bends` has the best single bend on each form.
+pub fn fits_for(
   one_bends: [OneBend],
   shape: Shape,
   pipe: PipeLength,
   forms: [Radius],
   most_bends: Size,
-) -> Fits {
+) -> List<Plan?> {
   require most_bends > 0
   claim are_for(result, pipe, most_bends)
   claim if one_bends.is_empty() {

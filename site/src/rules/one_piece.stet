@@ -1,10 +1,10 @@
 // The one-piece hoop. It has the marks that were fitted, unless the grower would do clearly better
 // with a lower Most bends, or without their widest forms.
 import ./hoop { Hoop }
-import ./marking { Fits, are_for, fits_by_forms, fits_for, wider_forms_change_no_fit }
 import ./plan { PipeLength, Plan, Radius }
 import ./shape { Shape }
 import ./sketch { Sketch }
+import ./stages { Stage, stages_for, wider_forms_change_no_stage }
 
 // How far, in millimeters, the finished feet may be from the Width.
 const feet_tolerance = 50
@@ -21,52 +21,36 @@ pub fn plan_for(shape: Shape, pipe: PipeLength, forms: [Radius], most_bends: Siz
   claim if result is some(plan) and shape.is_symmetric() { plan.is_symmetric() }
   claim if forms.is_empty() { result is none }
 
-  (sketch, fits) = (Sketch(shape, pipe), fits_for(shape, pipe, forms, most_bends))
-  tighter: List<Fits> = if fewer_forms_may_help(fits, sketch) {
-    fits_by_forms(shape, pipe, forms[..forms.size - 1], most_bends)
+  (sketch, stage) = (Sketch(shape, pipe), Stage(shape, pipe, forms, most_bends))
+  earlier: List<Stage> = if fewer_forms_may_help(stage, sketch) {
+    stages_for(shape, pipe, forms[..forms.size - 1], most_bends)
   } else {
     []
   }
 
-  choose(fits, tighter, sketch)?.among(forms)
+  choose(stage, earlier, sketch)?.among(forms)
 }
 
-// What a farm gets with only some of its forms.
-pub data Stage { fits: Fits, plan: Plan? }
-
-pub spec fn Stage.is_for(self, pipe: PipeLength, most_bends: Size) -> Bool {
-  are_for(@fits, pipe, most_bends) and (if @plan is some(plan) { plan.is_for(pipe, most_bends) })
+// The one-piece hoop of stage `i`. It's what `plan_for` gives for those forms, with no new fitting.
+pub fn one_piece_at(stages: [Stage], i: Size, sketch: Sketch) -> Plan? {
+  earlier = stages[..if fewer_forms_may_help(stages[i], sketch) { i } else { 0 }]
+  choose(stages[i], earlier, sketch)?.among(stages[i].forms)
 }
 
-// With just the tightest form, then with the two tightest, and so on. This shares the work that
-// `plan_for` would repeat.
-pub fn stages_for(
+pub proof fn each_stage_is_what_the_page_gives(
   shape: Shape,
   pipe: PipeLength,
   forms: [Radius],
   most_bends: Size,
-) -> List<Stage> {
-  claim result.size == forms.size
-  claim every stage in result { stage.is_for(pipe, most_bends) }
-  claim every i, stage in result {
-    if plan_for(shape, pipe, forms[..i + 1], most_bends) returns plan { stage.plan == plan }
+  i: Size,
+) {
+  require i < forms.size
+  claim if stages_for(shape, pipe, forms, most_bends) returns stages
+      and plan_for(shape, pipe, forms[..i + 1], most_bends) returns plan {
+    one_piece_at(stages, i, Sketch(shape, pipe)) == plan
   }
 
-  (sketch, all_fits) = (Sketch(shape, pipe), fits_by_forms(shape, pipe, forms, most_bends))
-  var stages = List<Stage>()
-  for i, fits in all_fits {
-    invariant stages.size == i
-    invariant every stage in stages { stage.is_for(pipe, most_bends) }
-    invariant every j, stage in stages {
-      if plan_for(shape, pipe, forms[..j + 1], most_bends) returns plan { stage.plan == plan }
-    }
-
-    proof wider_forms_change_no_fit(shape, pipe, forms, most_bends, i)
-    tighter = all_fits[..if fewer_forms_may_help(fits, sketch) { i } else { 0 }]
-    stages.push(Stage { fits, plan: choose(fits, tighter, sketch)?.among(forms[..i + 1]) })
-  }
-
-  stages
+  wider_forms_change_no_stage(shape, pipe, forms, most_bends, i)
 }
 
 pub fn misses_width(hoop: Hoop, sketch: Sketch) -> Bool {
@@ -75,10 +59,10 @@ pub fn misses_width(hoop: Hoop, sketch: Sketch) -> Bool {
 
 // No fit's legs lean out, so none is narrower than one bend can be, except by the rounding of its
 // marks. If one bend is far too wide, there's no need to look.
-fn fewer_forms_may_help(fits: Fits, sketch: Sketch) -> Bool {
-  one_bend = fits[0] else return false
+fn fewer_forms_may_help(stage: Stage, sketch: Sketch) -> Bool {
+  one_bend = stage.fits[0] else return false
   Hoop(one_bend).feet_apart() <= sketch.width() + 2 * feet_tolerance
-    and not fits.all(fit => fit is some(plan) and not misses_width(Hoop(plan), sketch))
+    and not stage.fits.all(fit => fit is some(plan) and not misses_width(Hoop(plan), sketch))
 }
 
 // `stray` is the figure in "within N mm of your sketch".
@@ -92,19 +76,19 @@ fn Rated.new(take plan: Plan, sketch: Sketch) -> Rated {
 }
 
 // Settles each limit on bends in turn, so that a fit's rivals are what the page really gives for
-// the lower ones. `tighter` has the fits without the widest forms.
-fn choose(fits: Fits, tighter: [Fits], sketch: Sketch) -> Plan? {
-  claim if result is some(plan) { is_among(plan, fits, tighter) }
+// the lower ones. The fits of the earlier stages only become rivals where a fit misses the Width.
+fn choose(stage: Stage, earlier: [Stage], sketch: Sketch) -> Plan? {
+  claim if result is some(plan) { is_among(plan, stage, earlier) }
   claim if result is some(plan) and sketch.is_symmetric { plan.is_symmetric() }
 
   var rivals = List<Rated>(), chosen: Rated? = none
-  for i, fit in fits {
-    invariant every rival in rivals { is_among(rival.plan, fits, tighter) }
-    invariant if chosen is some(it) { is_among(it.plan, fits, tighter) }
+  for i, fit in stage.fits {
+    invariant every rival in rivals { is_among(rival.plan, stage, earlier) }
+    invariant if chosen is some(it) { is_among(it.plan, stage, earlier) }
 
     chosen = fit.map(plan => Rated(plan, sketch))
     if chosen?.misses else true {
-      others = tighter.filter_map(it => it[i]).map(plan => Rated(plan, sketch))
+      others = earlier.filter_map(it => it.fits[i]).map(plan => Rated(plan, sketch))
       rivals += others.filter(other => not other.misses)
     }
 
@@ -120,8 +104,8 @@ fn choose(fits: Fits, tighter: [Fits], sketch: Sketch) -> Plan? {
   plan
 }
 
-spec fn is_among(plan: Plan, fits: Fits, tighter: [Fits]) -> Bool {
-  fits.has(plan) or any others in tighter { others.has(plan) }
+spec fn is_among(plan: Plan, stage: Stage, earlier: [Stage]) -> Bool {
+  stage.fits.has(plan) or any other in earlier { other.fits.has(plan) }
 }
 
 // The feet come before nearness to the sketch.

@@ -131,9 +131,7 @@ test "allowing more bends never takes the pipe over 50 mm farther from the sketc
 test "the marks are the fitted ones, unless one of those two rules needs others" {
   set_time_limit(300s)
   design = design_of_any_kind(each(0..300))
-  fitted = fits_for(
-    design.shape, design.pipe_length, design.forms, design.most_bends,
-  )[design.most_bends - 1]
+  fitted = Stage(design.shape, design.pipe_length, design.forms, design.most_bends).last_fit()
   if planned(design) == fitted { return }
   if fitted is some(plan) and fewer_bends_are_nearer(plan, design) { return }
   expect not fits_the_roof(fitted, design)

@@ -9,11 +9,11 @@
 // the commit which designs change and why. A change to samples.tests moves the numbers too, so make
 // that in a commit of its own.
 import ./design { BendLimit, Design }
-import ./marking { fits_for }
 import ./plan { Plan }
 import ./samples { design_of_any_kind, farm_design, sectioned_design }
 import ./shelter { work_out }
 import ./slow_joints { fewest_sections }
+import ./stages { Stage }
 
 fn checksum(count: Size, numbers_for: fn(Int) -> List<Int>) -> Int {
   var sum = 0
@@ -31,7 +31,7 @@ fn marks_of(plan: Plan) -> List<Int> {
 // The marks as they're fitted, before one_piece.stet has had its say.
 fn fitted_marks(most_bends: BendLimit, seed: Int) -> List<Int> {
   farm = farm_design(100 * most_bends + seed)
-  fits = fits_for(farm.shape, farm.pipe_length, farm.forms, 9)
+  fits = Stage(farm.shape, farm.pipe_length, farm.forms, 9).fits
   marks_of(fits[most_bends - 1] else panic("there's no fit"))
 }
 

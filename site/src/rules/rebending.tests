@@ -104,6 +104,22 @@ test "with only one form, a bend that's longer than a length is made in parts" {
   expect Hoop(plan).within_mm_of(aim.sketch) <= Hoop(in_parts).within_mm_of(aim.sketch) < 100
 }
 
+// The marks of every hoop that the search gathers.
+fn marks_to_try(design: Design) -> List<List<Piece>> {
+  whole = planned(design) else return []
+  (sketch, stock) = (Sketch(design.shape, design.pipe_length), design.stock())
+  aim = Aim { whole, span: Hoop(whole).span, sketch, stock: stock else panic("it buys lengths") }
+  hoops_to_try(design.shape, aim).map(plan => plan.pieces)
+}
+
+test "whatever slides are skipped, every hoop that's tried without the widest form is tried with it" {
+  set_time_limit(300s)
+  design = design_of_any_kind(each(0..200))
+  all = marks_to_try(design)
+  fewer = marks_to_try(Design { ..design, forms: design.forms[..design.forms.size - 1] })
+  expect fewer.all(pieces => all.has(pieces))
+}
+
 test "where the tightest form leaves no room, fewer bends may" {
   (whole, plan) = before_and_after(sectioned_design(each(1522, 2137)))
   expect plan.bend_count() < whole.bend_count()

@@ -8,7 +8,7 @@ import ./one_piece { plan_for }
 import ./order { Order, SawCut }
 import ./packing { pack }
 import ./plan { Plan }
-import ./rebending { bend_for_joints, tighter_forms_would_do }
+import ./rebending { bend_for_joints, no_fewer_forms_will_do }
 import ./sections { Stock }
 import ./zones { can_join }
 import ./shape { Shape }
@@ -98,7 +98,7 @@ spec fn is_built_for(shelter: Shelter, design: Design, whole: Plan) -> Bool {
       design.stock() == stock
         and shelter.plan == whole
         and not can_join(whole.pieces, stock)
-        and not tighter_forms_would_do(design.shape, whole, stock)
+        and no_fewer_forms_will_do(design.shape, whole, stock)
     }
   }
 }
