@@ -10,13 +10,10 @@ import ./sketch { Sketch }
 // How many steps there are from a shape to the gentlest arch.
 const easing_steps = 12
 
-// The least and the most that the corners' heights may be multiplied by.
-data Lifts { low: F64, high: F64 }
-
-// A fit that needs more than this is so poor that a gentler shape is better. But a lone tight bend
-// has its corner far above any sketch, and may only come to length when it's pressed flatter.
-const usual_lifts = Lifts { low: 0.5, high: 2.0 }
-const flattening_lifts = Lifts { low: 0.0, high: 0.5 }
+// The least and the most that the corners' heights may be multiplied by. A fit that needs more than
+// this is so poor that a gentler shape is better.
+const least_lift = 0.5
+const most_lift = 2.0
 
 pub spec fn are_for(fits: [Plan?], pipe: PipeLength, most_bends: Size) -> Bool {
   every fit in fits {
@@ -43,15 +40,13 @@ pub fn fits_for(
   fits[0] = mark_pipe(pipe, forms, most_bends, runs_of_best(one_bends) else return fits)
 
   // A farm with only wide forms gets the nearest hoop that those can make.
-  for lifts in [usual_lifts, flattening_lifts] {
-    for step in 0..=easing_steps {
-      if fits.all(fit => fit is not none) { return fits }
-      sketch = Sketch(shape.eased(F64(step) / F64(easing_steps)), pipe)
-      choices = choose_bends(sketch, forms, most_bends)
-      for i in 1..most_bends {
-        if fits[i] is not none { continue }
-        fits[i] = plan_near(choices[..i + 1], sketch.span, pipe, forms, most_bends, lifts)
-      }
+  for step in 0..=easing_steps {
+    if fits.all(fit => fit is not none) { return fits }
+    sketch = Sketch(shape.eased(F64(step) / F64(easing_steps)), pipe)
+    choices = choose_bends(sketch, forms, most_bends)
+    for i in 1..most_bends {
+      if fits[i] is not none { continue }
+      fits[i] = plan_near(choices[..i + 1], sketch.span, pipe, forms, most_bends)
     }
   }
 
@@ -66,14 +61,13 @@ fn plan_near(
   pipe: PipeLength,
   forms: [Radius],
   most_bends: Size,
-  lifts: Lifts,
 ) -> Plan? {
   claim if result is some(plan) { plan.is_for(pipe, most_bends) }
 
   var allowed: Size = choices.size
   while allowed > 0 {
     bends = try choices[allowed - 1]
-    runs = try runs_for(bends, span, pipe, lifts)
+    runs = try runs_for(bends, span, pipe)
     if mark_pipe(pipe, forms, most_bends, runs) is some(plan) { return plan }
     allowed = bends.size - 1
   }
@@ -88,13 +82,13 @@ fn total(lengths: [Length]) -> F64 { lengths.sum(length => length.mm) }
 
 // The bends cut some corners and go round others, so they use a little more or less pipe than the
 // sketch does. Raising or lowering their corners makes up for that, and leaves the feet in place.
-fn lift_for(bends: [Bend], span: F64, pipe: PipeLength, lifts: Lifts) -> F64 {
-  bisect(lifts.low, lifts.high, lift => total(lengths_for(bends, span, lift)) >= F64(pipe))
+fn lift_for(bends: [Bend], span: F64, pipe: PipeLength) -> F64 {
+  bisect(least_lift, most_lift, lift => total(lengths_for(bends, span, lift)) >= F64(pipe))
 }
 
 // Returns none if the fit is so poor that no lift brings it to length.
-fn runs_for(bends: [Bend], span: F64, pipe: PipeLength, lifts: Lifts) -> List<Run>? {
-  lengths = lengths_for(bends, span, lift_for(bends, span, pipe, lifts))
+fn runs_for(bends: [Bend], span: F64, pipe: PipeLength) -> List<Run>? {
+  lengths = lengths_for(bends, span, lift_for(bends, span, pipe))
   if not total(lengths).is_near(F64(pipe), 0.001) { return none }
 
   // It's the marks that are rounded, and not the lengths, so that rounding never piles up.
