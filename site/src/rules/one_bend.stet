@@ -12,21 +12,28 @@ const even_share = 512
 
 data Arc { form: Radius, from: Int, to: Int }
 
-// The best bend on one form. Of several forms', the one with the least rank is used.
-pub type OneBend { arc: Arc, rank: (Bool, F64, Int) }
+// Ranks compare field by field, and the least is best. A form that can reach the sketch's width is
+// judged by `stray`, its "within N mm" figure. One that can't comes after all of those, and is
+// judged by `span`, which is how far apart it leaves the feet.
+data Rank is Ordered { is_too_wide: Bool, stray: Int = 0, span: F64 = 0.0 }
+
+// The best bend on one form.
+pub type OneBend { arc: Arc, rank: Rank }
 
 pub fn OneBend.new(sketch: Sketch, pipe: PipeLength, form: Radius) -> OneBend {
   if can_reach(sketch, pipe, form, even_share) {
     arc = arc_for(sketch, pipe, form, best_share(sketch, pipe, form))
-    OneBend { arc, rank: (false, F64(arc.hoop(pipe).within_mm_of(sketch)), -form) }
+    OneBend { arc, rank: Rank { is_too_wide: false, stray: arc.hoop(pipe).within_mm_of(sketch) } }
   } else {
     arc = arc_for(sketch, pipe, form, even_share)
-    OneBend { arc, rank: (true, arc.span(pipe), -form) }
+    OneBend { arc, rank: Rank { is_too_wide: true, span: arc.span(pipe) } }
   }
 }
 
-// Returns none if there are no forms.
-pub fn runs_of_best(bends: [OneBend]) -> List<Run>? { bends.min_by(bend => bend.rank)?.arc.runs() }
+// A tie goes to the wider form. Returns none if there are no forms.
+pub fn runs_of_best(bends: [OneBend]) -> List<Run>? {
+  bends.min_by(bend => (bend.rank, -bend.arc.form))?.arc.runs()
+}
 
 // Whether a half turn, or else the whole pipe, brings the feet in far enough, to the millimeter.
 fn can_reach(sketch: Sketch, pipe: PipeLength, form: Radius, share: Share) -> Bool {
@@ -69,7 +76,7 @@ fn misfit(sketch: Sketch, pipe: PipeLength, form: Radius, share: Share) -> (F64,
 fn arc_for(sketch: Sketch, pipe: PipeLength, form: Radius, share: Share) -> Arc {
   // The feet spread as more of the pipe is left straight. Equal legs need an even length of it.
   unit = if sketch.is_symmetric { 2 } else { 1 }
-  half_turn = form * 314_159_265 / 100_000_000
+  half_turn = (pi * F64(form)).floor().to_int_clamped()
   var fewer = max(0, pipe - half_turn).ceil_div(unit), more = (pipe - shortest_arc) / unit
   while more - fewer > 1 {
     middle = (fewer + more) / 2
