@@ -3,9 +3,13 @@ import ./plan { Piece, Plan }
 
 pub const shortest_section = 500
 
-pub type BoughtLength = Int where 2000 <= it <= 15_000
+pub const shortest_bought = 2000
+pub const longest_bought = 15_000
+pub const most_hoops = 100
+
+pub type BoughtLength = Int where shortest_bought <= it <= longest_bought
 pub type Sleeve = Int where 50 <= it <= 500
-pub type HoopCount = Int where 1 <= it <= 100
+pub type HoopCount = Int where 1 <= it <= most_hoops
 
 // What the farm can buy, and how many hoops it's for.
 pub data Stock { bought_length: BoughtLength, sleeve: Sleeve, hoops: HoopCount }

@@ -1,6 +1,6 @@
 // Where a hoop's joints can go, if it's to have the fewest sections.
 import ./plan { Piece }
-import ./sections { Stock, shortest_section }
+import ./sections { Stock, longest_bought, shortest_bought, shortest_section }
 
 // Some places along the pipe, with both ends included. A list of zones is in order, and they don't
 // touch.
@@ -78,8 +78,8 @@ pub fn overlap(zones: [Zone], others: [Zone]) -> List<Zone> {
 
 // The shortest bought length from which these marks could be joined, with this sleeve.
 pub fn shortest_that_joins(pieces: [Piece], stock: Stock) -> Int {
-  // A length that's as long as the pipe always can, and no pipe is over 15 m.
-  var too_short = 1999, enough = 15_000
+  // A length that's as long as the pipe always can, and no pipe is longer than the longest.
+  var too_short = shortest_bought - 1, enough = longest_bought
   while enough - too_short > 1 {
     middle = (too_short + enough) / 2
     if can_join(pieces, Stock { ..stock, bought_length: middle }) {

@@ -3,38 +3,31 @@ import widgets/toasts
 import ../rules/measures { Measure, whole_millimeters }
 import ../workshop
 
-pub view LengthField(measure: Measure) {
+pub view NumberField(measure: Measure) {
+  live entry = measure.read(workshop.design)
+
   fn enter(typed: Str) {
-    mm = accept(typed, measure.label, measure.low, measure.high) else return
-    workshop.change(design => measure.write(edit design, mm))
+    if typed.is_blank() and measure.blank() is not none {
+      workshop.change(design => measure.clear(edit design))
+      return
+    }
+
+    kind = if measure.is_length() { "whole millimeters" } else { "a whole number" }
+    number = accept(typed, measure.label, measure.low, measure.high, kind: kind) else return
+    workshop.change(design => measure.write(edit design, number))
   }
 
-  <NumberField
-    label={measure.label}
-    number={measure.read(workshop.design)}
-    on.enter={enter(value)}
-  />
-}
-
-// `blank` says what it means to have no number.
-pub view NumberField(
-  label: Str,
-  number: Int?,
-  unit: Str = "mm",
-  blank: Str? = none,
-  on.enter: Text,
-) {
   <label>
-    {label}
+    {measure.label}
     <span class="input">
       <input
-        aria-label={label}
+        aria-label={measure.label}
         inputmode="numeric"
-        placeholder={blank}
-        value={number.map(it => "{it}") else ""}
-        on.change={on.enter(value)}
+        placeholder={measure.blank()}
+        value={@entry.map(it => "{it}") else ""}
+        on.change={enter(value)}
       />
-      <span class="muted">{unit}</span>
+      <span class="muted">{if measure.is_length() { "mm" } else { "" }}</span>
     </span>
   </label>
 }

@@ -3,23 +3,23 @@ import widgets/range_slider { Range }
 import ../rules/design { Design }
 import ../rules/layout { half_a_head }
 import ../workshop { change, preview }
-import ./controls { LengthField }
+import ./controls { NumberField }
 
 pub view RackSettings() {
   live racking = workshop.design.racking
 
   <fieldset>
     <legend>"Racks"</legend>
-    <LengthField measure={:rack_width}/>
-    <LengthField measure={:margin}/>
-    <LengthField measure={:tier_height}/>
-    <LengthField measure={:leg_height}/>
+    <NumberField measure={:rack_width}/>
+    <NumberField measure={:margin}/>
+    <NumberField measure={:tier_height}/>
+    <NumberField measure={:leg_height}/>
     <TierRange fewest={@racking.fewest_tiers} most={@racking.most_tiers}/>
   </fieldset>
   <fieldset>
     <legend>"Aisles"</legend>
-    <LengthField measure={:aisle_width}/>
-    <LengthField measure={:headroom}/>
+    <NumberField measure={:aisle_width}/>
+    <NumberField measure={:headroom}/>
     <small class="whole-row">
       "Every rack stands beside an aisle. Headroom is over the aisle's middle {2 * half_a_head} mm."
     </small>
@@ -61,8 +61,8 @@ view TierRange(fewest: Int, most: Int) {
 pub view CoverSettings() {
   <fieldset>
     <legend>"Cover"</legend>
-    <LengthField measure={:opening}/>
-    <LengthField measure={:hem}/>
+    <NumberField measure={:opening}/>
+    <NumberField measure={:hem}/>
     <small class="whole-row">
       "Open sides let the heat out. For film down to the deck, enter 0."
     </small>

@@ -3,19 +3,24 @@ import icons { Icon }
 import widgets/toasts
 import ../rules/design { most_forms }
 import ../rules/plan { Radius, tightest_radius, widest_radius }
-import ../rules/sections { BoughtLength }
 import ../words { color_number }
 import ../workshop { change, preview }
-import ./controls { LengthField, NumberField, Slider, accept }
+import ./controls { NumberField, Slider, accept }
 
 pub view PipeSettings() {
   live design = workshop.design
 
   <fieldset>
     <legend>"Pipe"</legend>
-    <LengthField measure={:pipe_length}/>
-    <LengthField measure={:pipe_diameter}/>
-    <StockFields/>
+    <NumberField measure={:pipe_length}/>
+    <NumberField measure={:pipe_diameter}/>
+    <NumberField measure={:bought_length}/>
+    <NumberField measure={:sleeve}/>
+    <NumberField measure={:hoops}/>
+    <NumberField measure={:saw_cut}/>
+    <small class="whole-row muted">
+      "With a bought length, the sheet has joints and an order."
+    </small>
   </fieldset>
   <fieldset>
     <legend>"Bending forms, by radius"</legend>
@@ -34,34 +39,6 @@ pub view PipeSettings() {
       on.change={change(it => it.most_bends = value)}
     />
   </fieldset>
-}
-
-view StockFields() {
-  fn enter_length(typed: Str) {
-    mm = if typed.is_blank() {
-      none
-    } else {
-      some(BoughtLength(accept(typed, "Bought length", 2000, 15_000) else return))
-    }
-
-    change(it => it.bought_length = mm)
-  }
-
-  fn enter_hoops(typed: Str) {
-    hoops = accept(typed, "Hoops", 1, 100, kind: "a whole number") else return
-    change(it => it.hoops = hoops)
-  }
-
-  <NumberField
-    label="Bought length"
-    number={workshop.design.bought_length}
-    blank="One piece"
-    on.enter={enter_length(value)}
-  />
-  <LengthField measure={:sleeve}/>
-  <NumberField label="Hoops" number={workshop.design.hoops} unit="" on.enter={enter_hoops(value)}/>
-  <LengthField measure={:saw_cut}/>
-  <small class="whole-row muted">"With a bought length, the sheet has joints and an order."</small>
 }
 
 view Forms(forms: [Radius]) {
@@ -115,8 +92,8 @@ pub view ShapeSettings() {
 
   <fieldset>
     <legend>"Your sketch"</legend>
-    <LengthField measure={:span}/>
-    <LengthField measure={:height}/>
+    <NumberField measure={:span}/>
+    <NumberField measure={:height}/>
     <Slider
       label="Round shoulders"
       shown="{@shape.shoulder_roundness}%"

@@ -190,3 +190,13 @@ test "a bought length, a sleeve, a number of hoops or a saw cut is refused outsi
     expect tab.value(field) == "{limit}"
   }
 }
+
+test "only the bought length may be left blank, and only the hoops aren't in millimeters" {
+  tab = open_tab("/")
+  expect tab.attribute("Bought length", "placeholder") == "One piece"
+  expect tab.attribute("Hoops", "placeholder") is none
+  expect tab.texts(css("fieldset label"))[2..5] == ["Bought length mm", "Sleeve mm", "Hoops"]
+  enter(tab, "Hoops", "")
+  expect tab.is_visible("Hoops: enter a whole number, from 1 to 100.")
+    and tab.value("Hoops") == "10"
+}
