@@ -51,7 +51,7 @@ view Answers(shelter: Shelter) {
   </dl>
   <div role="status">
     if misses_width(shelter.hoop, workshop.sketch) {
-      <p class="alert warning">{about_the_feet(shelter, workshop.sketch.width())}</p>
+      <p class="alert warning">{about_the_feet(shelter, workshop.sketch.shown_width())}</p>
     }
     if shelter.build is :unjoinable(stock) {
       <p class="alert warning on-sheet-too">{why_no_joints(shelter.plan, stock)}</p>

@@ -44,5 +44,5 @@ pub view SetAside() {
 
 fn describe(design: Design) -> Text {
   sketch = Sketch(design.shape, design.pipe_length)
-  "{millimeters(design.pipe_length)} of pipe, sketched {meters(sketch.span)} wide and {meters(sketch.height)} high"
+  "{millimeters(design.pipe_length)} of pipe, sketched {meters(sketch.width)} wide and {meters(sketch.height)} high"
 }

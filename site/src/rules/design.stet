@@ -5,7 +5,7 @@ import ./geometry { Point }
 import ./layout { Diameter, Racking, Tiers }
 import ./order { SawCut }
 import ./plan { PipeLength, Radius }
-import ./pulling { Pull, is_as_wide, pulled, with_span }
+import ./pulling { Pull, is_as_wide, pulled, with_width }
 import ./sections { BoughtLength, HoopCount, Sleeve, Stock }
 import ./shape { Preset, Roundness, Shape }
 import ./sketch { Handle, Sketch }
@@ -90,5 +90,5 @@ pub fn Design.round_peak(edit self, roundness: Roundness) {
 // The peak gives way, as far as it can, to keep the sketch's width.
 fn Design.reshape_between_feet(edit self, shape: Shape) {
   if shape == @shape { return }
-  @shape = with_span(shape, @pipe_length, Sketch(@shape, @pipe_length).span)
+  @shape = with_width(shape, @pipe_length, Sketch(@shape, @pipe_length).width)
 }

@@ -37,7 +37,7 @@ test "roundness and the mirror keep the width, unless the peak can give way no f
 ) {
   var design = Design { shape: dials.shape(), is_mirrored: false, pipe_length }
   var asked = copy design.shape
-  width = Sketch(design.shape, pipe_length).span
+  width = Sketch(design.shape, pipe_length).width
   match adjustment {
     :shoulders(roundness) => {
       design.round_shoulders(roundness)
@@ -54,7 +54,7 @@ test "roundness and the mirror keep the width, unless the peak can give way no f
   }
 
   expect design.shape == Shape { ..asked, rise: design.shape.rise }
-  wider = Sketch(design.shape, pipe_length).span - width
+  wider = Sketch(design.shape, pipe_length).width - width
   limit = if wider > 0.0 { highest_rise } else { lowest_rise }
   expect wider.abs() <= 0.001 or design.shape.rise.is_near(limit, 1e-6)
 }

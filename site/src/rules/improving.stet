@@ -2,13 +2,13 @@
 import ./design { Design }
 import ./hoop { Hoop }
 import ./one_piece { plan_for }
-import ./pulling { with_span }
+import ./pulling { with_width }
 import ./shape { Roundness, Shape, shoulder_near }
 import ./shelter { work_out }
 import ./sketch { Sketch }
 
-// How far, in millimeters, the bent hoop's span may be from the one that it began with.
-const span_tolerance = 15.0
+// How far, in millimeters, the finished feet may be from those of the design that it starts from.
+const most_off_start = 15.0
 
 // How many widths a shape is sketched at, to get its finished feet there.
 const most_tries = 4
@@ -69,7 +69,7 @@ pub fn Search.consider(edit self, shape: Shape) {
   design = Design { ..@best, shape: with_finished_span(shape, @start, span) else return }
   shelter = work_out(design) else return
   if shelter.may_pool_rain() or shelter.build is :unjoinable(_) { return }
-  if shelter.layout.tier_count() > @tiers and shelter.hoop.span.is_near(span, span_tolerance) {
+  if shelter.layout.tier_count() > @tiers and shelter.hoop.span.is_near(span, most_off_start) {
     @best = design
     @tiers = shelter.layout.tier_count()
   }
@@ -78,12 +78,12 @@ pub fn Search.consider(edit self, shape: Shape) {
 // The shape, sketched at a width that gives this span once the farm has bent it. A sketch that
 // already has about that width is tried as it is, so that a width that was typed tends to stay.
 fn with_finished_span(shape: Shape, farm: Design, span: F64) -> Shape? {
-  sketched = Sketch(farm.shape, farm.pipe_length).span
-  var width = if sketched.is_near(span, span_tolerance) { sketched } else { span }
+  sketched = Sketch(farm.shape, farm.pipe_length).width
+  var width = if sketched.is_near(span, most_off_start) { sketched } else { span }
   for _ in 0..most_tries {
-    tried = with_span(shape, farm.pipe_length, width)
+    tried = with_width(shape, farm.pipe_length, width)
     hoop = Hoop(try plan_for(tried, farm.pipe_length, farm.forms, farm.most_bends))
-    if hoop.span.is_near(span, span_tolerance) { return tried }
+    if hoop.span.is_near(span, most_off_start) { return tried }
     width += span - hoop.span
   }
 

@@ -27,7 +27,7 @@ test "no farm's finished feet are moved by more than 15 mm" {
   set_time_limit(120s)
   seed = each(0..32)
   farm = farm_design(seed)
-  form = (Sketch(farm.shape, farm.pipe_length).span * 0.45).to_int_clamped()
+  form = (Sketch(farm.shape, farm.pipe_length).width * 0.45).to_int_clamped()
   design = Design { ..farm, forms: [form] }
   before = work_out(design) else panic("there's no plan")
   var search = Search(design)

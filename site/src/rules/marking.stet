@@ -46,7 +46,7 @@ pub fn fits_for(
     choices = choose_bends(sketch, forms, most_bends)
     for i in 1..most_bends {
       if fits[i] is not none { continue }
-      fits[i] = plan_near(choices[..i + 1], sketch.span, pipe, forms, most_bends)
+      fits[i] = plan_near(choices[..i + 1], sketch.width, pipe, forms, most_bends)
     }
   }
 
@@ -57,7 +57,7 @@ pub fn fits_for(
 // bends is tried.
 fn plan_near(
   choices: [List<Bend>?],
-  span: F64,
+  width: F64,
   pipe: PipeLength,
   forms: [Radius],
   most_bends: Size,
@@ -67,7 +67,7 @@ fn plan_near(
   var allowed: Size = choices.size
   while allowed > 0 {
     bends = try choices[allowed - 1]
-    runs = try runs_for(bends, span, pipe)
+    runs = try runs_for(bends, width, pipe)
     if mark_pipe(pipe, forms, most_bends, runs) is some(plan) { return plan }
     allowed = bends.size - 1
   }
@@ -82,13 +82,13 @@ fn total(lengths: [Length]) -> F64 { lengths.sum(length => length.mm) }
 
 // The bends cut some corners and go round others, so they use a little more or less pipe than the
 // sketch does. Raising or lowering their corners makes up for that, and leaves the feet in place.
-fn lift_for(bends: [Bend], span: F64, pipe: PipeLength) -> F64 {
-  bisect(least_lift, most_lift, lift => total(lengths_for(bends, span, lift)) >= F64(pipe))
+fn lift_for(bends: [Bend], width: F64, pipe: PipeLength) -> F64 {
+  bisect(least_lift, most_lift, lift => total(lengths_for(bends, width, lift)) >= F64(pipe))
 }
 
 // Returns none if the fit is so poor that no lift brings it to length.
-fn runs_for(bends: [Bend], span: F64, pipe: PipeLength) -> List<Run>? {
-  lengths = lengths_for(bends, span, lift_for(bends, span, pipe))
+fn runs_for(bends: [Bend], width: F64, pipe: PipeLength) -> List<Run>? {
+  lengths = lengths_for(bends, width, lift_for(bends, width, pipe))
   if not total(lengths).is_near(F64(pipe), 0.001) { return none }
 
   // It's the marks that are rounded, and not the lengths, so that rounding never piles up.
@@ -102,10 +102,10 @@ fn runs_for(bends: [Bend], span: F64, pipe: PipeLength) -> List<Run>? {
 }
 
 // The straights and arcs from foot to foot, with each corner's height multiplied by `lift`.
-fn lengths_for(bends: [Bend], span: F64, lift: F64) -> List<Length> {
-  corners = [Point { x: -span / 2.0 }]
+fn lengths_for(bends: [Bend], width: F64, lift: F64) -> List<Length> {
+  corners = [Point { x: -width / 2.0 }]
     + bends.map(bend => Point { ..bend.corner, y: bend.corner.y * lift })
-    + [Point { x: span / 2.0 }]
+    + [Point { x: width / 2.0 }]
   sides = List.filled_by(corners.size - 1, i => corners[i + 1] - corners[i])
 
   var lengths = List<Length>(), taken = 0.0

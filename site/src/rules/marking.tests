@@ -7,6 +7,6 @@ test "the runs end at the end of the pipe, with none to be cut short" (
 ) {
   sketch = Sketch(dials.shape(), pipe)
   bends = choose_bends(sketch, forms, 7)[6] else return
-  runs = runs_for(bends, sketch.span, pipe) else return
+  runs = runs_for(bends, sketch.width, pipe) else return
   expect runs.last()?.to == pipe
 }

@@ -12,7 +12,7 @@ pub table Measure | label: Str             | low: Int        | high: Int {
   sleeve          | "Sleeve"               | 50              | 500
   hoops           | "Hoops"                | 1               | most_hoops
   saw_cut         | "Saw cut"              | 0               | 10
-  span            | "Width"                | 100             | 100_000
+  width           | "Width"                | 100             | 100_000
   height          | "Height"               | 100             | 100_000
   rack_width      | "Rack width"           | 300             | 2000
   margin          | "Margin from the pipe" | 0               | 1000
@@ -40,7 +40,7 @@ pub fn Measure.read(self, design: Design) -> Int? {
     :sleeve => design.sleeve
     :hoops => design.hoops
     :saw_cut => design.saw_cut
-    :span => sketch_of(design).width()
+    :width => sketch_of(design).shown_width()
     :height => sketch_of(design).height.round().to_int_clamped()
     :rack_width => design.racking.rack_width
     :margin => design.racking.margin
@@ -63,7 +63,7 @@ pub fn Measure.write(self, edit design: Design, number: Int) {
     :sleeve => design.sleeve = number
     :hoops => design.hoops = number
     :saw_cut => design.saw_cut = number
-    :span => design.pull(:right_foot, Point { x: F64(number) / 2.0 })
+    :width => design.pull(:right_foot, Point { x: F64(number) / 2.0 })
     :height => design.pull(:peak, Point { ..sketch_of(design).place_of(:peak), y: F64(number) })
     :rack_width => design.racking.rack_width = number
     :margin => design.racking.margin = number

@@ -5,7 +5,7 @@ test "each measure takes both of its limits, and changes no other" (
   var design = Design {}
   limit = if is_high { measure.high } else { measure.low }
   measure.write(edit design, limit)
-  for other in Measure.all.filter(it => it is not :span | :height) {
+  for other in Measure.all.filter(it => it is not :width | :height) {
     expect other.read(design)
       == (if other == measure { some(limit) } else { other.read(Design {}) })
   }

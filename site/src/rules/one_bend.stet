@@ -39,7 +39,7 @@ pub fn runs_of_best(bends: [OneBend]) -> List<Run>? {
 fn can_reach(sketch: Sketch, pipe: PipeLength, form: Radius, share: Share) -> Bool {
   length = min(pi * F64(form), F64(pipe))
   from = (F64(pipe) - length) * F64(share) / 1024.0
-  span_of(pipe, form, from, from + length) <= sketch.span + 0.5
+  span_of(pipe, form, from, from + length) <= sketch.width + 0.5
 }
 
 // Slides the bend along the pipe, by smaller and smaller steps, toward a lopsided sketch.
@@ -80,7 +80,7 @@ fn arc_for(sketch: Sketch, pipe: PipeLength, form: Radius, share: Share) -> Arc 
   var fewer = max(0, pipe - half_turn).ceil_div(unit), more = (pipe - shortest_arc) / unit
   while more - fewer > 1 {
     middle = (fewer + more) / 2
-    if Arc(pipe, form, share, middle * unit).span(pipe) <= sketch.span {
+    if Arc(pipe, form, share, middle * unit).span(pipe) <= sketch.width {
       fewer = middle
     } else {
       more = middle
@@ -88,7 +88,7 @@ fn arc_for(sketch: Sketch, pipe: PipeLength, form: Radius, share: Share) -> Arc 
   }
 
   (narrow, wide) = (Arc(pipe, form, share, fewer * unit), Arc(pipe, form, share, more * unit))
-  if sketch.span - narrow.span(pipe) <= wide.span(pipe) - sketch.span { narrow } else { wide }
+  if sketch.width - narrow.span(pipe) <= wide.span(pipe) - sketch.width { narrow } else { wide }
 }
 
 fn Arc.new(pipe: PipeLength, form: Radius, share: Share, straight: Int) -> Arc {

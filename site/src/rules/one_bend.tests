@@ -1,5 +1,5 @@
 import ./design { Design, Forms }
-import ./pulling { with_span }
+import ./pulling { with_width }
 import ./samples { Dials, farm_design }
 import ./shape { Preset }
 import ./shelter { work_out }
@@ -33,7 +33,7 @@ fn figure_for(design: Design) -> F64 {
 }
 
 fn expect_the_best_bend(design: Design) {
-  (pipe, width) = (design.pipe_length, Sketch(design.shape, design.pipe_length).span)
+  (pipe, width) = (design.pipe_length, Sketch(design.shape, design.pipe_length).width)
   shelter = work_out(design) else {
     expect design.forms.is_empty()
     return
@@ -112,7 +112,7 @@ test "of two forms that give the same figure, the wider is used, though it's a h
 
 test "a form whose half turn is just the sketch's width can reach it" {
   for (width, form) in [(4400.0, 2200), (4399.0, 300)] {
-    shape = with_span(Preset.high_wall.shape(), 8000, width)
+    shape = with_width(Preset.high_wall.shape(), 8000, width)
     expect forms_used(Design { shape, forms: [300, 2200], most_bends: 1 }) == some([form])
   }
 }
@@ -129,7 +129,7 @@ test "a lopsided sketch has its bend where the pipe is nearest to it" {
   figure = figure_for(design)
   for from in 0..4000 by 50 {
     ends = List.filled_by(min(8000 - from, form * 314 / 100), i => from + i)
-    to = ends.first_where(end => feet_by_formula(8000, form, F64(from), F64(end)) <= sketch.span)
+    to = ends.first_where(end => feet_by_formula(8000, form, F64(from), F64(end)) <= sketch.width)
       else continue
     rival = Arc { form, from, to }.hoop(8000)
     leans_out = rival.pose_at(8000.0).heading < -pi / 2.0

@@ -7,7 +7,7 @@ import ./sketch { Sketch }
 import ./stages { Stage, stages_for, wider_forms_change_no_stage }
 
 // How far, in millimeters, the finished feet may be from the Width.
-const feet_tolerance = 50
+const most_off_width = 50
 
 // How much farther from the sketch the pipe may be than with a lower Most bends.
 const stray_tolerance = 50
@@ -54,14 +54,14 @@ pub proof fn each_stage_is_what_the_page_gives(
 }
 
 pub fn misses_width(hoop: Hoop, sketch: Sketch) -> Bool {
-  (hoop.feet_apart() - sketch.width()).abs() > feet_tolerance
+  (hoop.feet_apart() - sketch.shown_width()).abs() > most_off_width
 }
 
 // No fit's legs lean out, so none is narrower than one bend can be, except by the rounding of its
 // marks. If one bend is far too wide, there's no need to look.
 fn fewer_forms_may_help(stage: Stage, sketch: Sketch) -> Bool {
   one_bend = stage.fits[0] else return false
-  Hoop(one_bend).feet_apart() <= sketch.width() + 2 * feet_tolerance
+  Hoop(one_bend).feet_apart() <= sketch.shown_width() + 2 * most_off_width
     and not stage.fits.all(fit => fit is some(plan) and not misses_width(Hoop(plan), sketch))
 }
 

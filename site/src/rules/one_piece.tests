@@ -5,12 +5,12 @@ import ./samples { Dials, design_of_any_kind, planned }
 import ./shape { Preset, Shoulder }
 import ./sketch { Sketch }
 
-test "each preset is followed to within 50 mm, and its span to within 10" (preset: Preset) {
+test "each preset is followed to within 50 mm, and its width to within 10" (preset: Preset) {
   sketch = Sketch(preset.shape(), 7500)
   design = Design { shape: preset.shape(), is_mirrored: false, pipe_length: 7500 }
   hoop = Hoop(planned(design) else panic("there's no plan"))
   expect sketch.poses.all(pose => hoop.distance_to(pose.at) < 50.0)
-  expect hoop.span.is_near(sketch.span, 10.0)
+  expect hoop.span.is_near(sketch.width, 10.0)
 }
 
 test "every plan is an arch that stands on the deck" (
@@ -23,7 +23,7 @@ test "every plan is an arch that stands on the deck" (
   expect hoop.stretches.sum(stretch => stretch.turn()).to_degrees() < 182.0
 }
 
-test "a form that's nearly as wide as the span doesn't curl the feet under" {
+test "a form that's nearly as wide as the sketch doesn't curl the feet under" {
   dials = Dials { rise: 188, peak: none, left: (0, 99), right: none, roundness: (0, 0) }
   design = Design { shape: dials.shape(), pipe_length: 2000, forms: [455] }
   hoop = Hoop(planned(design) else panic("there's no plan"))
@@ -33,7 +33,7 @@ test "a form that's nearly as wide as the span doesn't curl the feet under" {
 test "a shape that's too tight for the forms is eased until they can make it" {
   design = Design { shape: Preset.gable.shape(), pipe_length: 7500, forms: [4000] }
   plan = planned(design) else panic("there's no plan")
-  expect plan.bend_count() >= 1 and Hoop(plan).span > Sketch(Preset.gable.shape(), 7500).span
+  expect plan.bend_count() >= 1 and Hoop(plan).span > Sketch(Preset.gable.shape(), 7500).width
 }
 
 test "there's no plan without a form that can make even a shallow arch" {
@@ -67,7 +67,7 @@ test "the gentlest arch can be made on any form under half the pipe, with any nu
 test "one bend on a tight form makes two straight legs, with the feet near the sketch's" {
   plan = planned(Design { forms: [600], most_bends: 1 }) else panic("there's no plan")
   expect plan.pieces.map(piece => piece.form) == [none, some(600), none]
-  expect Hoop(plan).span.is_near(Sketch(Preset.gothic.shape(), 8000).span, 5.0)
+  expect Hoop(plan).span.is_near(Sketch(Preset.gothic.shape(), 8000).width, 5.0)
 }
 
 test "a fit whose lift would leave arcs of 57 mm gives way to one that the forms can grip" {
@@ -89,7 +89,7 @@ test "a fit whose lift would leave arcs of 57 mm gives way to one that the forms
 
 fn fits_the_roof(marks: Plan?, design: Design) -> Bool {
   feet = Hoop(marks else return false).span
-  (feet.round() - Sketch(design.shape, design.pipe_length).span.round()).abs() <= 50.0
+  (feet.round() - Sketch(design.shape, design.pipe_length).width.round()).abs() <= 50.0
 }
 
 fn with_fewer_bends(design: Design) -> List<Plan> {
@@ -148,7 +148,7 @@ test "a form of up to half the Width always gives a hoop that fits the roof" (
   most_bends: BendLimit,
   share: u8,
 ) {
-  half = (Sketch(dials.shape(), pipe_length).span / 2.0).to_int_clamped()
+  half = (Sketch(dials.shape(), pipe_length).width / 2.0).to_int_clamped()
   form = half - (half - 150) * Int(share) / 255
   var design = Design {
     shape: dials.shape(),

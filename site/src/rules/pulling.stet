@@ -12,9 +12,9 @@ const least_move = 0.01
 
 // The Width reads the same, and the feet are as far apart to within a micrometer.
 pub spec fn is_as_wide(shape: Shape, other: Shape, pipe: PipeLength) -> Bool {
-  (span, other_span) = (Sketch(shape, pipe).span, Sketch(other, pipe).span)
+  (width, other_width) = (Sketch(shape, pipe).width, Sketch(other, pipe).width)
   identical(shape, other)
-    or (span.round() == other_span.round() and (span - other_span).abs() <= 0.001)
+    or (width.round() == other_width.round() and (width - other_width).abs() <= 0.001)
 }
 
 // A pull that doesn't move its handle gives back the very same shape, and so isn't a step for Undo.
@@ -30,8 +30,8 @@ fn giving_way(shape: Shape, pipe: PipeLength, pull: Pull) -> Shape {
   claim if pull.handle is :left_shoulder | :right_shoulder { is_as_wide(result, shape, pipe) }
 
   match pull.handle {
-    :left_foot => with_span(shape, pipe, -2.0 * pull.to.x)
-    :right_foot => with_span(shape, pipe, 2.0 * pull.to.x)
+    :left_foot => with_width(shape, pipe, -2.0 * pull.to.x)
+    :right_foot => with_width(shape, pipe, 2.0 * pull.to.x)
     :peak if pull.is_mirrored => with_height(shape, pipe, pull.to.y)
     :peak => with_peak_at(shape, pipe, pull.to)
     :left_shoulder | :right_shoulder => with_shoulder_pulled(shape, pipe, pull)
@@ -43,10 +43,10 @@ fn first_rise_where(is_enough: fn(Rise) -> Bool) -> Rise {
 }
 
 // The hoop sinks as its feet spread.
-pub fn with_span(shape: Shape, pipe: PipeLength, span: F64) -> Shape {
+pub fn with_width(shape: Shape, pipe: PipeLength, width: F64) -> Shape {
   Shape {
     ..shape,
-    rise: first_rise_where(rise => Sketch(Shape { ..shape, rise }, pipe).span <= span),
+    rise: first_rise_where(rise => Sketch(Shape { ..shape, rise }, pipe).width <= width),
   }
 }
 
@@ -58,12 +58,12 @@ fn with_height(shape: Shape, pipe: PipeLength, height: F64) -> Shape {
   }
 }
 
-// The peak's place is a share of the span, and the span depends a little on that place. So this
+// The peak's place is a share of the width, and the width depends a little on that place. So this
 // goes between the two until they agree.
 fn with_peak_at(shape: Shape, pipe: PipeLength, target: Point) -> Shape {
   var moved = with_height(shape, pipe, target.y)
   for _ in 0..3 {
-    moved.peak_place = (0.5 + target.x / Sketch(moved, pipe).span).clamp(0.2, 0.8)
+    moved.peak_place = (0.5 + target.x / Sketch(moved, pipe).width).clamp(0.2, 0.8)
     moved = with_height(moved, pipe, target.y)
   }
 
@@ -74,19 +74,19 @@ fn with_peak_at(shape: Shape, pipe: PipeLength, target: Point) -> Shape {
 fn with_shoulder_pulled(shape: Shape, pipe: PipeLength, pull: Pull) -> Shape {
   claim is_as_wide(result, shape, pipe)
 
-  span = Sketch(shape, pipe).span
+  width = Sketch(shape, pipe).width
   rise =
-    first_rise_where(rise => Sketch(place_shoulder(shape, span, rise, pull), pipe).span <= span)
-  all_the_way = place_shoulder(shape, span, rise, pull)
-  if has_span(all_the_way, pipe, span) { return all_the_way }
+    first_rise_where(rise => Sketch(place_shoulder(shape, width, rise, pull), pipe).width <= width)
+  all_the_way = place_shoulder(shape, width, rise, pull)
+  if has_width(all_the_way, pipe, width) { return all_the_way }
   part_way = stopping_short(shape, pipe, rise, pull)
-  if has_span(part_way, pipe, span) { part_way } else { shape }
+  if has_width(part_way, pipe, width) { part_way } else { shape }
 }
 
 // The searches are inexact, but mustn't be so by enough to change the Width that's shown.
-fn has_span(shape: Shape, pipe: PipeLength, span: F64) -> Bool {
-  found = Sketch(shape, pipe).span
-  found.is_near(span, 0.001) and found.round() == span.round()
+fn has_width(shape: Shape, pipe: PipeLength, width: F64) -> Bool {
+  found = Sketch(shape, pipe).width
+  found.is_near(width, 0.001) and found.round() == width.round()
 }
 
 // With the rise at one of its limits, the shoulder goes toward the target until that uses just the
@@ -98,17 +98,17 @@ fn stopping_short(shape: Shape, pipe: PipeLength, limit: Rise, pull: Pull) -> Sh
   (wide, narrow) = if is_lowest { (from, pull.to) } else { (pull.to, from) }
   share = bisect(0.0, 1.0, tried => {
     short = Pull { ..pull, to: wide + (narrow - wide) * tried }
-    Sketch(place_shoulder(shape, sketch.span, limit, short), pipe).span <= sketch.span
+    Sketch(place_shoulder(shape, sketch.width, limit, short), pipe).width <= sketch.width
   })
 
-  place_shoulder(shape, sketch.span, limit, Pull { ..pull, to: wide + (narrow - wide) * share })
+  place_shoulder(shape, sketch.width, limit, Pull { ..pull, to: wide + (narrow - wide) * share })
 }
 
-fn place_shoulder(shape: Shape, span: F64, rise: Rise, pull: Pull) -> Shape {
+fn place_shoulder(shape: Shape, width: F64, rise: Rise, pull: Pull) -> Shape {
   is_left = pull.handle == :left_shoulder
-  peak_x = (shape.peak_place - 0.5) * span
-  foot_x = if is_left { -span / 2.0 } else { span / 2.0 }
-  shoulder = shoulder_near((pull.to.x - peak_x) / (foot_x - peak_x), pull.to.y / (span * rise))
+  peak_x = (shape.peak_place - 0.5) * width
+  foot_x = if is_left { -width / 2.0 } else { width / 2.0 }
+  shoulder = shoulder_near((pull.to.x - peak_x) / (foot_x - peak_x), pull.to.y / (width * rise))
   Shape {
     ..shape,
     rise,

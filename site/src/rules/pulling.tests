@@ -16,14 +16,14 @@ test "spreading a foot lowers the peak" {
   sketch = after_pulling(:left_foot, -2400.0, 300.0)
   expect is_at(sketch, :left_foot, -2400.0, 0.0) and is_at(sketch, :right_foot, 2400.0, 0.0)
 
-  // Half an ellipse of that span and length is 1,555 high. The sketch has the same shoulders, but
+  // Half an ellipse of that width and length is 1,555 high. The sketch has the same shoulders, but
   // its legs slope a little, which leaves it some pipe to go higher.
   expect 1555.0 < sketch.height < 1600.0
 }
 
 test "raising the peak draws the feet in" {
   sketch = after_pulling(:peak, 500.0, 2400.0)
-  expect is_at(sketch, :peak, 0.0, 2400.0) and sketch.span.is_near(3110.0, 20.0)
+  expect is_at(sketch, :peak, 0.0, 2400.0) and sketch.width.is_near(3110.0, 20.0)
 }
 
 test "a fuller shoulder is paid for by the peak, and the feet stay put" {
@@ -93,7 +93,7 @@ test "no pull of a shoulder changes the sketch's width" (
   before = Sketch(shape, pipe)
   for step in steps_of_every_kind() {
     after = pulled(shape, pipe, Pull { handle, to: before.place_of(handle) + step, is_mirrored })
-    expect Sketch(after, pipe).span.is_near(before.span, 0.001)
+    expect Sketch(after, pipe).width.is_near(before.width, 0.001)
   }
 }
 

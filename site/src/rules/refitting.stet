@@ -14,7 +14,7 @@ import ./sketch { Sketch }
 import ./zones { can_join }
 
 // How far, in millimeters, the finished feet may be from the one-piece hoop's.
-const span_tolerance = 15.0
+const most_off_one_piece = 15.0
 
 const rounds = 6
 
@@ -32,7 +32,7 @@ pub data Aim { whole: Plan, span: F64, sketch: Sketch, stock: Stock }
 pub fn Aim.is_met_by(self, plan: Plan) -> Bool {
   can_join(plan.pieces, @stock)
     and (plan.is_symmetric() or not @sketch.is_symmetric)
-    and Hoop(plan).span.is_near(@span, span_tolerance)
+    and Hoop(plan).span.is_near(@span, most_off_one_piece)
 }
 
 // Starts from the bends among these pieces. Returns none if they never come to meet the aim.
@@ -75,7 +75,7 @@ fn finished(draft: Draft, hoop: Hoop, aim: Aim) -> Plan? {
   claim if result is some(plan) { plan.is_like(aim.whole) }
 
   if accepted(draft, aim) is some(plan) { return plan }
-  if not (span_tolerance < (hoop.span - aim.span).abs() < 100.0) { return none }
+  if not (most_off_one_piece < (hoop.span - aim.span).abs() < 100.0) { return none }
   last = draft.marks.size - 1
   for index in 1..last {
     for step in [-1, 1] {

@@ -122,7 +122,7 @@ pub fn sectioned_design(seed: Int) -> Design {
 // A farm whose forms are all about as wide as its hoop, which is where a fit is hardest to find.
 pub fn wide_form_design(seed: Int) -> Design {
   var rng = random.new(seed + 3_000_000), design = Design { ..sectioned_design(seed), forms: [] }
-  width = Sketch(design.shape, design.pipe_length).span.to_int_clamped()
+  width = Sketch(design.shape, design.pipe_length).width.to_int_clamped()
   for _ in 0..rng.between(1, 4) { design.add_form(rng.between(width / 3, width * 11 / 20)) }
   design
 }

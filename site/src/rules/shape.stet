@@ -6,10 +6,10 @@ import json { Json }
 pub const lowest_rise = 0.22
 pub const highest_rise = 1.1
 
-// The height, as a share of the span.
+// The height, as a share of the width.
 pub type Rise = F64 where lowest_rise <= it <= highest_rise
 
-// How far the peak is from the left foot, as a share of the span.
+// How far the peak is from the left foot, as a share of the width.
 pub type PeakPlace = F64 where 0.2 <= it <= 0.8
 
 // A corner is as sharp as it can be at 0, and part of a smooth curve at 100.

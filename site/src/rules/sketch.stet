@@ -16,23 +16,24 @@ pub table Handle | label: Str {
   right_foot     | "Right foot"
 }
 
-// The feet are equally far from x = 0.
+// The feet are equally far from x = 0, and `width` is between them. It's the page's Width. The bent
+// pipe's feet may land elsewhere, and the distance between those is always called a span.
 pub type Sketch {
   pub readonly poses: List<Pose>,
-  pub readonly span: F64,
+  pub readonly width: F64,
   pub readonly height: F64,
   pub readonly is_symmetric: Bool,
 }
 
 pub fn Sketch.new(shape: Shape, pipe_length: PipeLength) -> Sketch {
   unit = unit_curve(shape)
-  span = F64(pipe_length) / length_of(unit)
-  poses = unit.map(pose => Pose { ..pose, at: pose.at * span })
-  Sketch { poses, span, height: span * shape.rise, is_symmetric: shape.is_symmetric() }
+  width = F64(pipe_length) / length_of(unit)
+  poses = unit.map(pose => Pose { ..pose, at: pose.at * width })
+  Sketch { poses, width, height: width * shape.rise, is_symmetric: shape.is_symmetric() }
 }
 
 // The figure in the Width field.
-pub fn Sketch.width(self) -> Int { @span.round().to_int_clamped() }
+pub fn Sketch.shown_width(self) -> Int { @width.round().to_int_clamped() }
 
 pub fn Sketch.place_of(self, handle: Handle) -> Point { @poses[Int(handle) * steps].at }
 
@@ -52,7 +53,7 @@ pub fn length_of(poses: [Pose]) -> F64 {
   length
 }
 
-// The shape with a span of 1. Its right half is drawn as a left one, and then turned over.
+// The shape with a width of 1. Its right half is drawn as a left one, and then turned over.
 fn unit_curve(shape: Shape) -> List<Pose> {
   var poses = left_half(shape, shape.left, shape.peak_place)
   poses.push(Pose { at: Point { x: shape.peak_place - 0.5, y: shape.rise }, heading: 0.0 })
@@ -63,11 +64,11 @@ fn unit_curve(shape: Shape) -> List<Pose> {
   poses
 }
 
-// From the foot up to the peak, which is left out. `width` is how far across that is.
-fn left_half(shape: Shape, place: Shoulder, width: F64) -> List<Pose> {
+// From the foot up to the peak, which is left out. `across` is how far to the right that is.
+fn left_half(shape: Shape, place: Shoulder, across: F64) -> List<Pose> {
   foot = Point { x: -0.5 }
-  shoulder = foot + Point { x: width * (1.0 - place.out), y: shape.rise * place.up }
-  peak = foot + Point { x: width, y: shape.rise }
+  shoulder = foot + Point { x: across * (1.0 - place.out), y: shape.rise * place.up }
+  peak = foot + Point { x: across, y: shape.rise }
   (leg, rafter) = (shoulder - foot, peak - shoulder)
 
   // The leg takes its share of the turn at the shoulder, as it would on a circle through all three

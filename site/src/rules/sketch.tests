@@ -3,7 +3,7 @@ import ./shape { Preset }
 
 test "the round preset is half a circle" {
   sketch = Sketch(Preset.round.shape(), 6283)
-  expect sketch.span.is_near(4000.0, 1.0) and sketch.height.is_near(2000.0, 1.0)
+  expect sketch.width.is_near(4000.0, 1.0) and sketch.height.is_near(2000.0, 1.0)
   expect sketch.poses.all(pose => pose.at.length().is_near(2000.0, 1.0))
 }
 
@@ -13,8 +13,8 @@ test "every sketch is as long as its pipe, and stands on the deck" (
 ) {
   sketch = Sketch(dials.shape(), pipe)
   expect length_of(sketch.poses).is_near(F64(pipe), 1e-6)
-  expect sketch.place_of(:left_foot) == Point { x: -sketch.span / 2.0 }
-  expect sketch.place_of(:right_foot) == Point { x: sketch.span / 2.0 }
+  expect sketch.place_of(:left_foot) == Point { x: -sketch.width / 2.0 }
+  expect sketch.place_of(:right_foot) == Point { x: sketch.width / 2.0 }
   expect sketch.place_of(:peak).y == sketch.height
 }
 

@@ -27,7 +27,9 @@ pub view NumberField(measure: Measure) {
         value={@entry.map(it => "{it}") else ""}
         on.change={enter(value)}
       />
-      <span class="muted">{if measure.is_length() { "mm" } else { "" }}</span>
+      <span class="muted">
+        {if measure.is_length() { "mm" } else { "" }}
+      </span>
     </span>
   </label>
 }

@@ -92,7 +92,7 @@ pub view ShapeSettings() {
 
   <fieldset>
     <legend>"Your sketch"</legend>
-    <NumberField measure={:span}/>
+    <NumberField measure={:width}/>
     <NumberField measure={:height}/>
     <Slider
       label="Round shoulders"
