@@ -4,7 +4,7 @@ import ./outline {
   Outline, Spot, are_apart, clears_between_corners, keeps_its_distance, per_mm, spot_at_mm,
 }
 
-pub type Width = Int where 300 <= it <= 2000
+pub type RackOrAisleWidth = Int where 300 <= it <= 2000
 pub type TierHeight = Int where 150 <= it <= 1000
 pub type LegHeight = Int where 0 <= it <= 1200
 pub type Headroom = Int where 500 <= it <= 2500
@@ -18,12 +18,12 @@ pub const half_a_head = 150
 
 // What the grower asks of racks and aisles.
 pub data Racking is Json {
-  rack_width: Width = 600,
+  rack_width: RackOrAisleWidth = 600,
   leg_height: LegHeight = 250,
   tier_height: TierHeight = 400,
   fewest_tiers: Tiers = 2,
   most_tiers: Tiers = 5,
-  aisle_width: Width = 600,
+  aisle_width: RackOrAisleWidth = 600,
   headroom: Headroom = 1800,
   margin: Margin = 100,
 } where fewest_tiers <= most_tiers

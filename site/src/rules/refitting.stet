@@ -4,10 +4,10 @@
 // Moving a mark swings all the pipe beyond it about that mark. Over a short way, that moves each
 // point in proportion, so each round is a problem in least squares. It only proposes.
 import math { pi }
-import ./draft { Draft }
 import ./geometry { Point, Pose, direction }
 import ./hoop { Hoop }
 import ./least_squares { Term, Wish, least_cost }
+import ./loose_marks { LooseMarks }
 import ./plan { Piece, Plan, shortest_arc }
 import ./sections { Stock, shortest_section }
 import ./sketch { Sketch }
@@ -40,23 +40,23 @@ pub fn refit(pieces: [Piece], aim: Aim) -> Plan? {
   claim if result is some(plan) { plan.is_like(aim.whole) }
 
   stations = stations_of(aim.sketch)
-  var draft = Draft(pieces, aim.whole, aim.stock), weights = stations.map(_ => 1.0)
+  var loose = LooseMarks(pieces, aim.whole, aim.stock), weights = stations.map(_ => 1.0)
   var best: Plan? = none, least = F64.infinity()
   for round in 0..=rounds {
-    hoop = Hoop(draft.plan(aim.whole) else break)
-    swings = swings_of(draft, hoop)
+    hoop = Hoop(loose.plan(aim.whole) else break)
+    swings = swings_of(loose, hoop)
     var wishes = stations.map(station => to_reach(station, hoop, swings))
     strays = wishes.map(wish => wish.goal.abs())
     worst = strays.max() else panic("a sketch is never empty")
-    if worst < least and finished(draft, hoop, aim) is some(plan) { (best, least) = (plan, worst) }
+    if worst < least and finished(loose, hoop, aim) is some(plan) { (best, least) = (plan, worst) }
     if round == rounds { break }
 
     // Once it has roughly settled, the points that stay farthest from the sketch gain weight.
     if round >= 2 { weights = reweighed(weights, strays, worst) }
     for i, weight in weights { wishes[i].weight = weight }
-    wishes += [to_span(aim.span, hoop, swings)] + to_hold_still(draft, aim.sketch.is_symmetric)
-    limits = room_for_pieces(draft) + room_for_joints(draft, aim.stock) + upright_legs(hoop, swings)
-    draft = moved(draft, least_cost(draft.marks.size + draft.joints.size, wishes, limits))
+    wishes += [to_span(aim.span, hoop, swings)] + to_hold_still(loose, aim.sketch.is_symmetric)
+    limits = room_for_pieces(loose) + room_for_joints(loose, aim.stock) + upright_legs(hoop, swings)
+    loose = moved(loose, least_cost(loose.marks.size + loose.joints.size, wishes, limits))
   }
 
   best
@@ -71,15 +71,15 @@ fn reweighed(weights: [F64], strays: [F64], worst: F64) -> List<F64> {
 
 // On a tight form, the rounding of one mark can put the feet out, and its neighbor may put them
 // back.
-fn finished(draft: Draft, hoop: Hoop, aim: Aim) -> Plan? {
+fn finished(loose: LooseMarks, hoop: Hoop, aim: Aim) -> Plan? {
   claim if result is some(plan) { plan.is_like(aim.whole) }
 
-  if accepted(draft, aim) is some(plan) { return plan }
+  if accepted(loose, aim) is some(plan) { return plan }
   if not (most_off_one_piece < (hoop.span - aim.span).abs() < 100.0) { return none }
-  last = draft.marks.size - 1
+  last = loose.marks.size - 1
   for index in 1..last {
     for step in [-1, 1] {
-      var nudged = copy draft
+      var nudged = copy loose
       nudged.marks[index] += step
       if aim.sketch.is_symmetric { nudged.marks[last - index] -= step }
       if accepted(nudged, aim) is some(plan) { return plan }
@@ -90,8 +90,8 @@ fn finished(draft: Draft, hoop: Hoop, aim: Aim) -> Plan? {
 }
 
 // A leg may lean out by a tenth of a degree, for the rounding of the marks.
-fn accepted(draft: Draft, aim: Aim) -> Plan? {
-  plan = try draft.plan(aim.whole)
+fn accepted(loose: LooseMarks, aim: Aim) -> Plan? {
+  plan = try loose.plan(aim.whole)
   if not aim.is_met_by(plan) { return none }
   (left, right) = leans_of(Hoop(plan))
   if max(left, right) <= (0.1).to_radians() { plan } else { none }
@@ -116,11 +116,11 @@ data Swing { index: Size, mark: F64, pivot: Point, rate: F64, share: F64 }
 
 fn Swing.term(self, lever: F64) -> Term { Term { index: @index, factor: @rate * lever } }
 
-fn swings_of(draft: Draft, hoop: Hoop) -> List<Swing> {
-  List.filled_by(2 * draft.forms.size, i => {
-    mark = F64(draft.marks[i + 1])
+fn swings_of(loose: LooseMarks, hoop: Hoop) -> List<Swing> {
+  List.filled_by(2 * loose.forms.size, i => {
+    mark = F64(loose.marks[i + 1])
     pivot = hoop.pose_at(mark).at
-    rate = (if i % 2 == 0 { 1.0 } else { -1.0 }) / F64(draft.forms[i / 2])
+    rate = (if i % 2 == 0 { 1.0 } else { -1.0 }) / F64(loose.forms[i / 2])
     Swing {
       index: i + 1,
       mark,
@@ -153,34 +153,34 @@ fn to_span(span: F64, hoop: Hoop, swings: [Swing]) -> Wish {
 }
 
 // The unknowns are how far each mark moves, and then each joint.
-fn places_of(draft: Draft) -> List<F64> {
-  draft.marks.map(mark => F64(mark)) + draft.joints.map(joint => joint.at)
+fn places_of(loose: LooseMarks) -> List<F64> {
+  loose.marks.map(mark => F64(mark)) + loose.joints.map(joint => joint.at)
 }
 
-fn moved(draft: Draft, moves: [F64]) -> Draft {
-  var after = copy draft
-  for i, mark in draft.marks {
+fn moved(loose: LooseMarks, moves: [F64]) -> LooseMarks {
+  var after = copy loose
+  for i, mark in loose.marks {
     after.marks[i] = mark + moves[i].round().to_int_clamped(-15_000, 15_000)
   }
 
-  for i in 0..draft.joints.size { after.joints[i].at += moves[draft.marks.size + i] }
+  for i in 0..loose.joints.size { after.joints[i].at += moves[loose.marks.size + i] }
   after
 }
 
 // Nothing moves for no reason, the pipe's ends don't move at all, and a symmetric hoop stays so.
-// These give way if the joints can't fit, and then the draft doesn't meet the aim.
-fn to_hold_still(draft: Draft, is_symmetric: Bool) -> List<Wish> {
-  last = draft.marks.size - 1
-  var wishes = List.filled_by(draft.marks.size + draft.joints.size, index => Wish {
+// These give way if the joints can't fit, and then the marks don't meet the aim.
+fn to_hold_still(loose: LooseMarks, is_symmetric: Bool) -> List<Wish> {
+  last = loose.marks.size - 1
+  var wishes = List.filled_by(loose.marks.size + loose.joints.size, index => Wish {
     terms: [Term { index, factor: 1.0 }],
     goal: 0.0,
     weight: if index == 0 or index == last { limit_weight } else { move_weight },
   })
 
   if is_symmetric {
-    wishes += List.filled_by(draft.marks.size / 2, index => Wish {
+    wishes += List.filled_by(loose.marks.size / 2, index => Wish {
       terms: [Term { index, factor: 1.0 }, Term { index: last - index, factor: 1.0 }],
-      goal: F64(draft.marks[last] - draft.marks[index] - draft.marks[last - index]),
+      goal: F64(loose.marks[last] - loose.marks[index] - loose.marks[last - index]),
       weight: limit_weight,
     })
   }
@@ -197,23 +197,23 @@ fn apart(places: [F64], from: Size, to: Size, least: F64) -> Wish {
   }
 }
 
-fn room_for_pieces(draft: Draft) -> List<Wish> {
-  places = places_of(draft)
+fn room_for_pieces(loose: LooseMarks) -> List<Wish> {
+  places = places_of(loose)
   List.filled_by(
-    draft.marks.size - 1,
+    loose.marks.size - 1,
     i => apart(places, i, i + 1, if i % 2 == 0 { 0.0 } else { F64(shortest_arc) + 2.0 * spare }),
   )
 }
 
-fn room_for_joints(draft: Draft, stock: Stock) -> List<Wish> {
-  (places, half) = (places_of(draft), F64(stock.half_sleeve()) + spare)
+fn room_for_joints(loose: LooseMarks, stock: Stock) -> List<Wish> {
+  (places, half) = (places_of(loose), F64(stock.half_sleeve()) + spare)
   var limits = List<Wish>()
-  for i, joint in draft.joints {
-    (index, start) = (draft.marks.size + i, 2 * joint.straight)
+  for i, joint in loose.joints {
+    (index, start) = (loose.marks.size + i, 2 * joint.straight)
     limits += [apart(places, start, index, half), apart(places, index, start + 1, half)]
   }
 
-  ends = [0] + List.filled_by(draft.joints.size, i => draft.marks.size + i) + [draft.marks.size - 1]
+  ends = [0] + List.filled_by(loose.joints.size, i => loose.marks.size + i) + [loose.marks.size - 1]
   for i in 1..ends.size {
     limits.push(apart(places, ends[i - 1], ends[i], F64(shortest_section) + 2.0 * spare))
     limits.push(apart(places, ends[i], ends[i - 1], 2.0 * spare - F64(stock.bought_length)))

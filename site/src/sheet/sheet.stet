@@ -55,7 +55,7 @@ pub view Sheet(shelter: Shelter, design: Design) {
         </div>
         <div id="cover">
           <h3>"Cover"</h3>
-          <Cutting shelter={shelter} hem={design.covering.hem}/>
+          <FilmToCut shelter={shelter} hem={design.covering.hem}/>
         </div>
       </div>
     </div>
@@ -176,7 +176,7 @@ view DeckPlan(rows: List<DeckRow>) {
   />
 }
 
-view Cutting(shelter: Shelter, hem: Int) {
+view FilmToCut(shelter: Shelter, hem: Int) {
   if shelter.cover is some(cover) {
     <p>
       "Cut the film " <strong>{millimeters(cover.width)}</strong>

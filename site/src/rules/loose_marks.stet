@@ -13,18 +13,22 @@ pub data Joint { straight: Size, at: F64 }
 
 // `marks` has the pipe's start, both ends of each bend, and the pipe's end. So straight i is from
 // mark 2i to mark 2i + 1, and may have no length.
-pub data Draft { forms: List<Radius>, marks: List<Int>, joints: List<Joint> }
+pub data LooseMarks { forms: List<Radius>, marks: List<Int>, joints: List<Joint> }
 
 // The bends among these pieces, with joints wherever the marks would have to move least to make
 // room for them. `like` gives the pipe, the farm's forms and the most bends.
-pub fn Draft.new(pieces: [Piece], like: Plan, stock: Stock) -> Draft {
+pub fn LooseMarks.new(pieces: [Piece], like: Plan, stock: Stock) -> LooseMarks {
   bends = shortened(pieces.filter(piece => piece.form is not none), like, stock)
   marks = [0] + bends.flat_map(bend => [bend.from, bend.to]) + [like.pipe_length]
-  Draft { forms: bends.filter_map(bend => bend.form), marks, joints: rough_joints(marks, stock) }
+  LooseMarks {
+    forms: bends.filter_map(bend => bend.form),
+    marks,
+    joints: rough_joints(marks, stock),
+  }
 }
 
 // Returns none if an arc has become too short to grip.
-pub fn Draft.plan(self, like: Plan) -> Plan? {
+pub fn LooseMarks.plan(self, like: Plan) -> Plan? {
   claim if result is some(plan) { plan.is_like(like) }
 
   var runs = List<Run>()
