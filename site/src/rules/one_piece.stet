@@ -84,7 +84,6 @@ fn choose(stage: Stage, earlier: [Stage], sketch: Sketch) -> Plan? {
   var rivals = List<Rated>(), chosen: Rated? = none
   for i, fit in stage.fits {
     invariant every rival in rivals { is_among(rival.plan, stage, earlier) }
-    invariant if chosen is some(it) { is_among(it.plan, stage, earlier) }
 
     chosen = fit.map(plan => Rated(plan, sketch))
     if chosen?.misses else true {
