@@ -34,9 +34,8 @@ spec fn will_do(plan: Plan, whole: Plan, stock: Stock) -> Bool {
 // search doesn't call `plan_for` itself, so this can only speak of the calls that would return.
 pub spec fn no_fewer_forms_will_do(shape: Shape, whole: Plan, stock: Stock) -> Bool {
   every count in 0..whole.forms.size {
-    if plan_for(shape, whole.pipe_length, whole.forms[..count], whole.most_bends) returns some(
-      plan
-    ) {
+    spec fewer = whole.forms[..count]
+    if plan_for(shape, whole.pipe_length, fewer, whole.most_bends) returns some(plan) {
       not will_do(plan.among(whole.forms), whole, stock)
     }
   }
